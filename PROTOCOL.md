@@ -1,0 +1,19 @@
+# The card's protocol
+The card is invented. It speaks a subset of ISO/IEC 7816-3's block protocol (T=1), and the standard's names are in parentheses. Times are in cycles of the card's clock, or in bits at the current speed. The line is half duplex, and the card only speaks when it's spoken to.
+
+## Greeting (ATR)
+A greeting has at most 33 bytes, and is sent at the opening speed of 372 cycles a bit.
+
+| Part | What it holds |
+|-|-|
+| Mark | `3B` for the direct convention, or `3F` for the inverse one |
+| Groups | Each starts with a byte whose bits `10`, `20` and `40` say which of the parameters a, b and c follow, and whose bit `80` says that another group does. Its low half is the group's topic, or in the first group the label's size |
+| Label | Up to 15 bytes of the issuer's own |
+| Checksum | The XOR of everything after the mark. It's absent if no topic but 0 is named |
+
+| Group | a | b | c |
+|-|-|-|-|
+| The first | The code of the fastest divider (Fi, Di) | Ignored | Extra guard bits after each byte. 255 means one fewer than usual |
+| The second, whose topic has to be 1 | If present, the speed is fixed at that divider. Its low five bits have to be 1 | Ignored | Ignored |
+| The next with topic 1 | The largest payload, 1 to 254 (default 32) | The exponents of the block wait (high half, 0 to 9, default 4) and the byte wait (default 13) | Bit `01` chooses the CRC |
+| The next with topic 15 | Voltages: `04` for 1.8 V, `02` for 3 V and `01` for 5 V | Ignored | Ignored |
