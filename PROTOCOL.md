@@ -1,8 +1,11 @@
 # The card's protocol
-The card is invented. It speaks a subset of ISO/IEC 7816-3's block protocol (T=1), and the standard's names are in parentheses. Times are in cycles of the card's clock, or in bits at the current speed. The line is half duplex, and the card only speaks when it's spoken to.
+The card is invented. It speaks a subset of ISO/IEC 7816-3's block protocol (T=1), and the standard's names are in parentheses. Times are in cycles of the card's clock, or in bits at the current speed. The line is half duplex, and the card only speaks when it's spoken to. The reader leaves 22 bits of silence before it answers.
+
+## Power
+The reader turns on the supply, the data contact and the clock, and 400 cycles later ends the reset. The card starts its greeting within 40,000 cycles. To power down, the reader turns off reset, clock, data and supply, in that order, and leaves them off for at least 10 ms.
 
 ## Greeting (ATR)
-A greeting has at most 33 bytes, and is sent at the opening speed of 372 cycles a bit.
+A greeting has at most 33 bytes, and is sent at the opening speed of 372 cycles a bit, with at most 9,600 bits between its bytes.
 
 | Part | What it holds |
 |-|-|

@@ -2,6 +2,42 @@
 
 pub module
 
+// A board provides this port. The card's clock runs at a fixed rate from 1 to 4 MHz, and all times
+// are in its cycles, even while its contact is off.
+pub port Slot {
+  // Returns none if the slot is empty, and otherwise a number that's new for each insertion. That's
+  // how the driver notices a card that was swapped while it wasn't looking.
+  insertion() readonly -> u64?
+
+  // None turns the supply off. The board must also turn off the supply and the contacts by itself
+  // when a card leaves, since the driver may not run again before the next card arrives.
+  set_supply(voltage: Voltage?)
+
+  // A contact that's off is held low, so the card is in reset until `set_reset(true)`.
+  set_reset(is_on: Bool)
+  set_clock(is_on: Bool)
+  set_data(is_on: Bool)
+
+  // Whether the board can run the line at this speed.
+  supports(divider: Divider) readonly -> Bool
+  configure(line: Line)
+
+  // Discards whatever was received and not read, and returns once the last byte has gone out.
+  send(bytes: [u8])
+
+  // Waits this long for a byte to start. It returns `silence` as soon as the card leaves.
+  receive(cycles: Int) -> byte(u8) | bad_parity(u8) | silence
+
+  wait(cycles: Int)
+}
+
+// `byte_bits` is the least time from the start of one byte that's sent to the start of the next.
+pub data Line {
+  divider: Divider = opening_divider,
+  convention: Convention = :direct,
+  byte_bits: Int = 12,
+}
+
 // The supply voltages, from lowest to highest.
 pub table Voltage | label: Str {
   v1_8            | "1.8 V"
@@ -20,3 +56,6 @@ pub data Divider { cycles: DividerCycles, bits: DividerBits }
 
 // Every card greets at this speed, and every reader has to support it.
 pub const opening_divider: Divider = Divider { cycles: 372, bits: 1 }
+
+// Returns how many cycles some bits take, rounded up.
+pub fn Divider.cycles_for(self, bits: u16) -> u32 { u32((Int(bits) * @cycles).ceil_div(@bits)) }

@@ -1,0 +1,76 @@
+// What distinguishes one simulated card from another. Like the rest of the simulator, this is
+// written from PROTOCOL.md and shares no logic with the driver, so that it can judge it.
+
+import ../slot { Convention, Divider, Voltage }
+
+pub data Model {
+  label: Text = "",  // This has at most 15 bytes.
+  wakes_at: Voltage = :v1_8,
+  voltages: List<Voltage> = [],  // The ones that its greeting names.
+  convention: Convention = :direct,
+  speed_code: u8 = 0x11,
+  is_speed_fixed: Bool = false,
+  extra_guard_bits: u8 = 0,
+  block_size: u8 = 32,
+  wait_code: u8 = 0x4d,
+  has_crc: Bool = false,
+}
+
+pub const first_generation: Model = Model {
+  label: "ID 1",
+  wakes_at: :v5,
+  convention: :inverse,
+  extra_guard_bits: 2,
+  block_size: 16,
+}
+
+pub const second_generation: Model = Model {
+  label: "ID 2",
+  wakes_at: :v3,
+  voltages: [:v3, :v5],
+  speed_code: 0x18,
+  wait_code: 0x45,
+}
+
+pub const third_generation: Model = Model {
+  label: "ID 3",
+  voltages: [:v1_8, :v3],
+  speed_code: 0x96,
+  extra_guard_bits: 255,
+  block_size: 254,
+  wait_code: 0x23,
+  has_crc: true,
+}
+
+// Leaves out the groups that would only repeat the defaults, so that greetings differ in shape.
+pub fn Model.greeting(self) -> List<u8> {
+  require @label.size <= 15
+
+  var bytes: List<u8> = [if @convention is :direct { 0x3b } else { 0x3f }]
+  bytes.extend([0xd0 | u8(@label.size), @speed_code, @extra_guard_bits])
+  var last_group = bytes.size
+  if @is_speed_fixed { bytes.extend([0x11, 0x01]) } else { bytes.push(0x01) }
+
+  if @block_size != 32 or @wait_code != 0x4d or @has_crc {
+    bytes[last_group] |= 0x80
+    last_group = bytes.size
+    bytes.extend([0x71, @block_size, @wait_code, if @has_crc { 1 } else { 0 }])
+  }
+
+  if not @voltages.is_empty() {
+    var flags: u8 = 0
+    for voltage in @voltages { flags |= u8(4) >> Int(voltage) }
+    bytes[last_group] |= 0x80
+    bytes.extend([0x1f, flags])
+  }
+
+  bytes.extend(@label)
+  bytes.push(plain_xor(bytes[1..]))
+  bytes
+}
+
+pub fn plain_xor(bytes: [u8]) -> u8 {
+  var sum: u8 = 0
+  for byte in bytes { sum ^= byte }
+  sum
+}

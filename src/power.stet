@@ -1,0 +1,98 @@
+// Powers a card up and down, and finds the voltage at which it greets.
+
+must not panic
+
+import ../slot { Line, Slot, Voltage, opening_divider }
+import ./failures { ConnectError }
+import ./greeting { Greeting, GreetingError, direct_mark, inverse_mark, parse, size_needed }
+import ./wire
+
+// This is 10 ms at the fastest clock, which lets the card's supply drain away.
+pub const drain_cycles: Int = 40_000
+const reset_cycles = 400
+const greeting_wait = 40_000
+
+// What the inverse mark looks like, with the wrong parity, on a line that's still set to direct.
+const inverse_mark_as_direct: u8 = 0x03
+
+pub data Powered { voltage: Voltage, greeting: Greeting }
+
+pub fn down() {
+  Slot.set_reset(false)
+  Slot.set_clock(false)
+  Slot.set_data(false)
+  Slot.set_supply(none)
+  Slot.wait(drain_cycles)
+}
+
+// Tries each voltage, lowest first. The card may still be powered if this fails.
+pub fn find_voltage(edit buffer: [u8], insertion: u64, tries: Int) -> Powered fails ConnectError {
+  require buffer.size >= 2
+
+  var problem = ConnectError.no_greeting, known = Greeting {}
+  for voltage in Voltage.all {
+    if not known.accepts(voltage) { continue }
+
+    // A scratched card gets all its tries here before it's given a voltage that it may not need.
+    for _ in 0..tries {
+      down()
+      if Slot.insertion() != insertion { fail :card_removed }
+      up(voltage)
+      match read_greeting(edit buffer) {
+        :greeting(greeting) => {
+          if greeting.accepts(voltage) { return Powered { voltage, greeting } }
+          known = greeting
+          problem = :no_common_voltage
+          break
+        }
+        :bad(:unsupported) => problem = :unsupported_card
+        :bad(:damaged) => if problem is not :unsupported_card { problem = :damaged_greeting }
+        :silence => {}
+      }
+    }
+
+    // This card is awake, and more voltage wouldn't change what it says.
+    if problem is :unsupported_card { break }
+  }
+
+  fail problem
+}
+
+fn up(voltage: Voltage) {
+  Slot.configure(Line {})
+  Slot.set_supply(voltage)
+  Slot.set_data(true)
+  Slot.set_clock(true)
+  Slot.wait(reset_cycles)
+  Slot.set_reset(true)
+}
+
+type Heard = greeting(Greeting) | bad(GreetingError) | silence
+
+fn read_greeting(edit buffer: [u8]) -> Heard {
+  require buffer.size >= 2
+
+  match Slot.receive(greeting_wait) {
+    :silence => return :silence
+    :byte(mark) if mark == direct_mark => buffer[0] = direct_mark
+    :bad_parity(mark) if mark == inverse_mark_as_direct => {
+      buffer[0] = inverse_mark
+      Slot.configure(Line { convention: :inverse })
+    }
+    else => return :bad(:damaged)
+  }
+
+  var size = 1, needed = 2
+  while size < needed {
+    invariant 0 <= size <= buffer.size
+    decreases buffer.size - size
+
+    if needed > buffer.size { return :bad(:damaged) }
+    if not wire.read(edit buffer[size..needed], wire.opening_wait) { return :bad(:damaged) }
+    size = needed
+    needed = size_needed(buffer[..size])
+  }
+
+  if not wire.stays_quiet(opening_divider) { return :bad(:damaged) }
+  :greeting(parse(buffer[..size]) catch error { return :bad(error) })
+}

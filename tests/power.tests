@@ -1,0 +1,89 @@
+import ../simulator {
+  Fault, Model, SimulatedSlot, first_generation, second_generation, third_generation,
+}
+import ../slot { Slot, Voltage }
+import ../smartcard { Options, Reader }
+
+with Slot = SimulatedSlot.new()
+
+const two_tries = Options { greeting_tries: 2 }
+
+test "each generation gets the lowest voltage that wakes it" {
+  cases: List<(Model, List<Voltage>)> = [
+    (third_generation, [:v1_8]),
+    (second_generation, [:v1_8, :v1_8, :v3]),
+    (first_generation, [:v1_8, :v1_8, :v3, :v3, :v5]),
+  ]
+  (model, voltages) = each(cases)
+  Slot.insert(model)
+  var reader = Reader.new(two_tries)
+  greeting = reader.connect()
+  expect greeting.label() == model.label.bytes and greeting.convention == model.convention
+  expect Slot.voltages == voltages
+  expect reader.voltage() == voltages.last() and Slot.supply == voltages.last()
+
+  reader.disconnect()
+  expect reader.voltage() is none and Slot.supply is none
+}
+
+test "a damaged greeting is tried again at the same voltage" {
+  at = u8(each(0..third_generation.greeting().size))
+  fault = each(Fault.lost, :bad_parity(at), :changed(at), :dropped(at))
+  Slot.insert(third_generation, [fault])
+  var reader = Reader.new(two_tries)
+  expect reader.connect().label() == "ID 3".bytes
+  expect Slot.voltages == [:v1_8, :v1_8]
+}
+
+test "a card that asks for 5 V gets it next" {
+  Slot.insert(Model { voltages: [:v5] })
+  var reader = Reader.new(two_tries)
+  _ = reader.connect()
+  expect Slot.voltages == [:v1_8, :v5]
+}
+
+test "a card never gets a voltage that it has ruled out" {
+  Slot.insert(Model { voltages: [:v1_8] }, [:lost, :lost])
+  var reader = Reader.new(two_tries)
+  expect reader.connect() fails :no_common_voltage
+  expect Slot.voltages == [:v1_8, :v1_8, :v3] and Slot.supply is none
+}
+
+test "a silent card is told apart from an unreadable one" {
+  Slot.insert(Model {}, List.filled(6, Fault.lost))
+  var reader = Reader.new(two_tries)
+  expect reader.connect() fails :no_greeting
+  expect Slot.voltages == [:v1_8, :v1_8, :v3, :v3, :v5, :v5] and Slot.supply is none
+
+  Slot.faults = List.filled(6, Fault.bad_parity(3))
+  expect reader.connect() fails :damaged_greeting
+  expect Slot.supply is none
+}
+
+test "a greeting that never ends is unreadable" {
+  endless = concat([[u8(0x3b)], List.filled(300, u8(0x81))])
+  Slot.insert(Model {}, List.filled(6, Fault.replaced(endless)))
+  var reader = Reader.new(two_tries)
+  expect reader.connect() fails :damaged_greeting
+}
+
+test "a card with another protocol gets no more voltage" {
+  Slot.insert(Model {}, [:replaced([0x3b, 0x02, 0x14, 0x50]), :bad_parity(1)])
+  var reader = Reader.new(two_tries)
+  expect reader.connect() fails :unsupported_card
+  expect Slot.voltages == [:v1_8, :v1_8] and Slot.supply is none
+}
+
+test "an empty slot isn't powered" {
+  var reader = Reader.new()
+  expect reader.connect() fails :no_card
+  expect Slot.voltages == []
+}
+
+test "the search stops when the card leaves" {
+  earlier = each(0..6)
+  Slot.insert(Model {}, List.filled(earlier, Fault.lost) + [:pulled(each(0, 3))])
+  var reader = Reader.new(two_tries)
+  expect reader.connect() fails :card_removed
+  expect Slot.voltages.size == earlier + 1 and Slot.supply is none
+}
