@@ -20,3 +20,15 @@ A greeting has at most 33 bytes, and is sent at the opening speed of 372 cycles 
 | The second, whose topic has to be 1 | If present, the speed is fixed at that divider. Its low five bits have to be 1 | Ignored | Ignored |
 | The next with topic 1 | The largest payload, 1 to 254 (default 32) | The exponents of the block wait (high half, 0 to 9, default 4) and the byte wait (default 13) | Bit `01` chooses the CRC |
 | The next with topic 15 | Voltages: `04` for 1.8 V, `02` for 3 V and `01` for 5 V | Ignored | Ignored |
+
+## Speed (PPS)
+A divider says how many cycles a number of bits take. In its code, the high half chooses the cycles and the low half the bits. The blank ones are reserved.
+
+| Half | 0 | 1 | 2 | 3 | 4 | 5 | 6 | 7 | 8 | 9 | A | B | C | D |
+|-|-|-|-|-|-|-|-|-|-|-|-|-|-|-|
+| Cycles | 372 | 372 | 558 | 744 | 1116 | 1488 | 1860 | | | 512 | 768 | 1024 | 1536 | 2048 |
+| Bits | | 1 | 2 | 4 | 8 | 16 | 32 | 64 | 12 | 20 | | | | |
+
+A card with a fixed speed changes to it after its greeting. Any other, while it's at the opening speed, may be offered a divider whose two numbers are each at most its own, by `FF 11 code XOR`. Within 9,600 bits it either repeats the offer and changes speed, or refuses with `FF 01 FE` and waits for another. It ignores a damaged offer.
+
+**The break isn't in the standard,** and nor is a second offer. When the reader holds the line low for 24 opening bits, the card returns to the opening speed, unless its speed is fixed. It keeps everything else, including its block numbers and the command in progress.

@@ -4,6 +4,7 @@
 
 pub module
 
+import ./simulator/card { Answer, Card }
 import ./simulator/model as models
 import ./slot { Divider, Line, Slot, Voltage, opening_divider }
 
@@ -14,6 +15,7 @@ pub const second_generation: Model = models.second_generation
 pub const third_generation: Model = models.third_generation
 
 // What happens to one frame, in either direction. A position is taken modulo the frame's size.
+// A break counts as a frame, which any fault makes the card miss.
 pub type Fault =
   | intact
   | lost
@@ -29,10 +31,14 @@ pub type SimulatedSlot {
   // Each frame takes the first of these, and is intact if there's none.
   pub faults: List<Fault> = [],
 
+  // The board's own speed limit.
+  pub least_cycles_per_bit: Int = 1,
+
   // Each voltage that the latest card has been given, in order.
   pub readonly voltages: List<Voltage> = [],
   pub readonly supply: Voltage? = none,
   model: Model = Model {},
+  card: Card = Card.new(Model {}),
   is_occupied: Bool = false,
   insertions: u64 = 0,
   is_reset_on: Bool = false,
@@ -43,9 +49,14 @@ pub type SimulatedSlot {
   // Cycles since the supply or a contact last changed.
   steady_for: Int = 0,
 
-  // What the card has yet to send, and the cycles until the first of it.
+  // What the card has yet to send, its speed, and the cycles until and between its bytes.
   pending: Deque<Symbol> = Deque(),
+  pending_divider: Divider = opening_divider,
   delay: Int = 0,
+  gap: Int = 0,
+
+  // Cycles until the card is ready to listen, after the last byte that it sent.
+  turnaround: Int = 0,
 }
 
 pub fn SimulatedSlot.new() -> SimulatedSlot { SimulatedSlot {} }
@@ -66,6 +77,8 @@ pub fn SimulatedSlot.pull(edit self) {
   (@is_reset_on, @is_clock_on, @is_data_on) = (false, false, false)
   @pending.clear()
 }
+
+pub fn SimulatedSlot.card_divider(self) -> Divider { @card.divider }
 
 pub SimulatedSlot is Slot {
   fn insertion(self) -> u64? {
@@ -88,7 +101,8 @@ pub SimulatedSlot is Slot {
     @pending.clear()
     if not is_on { return }
     if not @is_clock_on or @steady_for < 400 { panic("the reset was too short") }
-    if @is_awake() { @emit(@model.greeting(), 40_000) }
+    @card = Card.new(@model)
+    if @is_awake() { @emit(Answer { frame: @model.greeting(), delay: 40_000 }) }
   }
 
   fn set_clock(edit self, is_on: Bool) {
@@ -103,9 +117,33 @@ pub SimulatedSlot is Slot {
     @steady_for = 0
   }
 
-  fn supports(self, _divider: Divider) -> Bool { true }
-  fn configure(edit self, line: Line) { @line = line }
-  fn send(edit self, _bytes: [u8]) { @pending.clear() }
+  fn supports(self, divider: Divider) -> Bool { @can_run_at(divider) }
+
+  fn configure(edit self, line: Line) {
+    if not @can_run_at(line.divider) { panic("the board doesn't support that divider") }
+    @line = line
+  }
+
+  fn send(edit self, bytes: [u8]) {
+    if not @is_awake() { return }
+    if @turnaround > 0 { panic("the reader answered too soon") }
+    if @line.byte_bits < @model.byte_bits() { panic("the bytes are too close together") }
+    @pending.clear()
+    symbols = @carry(bytes)
+    if symbols.is_empty() or not @is_awake() { return }
+
+    is_in_step = @line.divider == @card.divider and @line.convention == @model.convention
+    is_sound = is_in_step and symbols.all(symbol => symbol.has_good_parity)
+    if @card.hear(symbols.map(symbol => symbol.value), is_sound) is some(answer) { @emit(answer) }
+  }
+
+  fn send_break(edit self, cycles: Int) {
+    if not @is_awake() { return }
+    if cycles < 24 * 372 { panic("the break was too short") }
+    @pass(2 * cycles)
+    @pending.clear()
+    if @carry([0]) == [Symbol { value: 0 }] { @card.hear_break() }
+  }
 
   fn receive(edit self, cycles: Int) -> Slot.receive {
     if @pending.is_empty() or @delay > cycles {
@@ -114,12 +152,18 @@ pub SimulatedSlot is Slot {
     }
 
     symbol = @pending.pop_front() else panic("a byte is pending")
-    @delay = 9600 * 372
+    @delay = @gap
+    @turnaround = 22 * @pending_divider.cycles / @pending_divider.bits
+    if @line.divider != @pending_divider { return :bad_parity(0) }
     if @line.convention != @model.convention { return :bad_parity(~symbol.value.reverse_bits()) }
     if symbol.has_good_parity { :byte(symbol.value) } else { :bad_parity(symbol.value) }
   }
 
   fn wait(edit self, cycles: Int) { @pass(cycles) }
+}
+
+fn SimulatedSlot.can_run_at(self, divider: Divider) -> Bool {
+  divider == opening_divider or divider.cycles >= @least_cycles_per_bit * divider.bits
 }
 
 fn SimulatedSlot.is_awake(self) -> Bool {
@@ -129,12 +173,12 @@ fn SimulatedSlot.is_awake(self) -> Bool {
 fn SimulatedSlot.pass(edit self, cycles: Int) {
   @steady_for += cycles
   @delay = max(@delay - cycles, 0)
+  @turnaround = max(@turnaround - cycles, 0)
 }
 
-// Has the card send a frame after a delay.
-fn SimulatedSlot.emit(edit self, frame: [u8], delay: Int) {
-  for symbol in @carry(frame) { @pending.push_back(symbol) }
-  @delay = delay
+fn SimulatedSlot.emit(edit self, answer: Answer) {
+  for symbol in @carry(answer.frame) { @pending.push_back(symbol) }
+  (@pending_divider, @delay, @gap) = (answer.divider, answer.delay, answer.gap)
 }
 
 // Returns what's left of a frame once it has crossed the contacts.

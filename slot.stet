@@ -25,6 +25,9 @@ pub port Slot {
   // Discards whatever was received and not read, and returns once the last byte has gone out.
   send(bytes: [u8])
 
+  // Holds the line low for this long, and then leaves it idle for as long again.
+  send_break(cycles: Int)
+
   // Waits this long for a byte to start. It returns `silence` as soon as the card leaves.
   receive(cycles: Int) -> byte(u8) | bad_parity(u8) | silence
 
@@ -59,3 +62,7 @@ pub const opening_divider: Divider = Divider { cycles: 372, bits: 1 }
 
 // Returns how many cycles some bits take, rounded up.
 pub fn Divider.cycles_for(self, bits: u16) -> u32 { u32((Int(bits) * @cycles).ceil_div(@bits)) }
+
+pub fn Divider.is_faster_than(self, other: Divider) -> Bool {
+  @cycles * other.bits < other.cycles * @bits
+}

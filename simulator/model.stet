@@ -1,7 +1,7 @@
 // What distinguishes one simulated card from another. Like the rest of the simulator, this is
 // written from PROTOCOL.md and shares no logic with the driver, so that it can judge it.
 
-import ../slot { Convention, Divider, Voltage }
+import ../slot { Convention, Divider, Voltage, opening_divider }
 
 pub data Model {
   label: Text = "",  // This has at most 15 bytes.
@@ -10,6 +10,7 @@ pub data Model {
   convention: Convention = :direct,
   speed_code: u8 = 0x11,
   is_speed_fixed: Bool = false,
+  refuses: List<Divider> = [],
   extra_guard_bits: u8 = 0,
   block_size: u8 = 32,
   wait_code: u8 = 0x4d,
@@ -36,6 +37,7 @@ pub const third_generation: Model = Model {
   label: "ID 3",
   voltages: [:v1_8, :v3],
   speed_code: 0x96,
+  refuses: [Divider { cycles: 372, bits: 32 }],
   extra_guard_bits: 255,
   block_size: 254,
   wait_code: 0x23,
@@ -67,6 +69,23 @@ pub fn Model.greeting(self) -> List<u8> {
   bytes.extend(@label)
   bytes.push(plain_xor(bytes[1..]))
   bytes
+}
+
+pub fn Model.fastest(self) -> Divider { decode_divider(@speed_code) else opening_divider }
+
+pub fn Model.byte_bits(self) -> Int {
+  if @extra_guard_bits == 255 { 11 } else { 12 + Int(@extra_guard_bits) }
+}
+
+const cycles_by_half = [
+  372, 372, 558, 744, 1116, 1488, 1860, 0, 0, 512, 768, 1024, 1536, 2048, 0, 0,
+]
+
+const bits_by_half = [0, 1, 2, 4, 8, 16, 32, 64, 12, 20, 0, 0, 0, 0, 0, 0]
+
+pub fn decode_divider(code: u8) -> Divider? {
+  (cycles, bits) = (cycles_by_half[code / 16], bits_by_half[code % 16])
+  if cycles == 0 or bits == 0 { none } else { Divider { cycles, bits } }
 }
 
 pub fn plain_xor(bytes: [u8]) -> u8 {

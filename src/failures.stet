@@ -7,6 +7,7 @@ pub table ConnectError | message: Str {
   damaged_greeting     | "the card's greeting is unreadable"
   unsupported_card     | "the card uses a protocol that this driver doesn't"
   no_common_voltage    | "the card doesn't answer at a voltage that it accepts"
+  no_common_speed      | "the card's speed is fixed at one that the reader doesn't support"
 }
 
 ConnectError is Shown {

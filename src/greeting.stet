@@ -44,6 +44,11 @@ pub fn Greeting.accepts(self, voltage: Voltage) -> Bool {
   (flags & voltage_flag(voltage)) != 0
 }
 
+// Whether the card may be offered this divider.
+pub fn Greeting.allows(self, divider: Divider) -> Bool {
+  not @is_speed_fixed and divider.cycles <= @fastest.cycles and divider.bits <= @fastest.bits
+}
+
 // Returns the least size of a greeting that starts with `bytes`. A greeting announces its size a
 // group at a time, so a reader asks again until it has that many.
 pub fn size_needed(bytes: [u8]) -> Size {
