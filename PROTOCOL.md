@@ -32,3 +32,11 @@ A divider says how many cycles a number of bits take. In its code, the high half
 A card with a fixed speed changes to it after its greeting. Any other, while it's at the opening speed, may be offered a divider whose two numbers are each at most its own, by `FF 11 code XOR`. Within 9,600 bits it either repeats the offer and changes speed, or refuses with `FF 01 FE` and waits for another. It ignores a damaged offer.
 
 **The break isn't in the standard,** and nor is a second offer. When the reader holds the line low for 24 opening bits, the card returns to the opening speed, unless its speed is fixed. It keeps everything else, including its block numbers and the command in progress.
+
+## Blocks
+A block is `00`, a control byte, the payload's size, the payload, and a checksum of all those. The checksum is their XOR, or their CRC-16/X.25 with its low byte first. The card's payloads have at most 32 bytes.
+
+| Block | Control byte | Payload |
+|-|-|-|
+| Data (I) | `00`, plus `40` if its number is 1, plus `20` if more follow | A piece of a command or a reply. Only a last piece may be empty |
+| Ready (R) | `80`, plus `10` if the sender expects data block 1 next. The card may add 1 or 2 after an error | None |

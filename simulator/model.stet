@@ -93,3 +93,23 @@ pub fn plain_xor(bytes: [u8]) -> u8 {
   for byte in bytes { sum ^= byte }
   sum
 }
+
+pub fn Model.block(self, control: u8, payload: [u8]) -> List<u8> {
+  require payload.size <= 255
+
+  var bytes = concat([[0, control, u8(payload.size)], payload])
+  if @has_crc { bytes.put_le16(plain_crc(bytes)) } else { bytes.push(plain_xor(bytes)) }
+  bytes
+}
+
+fn plain_crc(bytes: [u8]) -> u16 {
+  var sum: u16 = 0xffff
+  for byte in bytes {
+    sum ^= u16(byte)
+    for _ in 0..8 {
+      sum = if sum % 2 == 1 { (sum / 2) ^ 0x8408 } else { sum / 2 }
+    }
+  }
+
+  ~sum
+}
