@@ -40,3 +40,7 @@ A block is `00`, a control byte, the payload's size, the payload, and a checksum
 |-|-|-|
 | Data (I) | `00`, plus `40` if its number is 1, plus `20` if more follow | A piece of a command or a reply. Only a last piece may be empty |
 | Ready (R) | `80`, plus `10` if the sender expects data block 1 next. The card may add 1 or 2 after an error | None |
+
+Each side numbers its data blocks 0, 1, 0 and so on, from the reset. It answers a piece that has more after it with Ready. The card runs a command when it accepts the last piece, and answers with the first piece of the reply. A reply has at most 65,538 bytes.
+
+The card starts each answer within 11 bits and 2^(block exponent) × 960 × 372 cycles, and leaves at most 11 + 2^(byte exponent) bits between its bytes.

@@ -13,6 +13,10 @@ pub type Model = models.Model
 pub const first_generation: Model = models.first_generation
 pub const second_generation: Model = models.second_generation
 pub const third_generation: Model = models.third_generation
+pub const generations: List<Model> = [first_generation, second_generation, third_generation]
+
+// What a card replies, unless its model has an application of its own.
+pub fn echo(command: [u8]) -> List<u8> { models.echo(command) }
 
 // What happens to one frame, in either direction. A position is taken modulo the frame's size.
 // A break counts as a frame, which any fault makes the card miss.
@@ -36,6 +40,9 @@ pub type SimulatedSlot {
 
   // Each voltage that the latest card has been given, in order.
   pub readonly voltages: List<Voltage> = [],
+
+  // Each command that the latest card has run, in order.
+  pub readonly commands_run: List<List<u8>> = [],
   pub readonly supply: Voltage? = none,
   model: Model = Model {},
   card: Card = Card.new(Model {}),
@@ -67,6 +74,7 @@ pub fn SimulatedSlot.insert(edit self, model: Model, take faults: List<Fault> = 
   @faults = faults
   @model = model
   @voltages.clear()
+  @commands_run.clear()
   @is_occupied = true
   @insertions += 1
 }
@@ -134,7 +142,8 @@ pub SimulatedSlot is Slot {
 
     is_in_step = @line.divider == @card.divider and @line.convention == @model.convention
     is_sound = is_in_step and symbols.all(symbol => symbol.has_good_parity)
-    if @card.hear(symbols.map(symbol => symbol.value), is_sound) is some(answer) { @emit(answer) }
+    frame = symbols.map(symbol => symbol.value)
+    if @card.hear(frame, is_sound, edit @commands_run) is some(answer) { @emit(answer) }
   }
 
   fn send_break(edit self, cycles: Int) {

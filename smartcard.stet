@@ -9,16 +9,22 @@ import ./slot { Divider, Slot, Voltage }
 import ./src/checksum
 import ./src/failures
 import ./src/greeting
+import ./src/link { Buffers, Link }
 import ./src/power
 import ./src/speed
 
 pub type ConnectError = failures.ConnectError
+pub type CommandError = failures.CommandError
+pub type Cause = failures.Cause
 
 pub type Greeting = greeting.Greeting
 pub type BlockSize = greeting.BlockSize
 pub type BlockWaitExponent = greeting.BlockWaitExponent
 pub type Nibble = greeting.Nibble
 pub type Checksum = checksum.Checksum
+
+// A buffer of this size holds any reply.
+pub const max_reply_size: Int = link.max_reply_size
 
 pub type Tries = Int where it >= 1
 
@@ -27,13 +33,8 @@ pub data Options {
   greeting_tries: Tries = 4,
 }
 
-data Session { voltage: Voltage, divider: Divider }
-
-pub unique type Reader {
-  options: Options,
-  incoming: [u8; greeting.max_size] = [0; greeting.max_size],
-  session: Session? = none,
-}
+// It can't be copied, since a copy would go on with stale block numbers.
+pub unique type Reader { options: Options, buffers: Buffers = Buffers {}, session: Link? = none }
 
 pub fn Reader.new(options: Options = Options {}) -> Reader { Reader { options } }
 
@@ -51,11 +52,27 @@ pub fn Reader.connect(edit self) -> Greeting fails ConnectError uses slot.Slot {
 }
 
 fn Reader.start_session(edit self, insertion: u64) -> Greeting fails ConnectError {
-  powered = power.find_voltage(edit @incoming, insertion, @options.greeting_tries)
+  powered = power.find_voltage(edit @buffers.incoming, insertion, @options.greeting_tries)
   divider = speed.start(powered.greeting) else fail :no_common_speed
   if Slot.insertion() != insertion { fail :card_removed }
-  @session = Session { voltage: powered.voltage, divider }
+  @session = Link.new(insertion, powered.greeting, powered.voltage, divider)
   powered.greeting
+}
+
+// Has the card run a command, puts its reply at the start of `reply`, and returns the reply's size.
+// Any failure but `reply_too_long` ends the session.
+pub fn Reader.transmit(edit self, command: [u8], edit reply: [u8]) -> Size fails CommandError
+    uses slot.Slot {
+  edit session = @session else fail :not_run(:not_connected)
+  session.transmit(edit @buffers, command, edit reply) catch error {
+    if error is not :reply_too_long(_) { @disconnect() }
+    fail error
+  }
+}
+
+// Whether there's a session, and its card is still in the slot.
+pub fn Reader.is_connected(self) -> Bool uses slot.Slot {
+  @session is some(session) and session.has_card()
 }
 
 // Ends the session, and powers the card down.

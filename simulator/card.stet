@@ -11,7 +11,15 @@ pub data Answer {
   gap: Int = 9600 * 372,
 }
 
-pub type Card { model: Model, pub readonly divider: Divider }
+pub type Card {
+  model: Model,
+  pub readonly divider: Divider,
+  send_number: u8 = 0,
+  receive_number: u8 = 0,
+  command: List<u8> = [],  // The pieces so far.
+  reply: List<u8> = [],
+  reply_sent: Size = 0,
+}
 
 pub fn Card.new(model: Model) -> Card {
   Card { model, divider: if model.is_speed_fixed { model.fastest() } else { opening_divider } }
@@ -22,9 +30,64 @@ pub fn Card.hear_break(edit self) {
 }
 
 // `is_sound` is false if any of the frame's bytes was unreadable.
-pub fn Card.hear(edit self, frame: [u8], is_sound: Bool) -> Answer? {
+pub fn Card.hear(
+  edit self,
+  frame: [u8],
+  is_sound: Bool,
+  edit commands_run: List<List<u8>>,
+) -> Answer? {
   if not is_sound { return none }
-  @hear_offer(frame)
+  if frame.first() == 0xff { return @hear_offer(frame) }
+
+  (control, payload) = try @unwrap(frame)
+  @timed(try @hear_block(control, payload, edit commands_run))
+}
+
+// Returns a block's control byte and payload, or none if it's damaged.
+fn Card.unwrap(self, frame: [u8]) -> (u8, List<u8>)? {
+  [_, control, size, ..] = frame else return none
+  payload = try frame.slice(3, 3 + Int(size))
+  if frame == @model.block(control, payload) { (control, copy payload) } else { none }
+}
+
+fn Card.timed(self, take frame: List<u8>) -> Answer {
+  block_wait = 2.pow(@model.wait_code / 16) * 960 * 372 + 11 * @divider.cycles / @divider.bits
+  gap = (11 + 2.pow(@model.wait_code % 16)) * @divider.cycles / @divider.bits
+  Answer { frame, divider: @divider, delay: block_wait, gap }
+}
+
+fn Card.hear_block(
+  edit self,
+  control: u8,
+  payload: [u8],
+  edit commands_run: List<List<u8>>,
+) -> List<u8>? {
+  if payload.size > @model.block_size { panic("the block is too large for this card") }
+  is_replying = @reply_sent < @reply.size
+  match control {
+    0x00 | 0x20 | 0x40 | 0x60 if control / 0x40 == @receive_number and not is_replying => {
+      @receive_number = 1 - @receive_number
+      @command.extend(payload)
+      if (control & 0x20) != 0 { return @ready_block() }
+
+      (@reply, @reply_sent) = (@model.application(@command), 0)
+      commands_run.push(replace(edit @command, []))
+      @next_reply_block()
+    }
+    0x80 | 0x90 if control / 0x10 % 2 == @send_number and is_replying => @next_reply_block()
+    else => none
+  }
+}
+
+fn Card.ready_block(self) -> List<u8> { @model.block(0x80 + 0x10 * @receive_number, []) }
+
+fn Card.next_reply_block(edit self) -> List<u8> {
+  end = min(@reply_sent + 32, @reply.size)
+  control = 0x40 * @send_number + if end < @reply.size { 0x20 } else { 0 }
+  frame = @model.block(control, @reply[@reply_sent..end])
+  @reply_sent = end
+  @send_number = 1 - @send_number
+  frame
 }
 
 fn Card.hear_offer(edit self, frame: [u8]) -> Answer? {

@@ -15,7 +15,11 @@ pub data Model {
   block_size: u8 = 32,
   wait_code: u8 = 0x4d,
   has_crc: Bool = false,
+  application: fn([u8]) -> List<u8> = echo,  // This turns a command into its reply.
 }
+
+// Replies with the command, and then the status 90 00.
+pub fn echo(command: [u8]) -> List<u8> { concat([command, [u8(0x90), 0x00]]) }
 
 pub const first_generation: Model = Model {
   label: "ID 1",

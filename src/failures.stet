@@ -13,3 +13,28 @@ pub table ConnectError | message: Str {
 ConnectError is Shown {
   fn text(self) -> Text { @message }
 }
+
+// Why a command got no reply.
+pub table Cause  | message: Str {
+  not_connected  | "there's no session"
+  card_removed   | "the card was removed"
+  card_silent    | "the card stopped answering"
+  poor_contact   | "the contacts are too poor"
+  protocol_error | "the card broke the protocol"
+}
+
+// Says first what became of the command, since that decides whether it's safe to send it again.
+pub type CommandError =
+  | not_run(Cause)
+  | unknown(Cause)        // It ran once or not at all.
+  | reply_too_long(Size)  // It ran, and its reply had this size. The caller has the part that fit.
+
+CommandError is Shown {
+  fn text(self) -> Text {
+    match self {
+      :not_run(cause) => "the command didn't run: {cause.message}"
+      :unknown(cause) => "the command's outcome is unknown: {cause.message}"
+      :reply_too_long(size) => "the command ran, but its reply of {size} bytes didn't fit"
+    }
+  }
+}

@@ -4,6 +4,7 @@ must not panic
 
 import ../slot { Convention, Divider, DividerBits, DividerCycles, Voltage, opening_divider }
 import ./checksum { Checksum, xor_of }
+import ./wire { turnaround_bits }
 
 pub const max_size = 33
 pub const direct_mark: u8 = 0x3b
@@ -47,6 +48,16 @@ pub fn Greeting.accepts(self, voltage: Voltage) -> Bool {
 // Whether the card may be offered this divider.
 pub fn Greeting.allows(self, divider: Divider) -> Bool {
   not @is_speed_fixed and divider.cycles <= @fastest.cycles and divider.bits <= @fastest.bits
+}
+
+// How many cycles the card may take to start a block.
+pub fn Greeting.block_wait(self, divider: Divider) -> u32 {
+  divider.cycles_for(11) + (u32(960 * 372) << @block_wait_exponent)
+}
+
+// How many cycles of silence show that the card has stopped sending, and is ready to listen.
+pub fn Greeting.byte_wait(self, divider: Divider) -> u32 {
+  divider.cycles_for(max(11 + (u16(1) << @byte_wait_exponent), turnaround_bits))
 }
 
 // Returns the least size of a greeting that starts with `bytes`. A greeting announces its size a

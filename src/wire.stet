@@ -7,7 +7,7 @@ import ../slot { Divider, Slot, opening_divider }
 // The longest pause in a greeting or a speed exchange.
 pub const opening_wait: Int = opening_divider.cycles_for(9600)
 
-const turnaround_bits = 22
+pub const turnaround_bits: u16 = 22
 
 // The largest frame that a block's length byte could describe.
 const longest_frame = 3 + 255 + 2

@@ -1,0 +1,155 @@
+// Carries commands to a powered card, a block at a time.
+
+must not panic
+
+import ../slot { Divider, Slot, Voltage }
+import ./block { Block, Buffer, Number, Piece, header_size, max_payload }
+import ./failures { Cause, CommandError }
+import ./greeting { Greeting }
+import ./wire
+
+// The most that a card may send: 65,536 bytes of data and two of status.
+pub const max_reply_size: Int = 65_538
+
+pub data Buffers { outgoing: Buffer = [0; block.max_size], incoming: Buffer = [0; block.max_size] }
+
+// One session. After a command fails with a Cause, the two sides may disagree on the block numbers,
+// so the link mustn't be used again.
+pub type Link {
+  insertion: u64,
+  card: Greeting,
+  pub readonly voltage: Voltage,
+  pub readonly divider: Divider,
+  send_number: Number = 0,
+  receive_number: Number = 0,
+}
+
+pub fn Link.new(insertion: u64, card: Greeting, voltage: Voltage, divider: Divider) -> Link {
+  Link { insertion, card, voltage, divider }
+}
+
+pub fn Link.has_card(self) -> Bool { Slot.insertion() == @insertion }
+
+// Returns the reply's size.
+pub fn Link.transmit(edit self, edit buffers: Buffers, command: [u8], edit reply: [u8]) -> Size
+    fails CommandError {
+  // The card runs nothing until it has the last piece.
+  last_piece = @send_leading_pieces(edit buffers, command) catch cause { fail :not_run(cause) }
+  if not @has_card() { fail :not_run(:card_removed) }
+
+  size = @finish_command(edit buffers, last_piece, edit reply) catch cause { fail :unknown(cause) }
+  if size > reply.size { fail :reply_too_long(size) }
+  size
+}
+
+// Sends all of a command but its last piece, which it returns.
+fn Link.send_leading_pieces(edit self, edit buffers: Buffers, command: [u8]) -> [u8] fails Cause {
+  claim if succeeds { result.size <= max_payload }
+
+  size = min(@card.block_size, max_payload)
+  var rest = command
+  while rest.size > size {
+    _ = @exchange(edit buffers, :leading_piece, rest[..size])
+    @send_number = 1 - @send_number
+    rest = rest[size..]
+  }
+
+  rest
+}
+
+// Sends the last piece, and returns the reply's full size. What doesn't fit in `reply` is still
+// read, to keep the session in step.
+fn Link.finish_command(edit self, edit buffers: Buffers, last_piece: [u8], edit reply: [u8]) -> Size
+    fails Cause {
+  proved require last_piece.size <= max_payload
+
+  var piece = @exchange(edit buffers, :last_piece, last_piece), size = 0
+  @send_number = 1 - @send_number
+  loop {
+    invariant 0 <= size <= max_reply_size
+    decreases max_reply_size - size
+
+    @receive_number = 1 - @receive_number
+    if size < reply.size {
+      kept = min(piece.size, reply.size - size)
+      reply[size..size + kept].copy_from(buffers.incoming[header_size..header_size + kept])
+    }
+
+    size += piece.size
+    if size > max_reply_size { fail :protocol_error }
+    if not piece.has_more { return size }
+    piece = @exchange(edit buffers, :next_reply_piece, [])
+  }
+}
+
+// What the reader sends to move a command forward.
+type Step = leading_piece | last_piece | next_reply_piece
+
+// What `exchange` returns for a step whose answer carries no part of a reply.
+const no_piece = Piece { number: 0, has_more: false, size: 0 }
+
+// Takes one step, and returns the piece of the reply that it brought into the incoming buffer.
+fn Link.exchange(self, edit buffers: Buffers, step: Step, payload: [u8]) -> Piece fails Cause {
+  proved require payload.size <= max_payload
+
+  if not @has_card() { fail :card_removed }
+  @send(edit buffers.outgoing, @control_for(step), payload)
+  heard = @receive(edit buffers.incoming, @card.block_wait(@divider))
+  match @judge(step, heard) {
+    :done(piece) => piece
+    :trouble(cause) => fail if @has_card() { cause } else { Cause.card_removed }
+  }
+}
+
+fn Link.control_for(self, step: Step) -> u8 {
+  match step {
+    :leading_piece => block.piece_control(@send_number, true)
+    :last_piece => block.piece_control(@send_number, false)
+    :next_reply_piece => block.ready_control(@receive_number)
+  }
+}
+
+type Verdict = done(Piece) | trouble(Cause)
+
+// Decides what the card's answer to a step means.
+fn Link.judge(self, step: Step, heard: Block?) -> Verdict {
+  match heard else return :trouble(:card_silent) {
+    :piece(piece) if step is not :leading_piece and piece.number == @receive_number => :done(piece)
+    :ready(expected) if step is :leading_piece and expected != @send_number => :done(no_piece)
+    :ready(_) | :damaged => :trouble(:poor_contact)
+    :piece(_) | :unknown => :trouble(:protocol_error)
+  }
+}
+
+fn Link.send(self, edit buffer: Buffer, control: u8, payload: [u8]) {
+  proved require payload.size <= max_payload
+
+  size = block.write(edit buffer, @card.checksum, control, payload)
+  Slot.send(buffer[..size])
+}
+
+// Returns none if the card stays silent for `wait` cycles.
+fn Link.receive(self, edit buffer: Buffer, wait: Int) -> Block? {
+  byte_wait = @card.byte_wait(@divider)
+  heard: Block = match Slot.receive(wait) {
+    :silence => return none
+    :bad_parity(_) => :damaged
+    :byte(first) => {
+      buffer[0] = first
+      @read_block(edit buffer, byte_wait)
+    }
+  }
+
+  if heard is :damaged { wire.skip_rest(byte_wait) }
+  heard
+}
+
+// Reads a block whose first byte is already in the buffer.
+fn Link.read_block(self, edit buffer: Buffer, byte_wait: Int) -> Block {
+  if not wire.read(edit buffer[1..header_size], byte_wait) { return :damaged }
+  size = header_size + Int(buffer[2]) + @card.checksum.size
+  if size > buffer.size { return :damaged }
+  if not wire.read(edit buffer[header_size..size], byte_wait) { return :damaged }
+  if not wire.stays_quiet(@divider) { return :damaged }
+  block.parse(buffer[..size], @card.checksum)
+}
