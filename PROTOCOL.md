@@ -44,3 +44,14 @@ A block is `00`, a control byte, the payload's size, the payload, and a checksum
 Each side numbers its data blocks 0, 1, 0 and so on, from the reset. It answers a piece that has more after it with Ready. The card runs a command when it accepts the last piece, and answers with the first piece of the reply. A reply has at most 65,538 bytes.
 
 The card starts each answer within 11 bits and 2^(block exponent) × 960 × 372 cycles, and leaves at most 11 + 2^(byte exponent) bits between its bytes.
+
+## Errors
+When the reader gets no answer that it can use, it sends Ready. It only sends a data block again if the card's Ready names that block, and then sends it unchanged.
+
+| The card hears | It sends |
+|-|-|
+| A damaged block, or a data block with the wrong number, which it discards | Ready |
+| A Ready that names its latest data block | That block again |
+| A Ready that names its next data block | The reply's next piece, or Ready if there's none |
+
+There's no way to reset the numbers, short of a power-down, since a repeated block would then look new. Nor is there a way to abort a chain.

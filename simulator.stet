@@ -23,6 +23,7 @@ pub fn echo(command: [u8]) -> List<u8> { models.echo(command) }
 pub type Fault =
   | intact
   | lost
+  | late  // The card misses its deadline, and hears nothing until it has answered.
   | bad_parity(u8)
   | changed(u8)  // Two bits of this byte are flipped, which its parity doesn't show.
   | dropped(u8)  // This byte is missing.
@@ -61,6 +62,7 @@ pub type SimulatedSlot {
   pending_divider: Divider = opening_divider,
   delay: Int = 0,
   gap: Int = 0,
+  is_late: Bool = false,
 
   // Cycles until the card is ready to listen, after the last byte that it sent.
   turnaround: Int = 0,
@@ -106,7 +108,7 @@ pub SimulatedSlot is Slot {
 
   fn set_reset(edit self, is_on: Bool) {
     @is_reset_on = is_on
-    @pending.clear()
+    @forget_pending()
     if not is_on { return }
     if not @is_clock_on or @steady_for < 400 { panic("the reset was too short") }
     @card = Card.new(@model)
@@ -136,7 +138,9 @@ pub SimulatedSlot is Slot {
     if not @is_awake() { return }
     if @turnaround > 0 { panic("the reader answered too soon") }
     if @line.byte_bits < @model.byte_bits() { panic("the bytes are too close together") }
-    @pending.clear()
+    if @is_busy() { return }
+
+    @forget_pending()
     symbols = @carry(bytes)
     if symbols.is_empty() or not @is_awake() { return }
 
@@ -150,7 +154,7 @@ pub SimulatedSlot is Slot {
     if not @is_awake() { return }
     if cycles < 24 * 372 { panic("the break was too short") }
     @pass(2 * cycles)
-    @pending.clear()
+    if not @is_busy() { @forget_pending() }
     if @carry([0]) == [Symbol { value: 0 }] { @card.hear_break() }
   }
 
@@ -179,6 +183,13 @@ fn SimulatedSlot.is_awake(self) -> Bool {
   @is_occupied and @is_reset_on and @supply is some(level) and Int(level) >= Int(@model.wakes_at)
 }
 
+fn SimulatedSlot.is_busy(self) -> Bool { @is_late and not @pending.is_empty() }
+
+fn SimulatedSlot.forget_pending(edit self) {
+  @pending.clear()
+  @is_late = false
+}
+
 fn SimulatedSlot.pass(edit self, cycles: Int) {
   @steady_for += cycles
   @delay = max(@delay - cycles, 0)
@@ -188,6 +199,7 @@ fn SimulatedSlot.pass(edit self, cycles: Int) {
 fn SimulatedSlot.emit(edit self, answer: Answer) {
   for symbol in @carry(answer.frame) { @pending.push_back(symbol) }
   (@pending_divider, @delay, @gap) = (answer.divider, answer.delay, answer.gap)
+  if @is_late { @delay += answer.delay / 2 }
 }
 
 // Returns what's left of a frame once it has crossed the contacts.
@@ -197,6 +209,7 @@ fn SimulatedSlot.carry(edit self, frame: [u8]) -> List<Symbol> {
   match @faults.remove(0) {
     :intact => {}
     :lost => symbols.clear()
+    :late => @is_late = true
     :bad_parity(at) => symbols[at % frame.size].has_good_parity = false
     :changed(at) => symbols[at % frame.size].value ^= 0x50
     :dropped(at) => _ = symbols.remove(at % frame.size)

@@ -10,8 +10,12 @@ import ./src/checksum
 import ./src/failures
 import ./src/greeting
 import ./src/link { Buffers, Link }
+import ./src/options as settings
 import ./src/power
 import ./src/speed
+
+pub type Options = settings.Options
+pub type Tries = settings.Tries
 
 pub type ConnectError = failures.ConnectError
 pub type CommandError = failures.CommandError
@@ -25,13 +29,6 @@ pub type Checksum = checksum.Checksum
 
 // A buffer of this size holds any reply.
 pub const max_reply_size: Int = link.max_reply_size
-
-pub type Tries = Int where it >= 1
-
-pub data Options {
-  // How often a card is powered at one voltage before it gets the next.
-  greeting_tries: Tries = 4,
-}
 
 // It can't be copied, since a copy would go on with stale block numbers.
 pub unique type Reader { options: Options, buffers: Buffers = Buffers {}, session: Link? = none }
@@ -55,7 +52,7 @@ fn Reader.start_session(edit self, insertion: u64) -> Greeting fails ConnectErro
   powered = power.find_voltage(edit @buffers.incoming, insertion, @options.greeting_tries)
   divider = speed.start(powered.greeting) else fail :no_common_speed
   if Slot.insertion() != insertion { fail :card_removed }
-  @session = Link.new(insertion, powered.greeting, powered.voltage, divider)
+  @session = Link.new(@options, insertion, powered, divider)
   powered.greeting
 }
 

@@ -19,6 +19,7 @@ pub type Card {
   command: List<u8> = [],  // The pieces so far.
   reply: List<u8> = [],
   reply_sent: Size = 0,
+  latest_piece: List<u8>? = none,
 }
 
 pub fn Card.new(model: Model) -> Card {
@@ -36,11 +37,15 @@ pub fn Card.hear(
   is_sound: Bool,
   edit commands_run: List<List<u8>>,
 ) -> Answer? {
-  if not is_sound { return none }
-  if frame.first() == 0xff { return @hear_offer(frame) }
+  if frame.first() == 0xff {
+    return if is_sound { @hear_offer(frame) } else { none }
+  }
 
-  (control, payload) = try @unwrap(frame)
-  @timed(try @hear_block(control, payload, edit commands_run))
+  if is_sound and @unwrap(frame) is some((control, payload)) {
+    return @timed(@hear_block(control, payload, edit commands_run))
+  }
+
+  @timed(@complaint())
 }
 
 // Returns a block's control byte and payload, or none if it's damaged.
@@ -61,12 +66,13 @@ fn Card.hear_block(
   control: u8,
   payload: [u8],
   edit commands_run: List<List<u8>>,
-) -> List<u8>? {
+) -> List<u8> {
   if payload.size > @model.block_size { panic("the block is too large for this card") }
   is_replying = @reply_sent < @reply.size
   match control {
     0x00 | 0x20 | 0x40 | 0x60 if control / 0x40 == @receive_number and not is_replying => {
       @receive_number = 1 - @receive_number
+      @latest_piece = none
       @command.extend(payload)
       if (control & 0x20) != 0 { return @ready_block() }
 
@@ -75,17 +81,22 @@ fn Card.hear_block(
       @next_reply_block()
     }
     0x80 | 0x90 if control / 0x10 % 2 == @send_number and is_replying => @next_reply_block()
-    else => none
+    0x80 | 0x90 if control / 0x10 % 2 != @send_number => @latest_piece else @complaint()
+    else => @complaint()
   }
 }
 
 fn Card.ready_block(self) -> List<u8> { @model.block(0x80 + 0x10 * @receive_number, []) }
+
+// The answer to a frame that the card can't use.
+fn Card.complaint(self) -> List<u8> { @model.block(0x81 + 0x10 * @receive_number, []) }
 
 fn Card.next_reply_block(edit self) -> List<u8> {
   end = min(@reply_sent + 32, @reply.size)
   control = 0x40 * @send_number + if end < @reply.size { 0x20 } else { 0 }
   frame = @model.block(control, @reply[@reply_sent..end])
   @reply_sent = end
+  @latest_piece = frame
   @send_number = 1 - @send_number
   frame
 }

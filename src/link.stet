@@ -6,6 +6,8 @@ import ../slot { Divider, Slot, Voltage }
 import ./block { Block, Buffer, Number, Piece, header_size, max_payload }
 import ./failures { Cause, CommandError }
 import ./greeting { Greeting }
+import ./options { Options }
+import ./power { Powered }
 import ./wire
 
 // The most that a card may send: 65,536 bytes of data and two of status.
@@ -16,6 +18,7 @@ pub data Buffers { outgoing: Buffer = [0; block.max_size], incoming: Buffer = [0
 // One session. After a command fails with a Cause, the two sides may disagree on the block numbers,
 // so the link mustn't be used again.
 pub type Link {
+  options: Options,
   insertion: u64,
   card: Greeting,
   pub readonly voltage: Voltage,
@@ -24,8 +27,8 @@ pub type Link {
   receive_number: Number = 0,
 }
 
-pub fn Link.new(insertion: u64, card: Greeting, voltage: Voltage, divider: Divider) -> Link {
-  Link { insertion, card, voltage, divider }
+pub fn Link.new(options: Options, insertion: u64, powered: Powered, divider: Divider) -> Link {
+  Link { options, insertion, card: powered.greeting, voltage: powered.voltage, divider }
 }
 
 pub fn Link.has_card(self) -> Bool { Slot.insertion() == @insertion }
@@ -92,13 +95,30 @@ const no_piece = Piece { number: 0, has_more: false, size: 0 }
 fn Link.exchange(self, edit buffers: Buffers, step: Step, payload: [u8]) -> Piece fails Cause {
   proved require payload.size <= max_payload
 
-  if not @has_card() { fail :card_removed }
-  @send(edit buffers.outgoing, @control_for(step), payload)
-  heard = @receive(edit buffers.incoming, @card.block_wait(@divider))
-  match @judge(step, heard) {
-    :done(piece) => piece
-    :trouble(cause) => fail if @has_card() { cause } else { Cause.card_removed }
+  var request = Request.step, failures = 0, cause = Cause.card_silent
+  while @has_card() {
+    decreases @options.block_tries - failures
+
+    if failures >= @options.block_tries { fail cause }
+    match request {
+      :step => @send(edit buffers.outgoing, @control_for(step), payload)
+      :ask_again => @send(edit buffers.outgoing, block.ready_control(@receive_number), [])
+    }
+
+    heard = @receive(edit buffers.incoming, @card.block_wait(@divider))
+    match @judge(step, heard) {
+      :done(piece) => return piece
+      :retry(next, reason) => {
+        request = next
+        failures += 1
+
+        // The card only counts as silent if nothing at all was heard.
+        if reason is not :card_silent { cause = reason }
+      }
+    }
   }
+
+  fail :card_removed
 }
 
 fn Link.control_for(self, step: Step) -> u8 {
@@ -109,15 +129,17 @@ fn Link.control_for(self, step: Step) -> u8 {
   }
 }
 
-type Verdict = done(Piece) | trouble(Cause)
+type Request = step | ask_again
+type Verdict = done(Piece) | retry(Request, Cause)
 
 // Decides what the card's answer to a step means.
 fn Link.judge(self, step: Step, heard: Block?) -> Verdict {
-  match heard else return :trouble(:card_silent) {
+  match heard else return :retry(:ask_again, :card_silent) {
     :piece(piece) if step is not :leading_piece and piece.number == @receive_number => :done(piece)
-    :ready(expected) if step is :leading_piece and expected != @send_number => :done(no_piece)
-    :ready(_) | :damaged => :trouble(:poor_contact)
-    :piece(_) | :unknown => :trouble(:protocol_error)
+    :ready(expected) if expected == @send_number => :retry(:step, :poor_contact)
+    :ready(_) if step is :leading_piece => :done(no_piece)
+    :ready(_) | :damaged => :retry(:ask_again, :poor_contact)
+    :piece(_) | :unknown => :retry(:ask_again, :protocol_error)
   }
 }
 
@@ -151,5 +173,11 @@ fn Link.read_block(self, edit buffer: Buffer, byte_wait: Int) -> Block {
   if size > buffer.size { return :damaged }
   if not wire.read(edit buffer[header_size..size], byte_wait) { return :damaged }
   if not wire.stays_quiet(@divider) { return :damaged }
-  block.parse(buffer[..size], @card.checksum)
+  heard = block.parse(buffer[..size], @card.checksum)
+
+  // If a data block's size is misread as a smaller one, an XOR still fits one time in 256. Only a
+  // full byte wait shows that a slow card had no more to send.
+  may_be_cut = @card.checksum is :xor and heard is :piece(piece) and piece.size < max_payload
+  if may_be_cut and Slot.receive(byte_wait) is not :silence { return :damaged }
+  heard
 }

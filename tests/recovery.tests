@@ -1,0 +1,83 @@
+import ../simulator { Fault, Model, SimulatedSlot, echo, generations }
+import ../slot { Slot }
+import ../smartcard { Cause, CommandError, Options, Reader }
+import ./helpers { ask, command_of, connected }
+
+with Slot = SimulatedSlot.new()
+
+test "a lost reply is asked for again, without sending the command again" {
+  Slot.insert(Model {})
+  var reader = connected()
+  earlier = Slot.send.calls.size
+  Slot.faults = [:intact, :lost]
+  expect ask(edit reader, "pay") == echo("pay")
+  expect Slot.send.calls[earlier..].map(call => call.args.bytes[1]) == [0x00, 0x80]
+  expect Slot.commands_run.size == 1
+}
+
+test "a command that's sent again on a false request isn't run again" {
+  Slot.insert(Model {})
+  var reader = connected()
+  Slot.faults = [:intact, :replaced(Model {}.block(0x81, []))]
+  expect ask(edit reader, "pay") == echo("pay")
+  expect Slot.send.calls.count(call => call.args.bytes.contains("pay")) == 2
+  expect Slot.commands_run.size == 1
+}
+
+const slips: List<Fault> = [:lost, :late, :bad_parity(1), :changed(1), :changed(2), :dropped(0)]
+
+test "any two faults, anywhere in two chained commands, are overcome" {
+  commands = [command_of(40), command_of(70)]
+  card = each(generations)
+  (first, second) = (each(slips), each(slips))
+  for first_at in 0..16 {
+    for second_at in first_at + 1..20 {
+      var slot = SimulatedSlot.new()
+      slot.insert(card)
+      var reader = with Slot = edit slot { connected() }
+      slot.faults = List.filled(20, Fault.intact)
+      (slot.faults[first_at], slot.faults[second_at]) = (first, second)
+      with Slot = edit slot {
+        for command in commands { expect ask(edit reader, command) == echo(command) }
+      }
+
+      expect slot.commands_run == commands
+    }
+  }
+}
+
+test "the driver gives up with the cause, and with what became of the command" {
+  cases: List<(Fault, Cause)> = [
+    (:lost, :card_silent),
+    (:bad_parity(2), :poor_contact),
+    (:replaced(Model {}.block(0xc7, [])), :protocol_error),
+    (:replaced(Model {}.block(0x40, "stale")), :protocol_error),
+  ]
+  (fault, cause) = each(cases)
+  Slot.insert(Model {})
+  var reader = connected()
+  Slot.faults = List.filled(100, fault)
+  size = each(32, 33)
+  expected: CommandError = if size == 32 { :unknown(cause) } else { :not_run(cause) }
+  expect ask(edit reader, command_of(size)) fails expected
+  expect Slot.supply is none
+}
+
+test "a block gets as many tries as the options say" {
+  Slot.insert(Model {})
+  var reader = Reader.new(Options { block_tries: 3 })
+  _ = reader.connect()
+  Slot.faults = [:intact, :lost, :lost]
+  expect ask(edit reader, "a") == echo("a")
+  Slot.faults = [:intact] + List.filled(20, Fault.lost)
+  earlier = Slot.send.calls.size
+  expect ask(edit reader, "b") fails :unknown(:card_silent)
+  expect Slot.send.calls.size - earlier == 3
+}
+
+test "a block with bytes after it isn't trusted, though its checksum fits" {
+  Slot.insert(Model {})
+  var reader = connected()
+  Slot.faults = [:intact, :replaced(concat([Model {}.block(0x00, "no"), "more"]))]
+  expect ask(edit reader, "read") == echo("read")
+}
