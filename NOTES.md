@@ -1,7 +1,7 @@
 # Notes
 
 ## Open questions
-- **What does the invented card speak?** SPEC.md doesn't say. It speaks a subset of ISO/IEC 7816-3's block protocol (T=1), with one addition. A standard card only changes speed after a reset, which forgets the PIN and the command in progress. This one returns to its opening speed on a break signal, and forgets nothing.
+- **What does the invented card speak?** SPEC.md doesn't say. It speaks a subset of ISO/IEC 7816-3's block protocol (T=1), with two additions, which PROTOCOL.md describes. A standard card only changes speed after a reset, which forgets the PIN and the command in progress, so this one also slows down on a break signal. And a standard card that loses power for a moment would run a repeated block again, so this one refuses blocks until a session is opened.
 - **Should a card that can't be understood get a higher voltage?** It may be a scratched new card, or an old one that's short of power. It gets several tries at each voltage, and then the next one.
 - **What if the card leaves halfway through its answer?** The outcome is unknown, since part of a reply doesn't say whether the command worked.
 

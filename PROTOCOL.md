@@ -40,6 +40,9 @@ A block is `00`, a control byte, the payload's size, the payload, and a checksum
 |-|-|-|
 | Data (I) | `00`, plus `40` if its number is 1, plus `20` if more follow | A piece of a command or a reply. Only a last piece may be empty |
 | Ready (R) | `80`, plus `10` if the sender expects data block 1 next. The card may add 1 or 2 after an error | None |
+| Open (IFS request), from the reader | `C1` | `20`, the largest payload that the reader takes |
+| Opened (IFS response), from the card | `E1` | The same |
+| Closed, from the card | `C5` | None |
 
 Each side numbers its data blocks 0, 1, 0 and so on, from the reset. It answers a piece that has more after it with Ready. The card runs a command when it accepts the last piece, and answers with the first piece of the reply. A reply has at most 65,538 bytes.
 
@@ -55,3 +58,5 @@ When the reader gets no answer that it can use, it sends Ready. It only sends a 
 | A Ready that names its next data block | The reply's next piece, or Ready if there's none |
 
 There's no way to reset the numbers, short of a power-down, since a repeated block would then look new. Nor is there a way to abort a chain.
+
+**The Closed block isn't in the standard.** A worn supply contact can restart the card without the reader knowing, and its numbers then start again. So after any reset, the card answers every sound block with Closed until it gets Open. The reader only sends Open as it connects.

@@ -28,6 +28,7 @@ pub type Fault =
   | changed(u8)  // Two bits of this byte are flipped, which its parity doesn't show.
   | dropped(u8)  // This byte is missing.
   | replaced(List<u8>)
+  | restart     // The card loses power for a moment. The frame and the new greeting are lost.
   | pulled(u8)  // The card leaves just before this byte.
 
 data Symbol { value: u8, has_good_parity: Bool = true }
@@ -214,6 +215,10 @@ fn SimulatedSlot.carry(edit self, frame: [u8]) -> List<Symbol> {
     :changed(at) => symbols[at % frame.size].value ^= 0x50
     :dropped(at) => _ = symbols.remove(at % frame.size)
     :replaced(bytes) => symbols = bytes.map(value => Symbol { value })
+    :restart => {
+      @card = Card.new(@model)
+      symbols.clear()
+    }
     :pulled(at) => {
       @pull()
       symbols.truncate(at % frame.size)

@@ -51,8 +51,9 @@ pub fn Reader.connect(edit self) -> Greeting fails ConnectError uses slot.Slot {
 fn Reader.start_session(edit self, insertion: u64) -> Greeting fails ConnectError {
   powered = power.find_voltage(edit @buffers.incoming, insertion, @options.greeting_tries)
   divider = speed.start(powered.greeting) else fail :no_common_speed
-  if Slot.insertion() != insertion { fail :card_removed }
-  @session = Link.new(@options, insertion, powered, divider)
+  var session = Link.new(@options, insertion, powered, divider)
+  session.open(edit @buffers) catch _ { fail :no_session }
+  @session = session
   powered.greeting
 }
 

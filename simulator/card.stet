@@ -14,6 +14,7 @@ pub data Answer {
 pub type Card {
   model: Model,
   pub readonly divider: Divider,
+  is_open: Bool = false,
   send_number: u8 = 0,
   receive_number: u8 = 0,
   command: List<u8> = [],  // The pieces so far.
@@ -70,6 +71,11 @@ fn Card.hear_block(
   if payload.size > @model.block_size { panic("the block is too large for this card") }
   is_replying = @reply_sent < @reply.size
   match control {
+    0xc1 if payload == [32] => {
+      @is_open = true
+      @model.block(0xe1, payload)
+    }
+    _ if not @is_open => @model.block(0xc5, [])
     0x00 | 0x20 | 0x40 | 0x60 if control / 0x40 == @receive_number and not is_replying => {
       @receive_number = 1 - @receive_number
       @latest_piece = none

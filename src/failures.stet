@@ -8,6 +8,7 @@ pub table ConnectError | message: Str {
   unsupported_card     | "the card uses a protocol that this driver doesn't"
   no_common_voltage    | "the card doesn't answer at a voltage that it accepts"
   no_common_speed      | "the card's speed is fixed at one that the reader doesn't support"
+  no_session           | "the card greeted, but didn't open a session"
 }
 
 ConnectError is Shown {
@@ -19,6 +20,7 @@ pub table Cause  | message: Str {
   not_connected  | "there's no session"
   card_removed   | "the card was removed"
   card_silent    | "the card stopped answering"
+  card_restarted | "the card restarted, and has forgotten the session"
   poor_contact   | "the contacts are too poor"
   protocol_error | "the card broke the protocol"
 }

@@ -33,6 +33,12 @@ pub fn Link.new(options: Options, insertion: u64, powered: Powered, divider: Div
 
 pub fn Link.has_card(self) -> Bool { Slot.insertion() == @insertion }
 
+// The card refuses commands until this is done, and again if it restarts. Opening it a second time
+// would hide a restart, and could have a command run twice.
+pub fn Link.open(edit self, edit buffers: Buffers) fails Cause {
+  _ = @exchange(edit buffers, :open, [u8(max_payload)])
+}
+
 // Returns the reply's size.
 pub fn Link.transmit(edit self, edit buffers: Buffers, command: [u8], edit reply: [u8]) -> Size
     fails CommandError {
@@ -85,8 +91,8 @@ fn Link.finish_command(edit self, edit buffers: Buffers, last_piece: [u8], edit 
   }
 }
 
-// What the reader sends to move a command forward.
-type Step = leading_piece | last_piece | next_reply_piece
+// What the reader sends to move the session forward.
+type Step = open | leading_piece | last_piece | next_reply_piece
 
 // What `exchange` returns for a step whose answer carries no part of a reply.
 const no_piece = Piece { number: 0, has_more: false, size: 0 }
@@ -123,6 +129,7 @@ fn Link.exchange(self, edit buffers: Buffers, step: Step, payload: [u8]) -> Piec
 
 fn Link.control_for(self, step: Step) -> u8 {
   match step {
+    :open => block.open_control
     :leading_piece => block.piece_control(@send_number, true)
     :last_piece => block.piece_control(@send_number, false)
     :next_reply_piece => block.ready_control(@receive_number)
@@ -133,13 +140,17 @@ type Request = step | ask_again
 type Verdict = done(Piece) | retry(Request, Cause)
 
 // Decides what the card's answer to a step means.
-fn Link.judge(self, step: Step, heard: Block?) -> Verdict {
-  match heard else return :retry(:ask_again, :card_silent) {
+fn Link.judge(self, step: Step, heard: Block?) -> Verdict fails Cause {
+  // A card that hasn't opened yet doesn't understand Ready.
+  again: Request = if step is :open { :step } else { :ask_again }
+  match heard else return :retry(again, :card_silent) {
+    :opened if step is :open => :done(no_piece)
+    :closed => fail :card_restarted
     :piece(piece) if step is not :leading_piece and piece.number == @receive_number => :done(piece)
     :ready(expected) if expected == @send_number => :retry(:step, :poor_contact)
     :ready(_) if step is :leading_piece => :done(no_piece)
-    :ready(_) | :damaged => :retry(:ask_again, :poor_contact)
-    :piece(_) | :unknown => :retry(:ask_again, :protocol_error)
+    :ready(_) | :damaged => :retry(again, :poor_contact)
+    :piece(_) | :opened | :unknown => :retry(again, :protocol_error)
   }
 }
 

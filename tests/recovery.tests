@@ -81,3 +81,34 @@ test "a block with bytes after it isn't trusted, though its checksum fits" {
   Slot.faults = [:intact, :replaced(concat([Model {}.block(0x00, "no"), "more"]))]
   expect ask(edit reader, "read") == echo("read")
 }
+
+test "a card that restarts by itself isn't given the command, or its tail, again" {
+  command = command_of(each(4, 70))
+  frames = if command.size == 4 { 2 } else { 10 }
+  frame = each(0..frames)
+  Slot.insert(Model {})
+  var reader = connected()
+  Slot.faults = List.filled(frame, Fault.intact) + [:restart]
+  is_leading = command.size == 70 and frame < 4
+  expected: CommandError = if is_leading {
+    :not_run(:card_restarted)
+  } else {
+    :unknown(:card_restarted)
+  }
+
+  expect ask(edit reader, command) fails expected
+  expect Slot.commands_run == [] or Slot.commands_run == [command]
+}
+
+test "a damaged opening is tried again" {
+  Slot.insert(Model {}, List.filled(each(1, 2), Fault.intact) + [each(slips + [Fault.restart])])
+  var reader = connected()
+  expect ask(edit reader, "read") == echo("read")
+}
+
+test "a card that greets but never opens isn't connected" {
+  Slot.insert(Model {}, [Fault.intact] + List.filled(100, Fault.lost))
+  var reader = Reader.new()
+  expect reader.connect() fails :no_session
+  expect Slot.supply is none and not reader.is_connected()
+}

@@ -71,7 +71,7 @@ test "a fixed speed is used without an offer, if the board supports it" {
   var reader = Reader.new()
   _ = reader.connect()
   expect reader.divider() == Divider { cycles: 372, bits: 4 }
-  expect Slot.send never called
+  expect Slot.send.calls.map(call => call.args.bytes[1]) == [0xc1]  // That is just the Open block.
 
   Slot.least_cycles_per_bit = 100
   expect reader.connect() fails :no_common_speed
