@@ -40,6 +40,8 @@ A block is `00`, a control byte, the payload's size, the payload, and a checksum
 |-|-|-|
 | Data (I) | `00`, plus `40` if its number is 1, plus `20` if more follow | A piece of a command or a reply. Only a last piece may be empty |
 | Ready (R) | `80`, plus `10` if the sender expects data block 1 next. The card may add 1 or 2 after an error | None |
+| More time (WTX request), from the card | `C3` | A factor for its next block wait. 0 counts as 1 |
+| Granted (WTX response), from the reader | `E3` | The same |
 | Open (IFS request), from the reader | `C1` | `20`, the largest payload that the reader takes |
 | Opened (IFS response), from the card | `E1` | The same |
 | Closed, from the card | `C5` | None |
@@ -53,6 +55,7 @@ When the reader gets no answer that it can use, it sends Ready. It only sends a 
 
 | The card hears | It sends |
 |-|-|
+| Anything but Granted, after it has asked for more time | The request again |
 | A damaged block, or a data block with the wrong number, which it discards | Ready |
 | A Ready that names its latest data block | That block again |
 | A Ready that names its next data block | The reply's next piece, or Ready if there's none |

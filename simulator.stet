@@ -23,7 +23,8 @@ pub fn echo(command: [u8]) -> List<u8> { models.echo(command) }
 pub type Fault =
   | intact
   | lost
-  | late  // The card misses its deadline, and hears nothing until it has answered.
+  | late     // The card misses its deadline, and hears nothing until it has answered.
+  | crackle  // The reader hears a stray byte while the card is still working on its answer.
   | bad_parity(u8)
   | changed(u8)  // Two bits of this byte are flipped, which its parity doesn't show.
   | dropped(u8)  // This byte is missing.
@@ -64,6 +65,8 @@ pub type SimulatedSlot {
   delay: Int = 0,
   gap: Int = 0,
   is_late: Bool = false,
+  is_working: Bool = false,
+  has_stray_byte: Bool = false,
 
   // Cycles until the card is ready to listen, after the last byte that it sent.
   turnaround: Int = 0,
@@ -160,6 +163,7 @@ pub SimulatedSlot is Slot {
   }
 
   fn receive(edit self, cycles: Int) -> Slot.receive {
+    if replace(edit @has_stray_byte, false) { return :bad_parity(0xff) }
     if @pending.is_empty() or @delay > cycles {
       @pass(cycles)
       return :silence
@@ -184,11 +188,11 @@ fn SimulatedSlot.is_awake(self) -> Bool {
   @is_occupied and @is_reset_on and @supply is some(level) and Int(level) >= Int(@model.wakes_at)
 }
 
-fn SimulatedSlot.is_busy(self) -> Bool { @is_late and not @pending.is_empty() }
+fn SimulatedSlot.is_busy(self) -> Bool { @is_working and not @pending.is_empty() }
 
 fn SimulatedSlot.forget_pending(edit self) {
   @pending.clear()
-  @is_late = false
+  (@is_working, @is_late, @has_stray_byte) = (false, false, false)
 }
 
 fn SimulatedSlot.pass(edit self, cycles: Int) {
@@ -210,7 +214,8 @@ fn SimulatedSlot.carry(edit self, frame: [u8]) -> List<Symbol> {
   match @faults.remove(0) {
     :intact => {}
     :lost => symbols.clear()
-    :late => @is_late = true
+    :late => (@is_working, @is_late) = (true, true)
+    :crackle => (@is_working, @has_stray_byte) = (true, true)
     :bad_parity(at) => symbols[at % frame.size].has_good_parity = false
     :changed(at) => symbols[at % frame.size].value ^= 0x50
     :dropped(at) => _ = symbols.remove(at % frame.size)

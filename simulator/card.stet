@@ -20,6 +20,7 @@ pub type Card {
   command: List<u8> = [],  // The pieces so far.
   reply: List<u8> = [],
   reply_sent: Size = 0,
+  time_requests_left: Size = 0,
   latest_piece: List<u8>? = none,
 }
 
@@ -43,11 +44,30 @@ pub fn Card.hear(
   }
 
   if is_sound and @unwrap(frame) is some((control, payload)) {
+    if @time_requests_left > 0 { return @hear_grant(control, payload) }
     return @timed(@hear_block(control, payload, edit commands_run))
   }
 
   @timed(@complaint())
 }
+
+fn Card.hear_grant(edit self, control: u8, payload: [u8]) -> Answer {
+  require @time_requests_left > 0
+
+  if control != 0xe3 or payload != [@model.time_factor] { return @timed(@complaint()) }
+  @time_requests_left -= 1
+  frame = @work()
+  var answer = @timed(frame)
+  answer.delay *= max(@model.time_factor, 1)
+  answer
+}
+
+// Starts the reply, unless the card needs more time first.
+fn Card.work(edit self) -> List<u8> {
+  if @time_requests_left > 0 { @time_request() } else { @next_reply_block() }
+}
+
+fn Card.time_request(self) -> List<u8> { @model.block(0xc3, [@model.time_factor]) }
 
 // Returns a block's control byte and payload, or none if it's damaged.
 fn Card.unwrap(self, frame: [u8]) -> (u8, List<u8>)? {
@@ -84,7 +104,8 @@ fn Card.hear_block(
 
       (@reply, @reply_sent) = (@model.application(@command), 0)
       commands_run.push(replace(edit @command, []))
-      @next_reply_block()
+      @time_requests_left = @model.time_requests
+      @work()
     }
     0x80 | 0x90 if control / 0x10 % 2 == @send_number and is_replying => @next_reply_block()
     0x80 | 0x90 if control / 0x10 % 2 != @send_number => @latest_piece else @complaint()
@@ -95,7 +116,10 @@ fn Card.hear_block(
 fn Card.ready_block(self) -> List<u8> { @model.block(0x80 + 0x10 * @receive_number, []) }
 
 // The answer to a frame that the card can't use.
-fn Card.complaint(self) -> List<u8> { @model.block(0x81 + 0x10 * @receive_number, []) }
+fn Card.complaint(self) -> List<u8> {
+  if @time_requests_left > 0 { return @time_request() }
+  @model.block(0x81 + 0x10 * @receive_number, [])
+}
 
 fn Card.next_reply_block(edit self) -> List<u8> {
   end = min(@reply_sent + 32, @reply.size)

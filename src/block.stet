@@ -19,9 +19,10 @@ pub data Piece { number: Number, has_more: Bool, size: PayloadSize }
 
 // A block from the card. `ready` names the data block that the card expects next. `unknown` has a
 // good checksum, but means nothing in this protocol.
-pub type Block = piece(Piece) | ready(Number) | opened | closed | unknown | damaged
+pub type Block = piece(Piece) | ready(Number) | more_time(u8) | opened | closed | unknown | damaged
 
 pub const open_control: u8 = 0xc1
+pub const grant_control: u8 = 0xe3
 
 pub fn piece_control(number: Number, has_more: Bool) -> u8 {
   (number << 6) | if has_more { 0x20 } else { 0 }
@@ -65,6 +66,7 @@ pub fn parse(bytes: [u8], checksum: Checksum) -> Block {
     0x20 | 0x60 if size > 0 => :piece(Piece { number: control >> 6, has_more: true, size })
     0x80..=0x82 if size == 0 => :ready(0)
     0x90..=0x92 if size == 0 => :ready(1)
+    0xc3 if size == 1 => :more_time(bytes[header_size])
     0xe1 if size == 1 and bytes[header_size] == max_payload => :opened
     0xc5 if size == 0 => :closed
     else => :unknown

@@ -21,6 +21,7 @@ pub table Cause  | message: Str {
   card_removed   | "the card was removed"
   card_silent    | "the card stopped answering"
   card_restarted | "the card restarted, and has forgotten the session"
+  too_slow       | "the card asked for more time more often than max_time_requests allows"
   poor_contact   | "the contacts are too poor"
   protocol_error | "the card broke the protocol"
 }

@@ -25,6 +25,7 @@ pub type Link {
   pub readonly divider: Divider,
   send_number: Number = 0,
   receive_number: Number = 0,
+  time_requests_left: Size = 0,
 }
 
 pub fn Link.new(options: Options, insertion: u64, powered: Powered, divider: Divider) -> Link {
@@ -42,6 +43,8 @@ pub fn Link.open(edit self, edit buffers: Buffers) fails Cause {
 // Returns the reply's size.
 pub fn Link.transmit(edit self, edit buffers: Buffers, command: [u8], edit reply: [u8]) -> Size
     fails CommandError {
+  @time_requests_left = @options.max_time_requests
+
   // The card runs nothing until it has the last piece.
   last_piece = @send_leading_pieces(edit buffers, command) catch cause { fail :not_run(cause) }
   if not @has_card() { fail :not_run(:card_removed) }
@@ -98,22 +101,33 @@ type Step = open | leading_piece | last_piece | next_reply_piece
 const no_piece = Piece { number: 0, has_more: false, size: 0 }
 
 // Takes one step, and returns the piece of the reply that it brought into the incoming buffer.
-fn Link.exchange(self, edit buffers: Buffers, step: Step, payload: [u8]) -> Piece fails Cause {
+fn Link.exchange(edit self, edit buffers: Buffers, step: Step, payload: [u8]) -> Piece fails Cause {
   proved require payload.size <= max_payload
 
-  var request = Request.step, failures = 0, cause = Cause.card_silent
+  var request = Request.step, failures = 0, cause = Cause.card_silent, time_factor = u8(1)
   while @has_card() {
-    decreases @options.block_tries - failures
+    decreases (@time_requests_left, @options.block_tries - failures)
 
     if failures >= @options.block_tries { fail cause }
     match request {
       :step => @send(edit buffers.outgoing, @control_for(step), payload)
       :ask_again => @send(edit buffers.outgoing, block.ready_control(@receive_number), [])
+      :grant(factor) => @send(edit buffers.outgoing, block.grant_control, [factor])
     }
 
-    heard = @receive(edit buffers.incoming, @card.block_wait(@divider))
+    heard = @receive(edit buffers.incoming, Int(@card.block_wait(@divider)) * time_factor)
+
+    // Noise may interrupt the wait for a card that's still working, so it keeps its extra time.
+    if heard != :damaged { time_factor = 1 }
     match @judge(step, heard) {
       :done(piece) => return piece
+      :grant(factor) => {
+        if @time_requests_left == 0 { fail :too_slow }
+        @time_requests_left -= 1
+        request = :grant(factor)
+        time_factor = max(factor, 1)
+        failures = 0
+      }
       :retry(next, reason) => {
         request = next
         failures += 1
@@ -136,8 +150,8 @@ fn Link.control_for(self, step: Step) -> u8 {
   }
 }
 
-type Request = step | ask_again
-type Verdict = done(Piece) | retry(Request, Cause)
+type Request = step | ask_again | grant(u8)
+type Verdict = done(Piece) | grant(u8) | retry(Request, Cause)
 
 // Decides what the card's answer to a step means.
 fn Link.judge(self, step: Step, heard: Block?) -> Verdict fails Cause {
@@ -145,6 +159,7 @@ fn Link.judge(self, step: Step, heard: Block?) -> Verdict fails Cause {
   again: Request = if step is :open { :step } else { :ask_again }
   match heard else return :retry(again, :card_silent) {
     :opened if step is :open => :done(no_piece)
+    :more_time(factor) => :grant(factor)
     :closed => fail :card_restarted
     :piece(piece) if step is not :leading_piece and piece.number == @receive_number => :done(piece)
     :ready(expected) if expected == @send_number => :retry(:step, :poor_contact)

@@ -1,0 +1,49 @@
+import ../simulator { Fault, Model, SimulatedSlot, echo }
+import ../slot { Slot }
+import ../smartcard { Options, Reader }
+import ./helpers { ask, connected }
+
+with Slot = SimulatedSlot.new()
+
+test "a card gets all the time that it asks for, with no retry" {
+  wait_code = u8(each(0x00, 0x45, 0x9f))
+  Slot.insert(Model { wait_code, time_requests: 20, time_factor: each(0, 1, 7, 255) })
+  var reader = connected()
+  earlier = Slot.send.calls.size
+  expect ask(edit reader, "sign") == echo("sign")
+  expect Slot.send.calls.size - earlier == 1 + 20
+}
+
+test "a fault during a request for time is overcome" {
+  Slot.insert(Model { time_requests: 2, time_factor: 200 })
+  var reader = connected()
+  fault = each(Fault.lost, :crackle, :bad_parity(3), :changed(3), :dropped(1))
+  Slot.faults = List.filled(each(0..6), Fault.intact) + [fault]
+  expect ask(edit reader, "sign") == echo("sign")
+  expect Slot.commands_run.size == 1
+}
+
+test "scattered errors in a long job don't add up to a failure" {
+  Slot.insert(Model { time_requests: 100 })
+  var reader = connected()
+  Slot.faults = List.filled_by(200, frame => if frame % 8 == 7 { Fault.lost } else { Fault.intact })
+  expect ask(edit reader, "sign") == echo("sign")
+}
+
+test "the limit on requests for time applies to each command" {
+  var reader = Reader.new(Options { max_time_requests: 3 })
+  Slot.insert(Model { time_requests: 3 })
+  _ = reader.connect()
+  for _ in 0..2 { expect ask(edit reader, "sign") == echo("sign") }
+
+  Slot.insert(Model { time_requests: 4 })
+  _ = reader.connect()
+  expect ask(edit reader, "sign") fails :unknown(:too_slow)
+}
+
+test "a card that's pulled while it works leaves the outcome unknown" {
+  Slot.insert(Model { time_requests: 3 })
+  var reader = connected()
+  Slot.faults = List.filled(each(1..8), Fault.intact) + [:pulled(0)]
+  expect ask(edit reader, "sign") fails :unknown(:card_removed)
+}
