@@ -4,6 +4,7 @@
 
 pub module
 
+import random
 import ./simulator/card { Answer, Card }
 import ./simulator/model as models
 import ./slot { Divider, Line, Slot, Voltage, opening_divider }
@@ -32,11 +33,17 @@ pub type Fault =
   | restart     // The card loses power for a moment. The frame and the new greeting are lost.
   | pulled(u8)  // The card leaves just before this byte.
 
+// Scratched contacts. Each rate is the chance that a byte is damaged, from 0 to 1. The fast one
+// applies when a bit takes fewer than `safe_cycles_per_bit`.
+pub data Wear { error_rate: F64 = 0.0, safe_cycles_per_bit: Int = 0, fast_error_rate: F64 = 0.1 }
+
 data Symbol { value: u8, has_good_parity: Bool = true }
 
 pub type SimulatedSlot {
   // Each frame takes the first of these, and is intact if there's none.
   pub faults: List<Fault> = [],
+  pub wear: Wear = Wear {},
+  rng: random.Rng,
 
   // The board's own speed limit.
   pub least_cycles_per_bit: Int = 1,
@@ -72,12 +79,14 @@ pub type SimulatedSlot {
   turnaround: Int = 0,
 }
 
-pub fn SimulatedSlot.new() -> SimulatedSlot { SimulatedSlot {} }
+// The seed decides which bytes the wear damages.
+pub fn SimulatedSlot.new(seed: u64 = 0) -> SimulatedSlot { SimulatedSlot { rng: random.new(seed) } }
 
-// Puts in a new card, in place of any that's there.
+// Puts in an unworn card, in place of any that's there.
 pub fn SimulatedSlot.insert(edit self, model: Model, take faults: List<Fault> = []) {
   @pull()
   @faults = faults
+  @wear = Wear {}
   @model = model
   @voltages.clear()
   @commands_run.clear()
@@ -210,6 +219,14 @@ fn SimulatedSlot.emit(edit self, answer: Answer) {
 // Returns what's left of a frame once it has crossed the contacts.
 fn SimulatedSlot.carry(edit self, frame: [u8]) -> List<Symbol> {
   var symbols = frame.map(value => Symbol { value })
+  is_too_fast = @line.divider.cycles < @wear.safe_cycles_per_bit * @line.divider.bits
+  rate = if is_too_fast { @wear.fast_error_rate } else { @wear.error_rate }
+  for edit symbol in symbols {
+    if @rng.chance(rate) {
+      symbol = Symbol { value: symbol.value ^ 1, has_good_parity: false }
+    }
+  }
+
   if @faults.is_empty() or frame.is_empty() { return symbols }
   match @faults.remove(0) {
     :intact => {}

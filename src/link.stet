@@ -8,10 +8,18 @@ import ./failures { Cause, CommandError }
 import ./greeting { Greeting }
 import ./options { Options }
 import ./power { Powered }
+import ./speed
 import ./wire
 
 // The most that a card may send: 65,536 bytes of data and two of status.
 pub const max_reply_size: Int = 65_538
+
+// An error adds to a link's strain, and a good step takes 1 away. So the speed drops after three
+// errors in a row, or if more than a fifth of the tries keep failing.
+const error_strain = 4
+const strain_limit = 12
+
+type Strain = Int where 0 <= it < strain_limit
 
 pub data Buffers { outgoing: Buffer = [0; block.max_size], incoming: Buffer = [0; block.max_size] }
 
@@ -26,6 +34,7 @@ pub type Link {
   send_number: Number = 0,
   receive_number: Number = 0,
   time_requests_left: Size = 0,
+  strain: Strain = 0,
 }
 
 pub fn Link.new(options: Options, insertion: u64, powered: Powered, divider: Divider) -> Link {
@@ -120,17 +129,22 @@ fn Link.exchange(edit self, edit buffers: Buffers, step: Step, payload: [u8]) ->
     // Noise may interrupt the wait for a card that's still working, so it keeps its extra time.
     if heard != :damaged { time_factor = 1 }
     match @judge(step, heard) {
-      :done(piece) => return piece
+      :done(piece) => {
+        @note_success()
+        return piece
+      }
       :grant(factor) => {
         if @time_requests_left == 0 { fail :too_slow }
         @time_requests_left -= 1
+        @note_success()
         request = :grant(factor)
         time_factor = max(factor, 1)
         failures = 0
       }
       :retry(next, reason) => {
         request = next
-        failures += 1
+        has_slowed = @note_error()
+        failures = if has_slowed { 0 } else { failures + 1 }
 
         // The card only counts as silent if nothing at all was heard.
         if reason is not :card_silent { cause = reason }
@@ -139,6 +153,21 @@ fn Link.exchange(edit self, edit buffers: Buffers, step: Step, payload: [u8]) ->
   }
 
   fail :card_removed
+}
+
+fn Link.note_success(edit self) { @strain = max(@strain - 1, 0) }
+
+// Returns whether the speed has dropped.
+fn Link.note_error(edit self) -> Bool {
+  if @strain + error_strain < strain_limit {
+    @strain += error_strain
+    return false
+  }
+
+  @strain = 0
+  previous = @divider
+  @divider = speed.lower(@card, previous)
+  @divider != previous
 }
 
 fn Link.control_for(self, step: Step) -> u8 {

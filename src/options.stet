@@ -6,7 +6,7 @@ pub data Options {
   // How often a card is powered at one voltage before it gets the next.
   greeting_tries: Tries = 4,
 
-  // How many tries in a row may fail before a command does.
+  // How many tries in a row may fail at one speed before a command does.
   block_tries: Tries = 12,
 
   // How often a card may ask for more time in one command, so that a stuck card can't keep the

@@ -39,13 +39,28 @@ pub fn start(card: Greeting) -> Divider? {
   }
 
   configure(card, opening_divider)
-  negotiate(card)
+  negotiate(card, none)
+}
+
+// Moves both sides to at most half of the current speed, or else to the opening speed. The break is
+// sent even if the reader is already there, since the card may have missed the last one.
+pub fn lower(card: Greeting, current: Divider) -> Divider {
+  if card.is_speed_fixed { return current }
+
+  Slot.send_break(break_cycles)
+  configure(card, opening_divider)
+  negotiate(card, current)
+}
+
+fn is_at_most_half(divider: Divider, other: Divider) -> Bool {
+  divider.cycles * other.bits >= 2 * other.cycles * divider.bits
 }
 
 // Both sides have to be at the opening speed, and they stay there if nothing better is agreed.
-fn negotiate(card: Greeting) -> Divider {
+fn negotiate(card: Greeting, too_fast: Divider?) -> Divider {
   for offer in offers {
     divider = offer.divider
+    if too_fast is some(limit) and not is_at_most_half(divider, limit) { continue }
     if not card.allows(divider) or not Slot.supports(divider) { continue }
     match propose(offer.code) {
       :accepted => {

@@ -1,0 +1,67 @@
+import ../simulator { Fault, Model, SimulatedSlot, Wear, echo, generations, third_generation }
+import ../slot { Divider, Slot, opening_divider }
+import ../smartcard { CommandError, Reader }
+import ./helpers { ask, command_of, connected }
+
+with Slot = SimulatedSlot.new()
+
+const bad_answer: List<Fault> = [:intact, :bad_parity(1)]
+const three_bad_answers: List<Fault> = bad_answer + bad_answer + bad_answer
+
+test "three errors in a row halve the speed, and the command carries on" {
+  Slot.insert(third_generation)
+  var reader = connected()
+  Slot.faults = three_bad_answers
+  expect ask(edit reader, "pay") == echo("pay")
+  expect reader.divider() == Divider { cycles: 512, bits: 16 }
+  expect Slot.commands_run.size == 1 and Slot.voltages.size == 1
+}
+
+test "frequent errors lower the speed, and rare ones don't" {
+  Slot.insert(third_generation)
+  var reader = connected()
+  period = each(2, 10)
+  for count in 0..100 {
+    if count % period == 0 { Slot.faults = bad_answer }
+    expect ask(edit reader, "read") == echo("read")
+  }
+
+  expect reader.divider() == if period == 2 { opening_divider } else { third_generation.fastest() }
+}
+
+test "the speed drops until the contacts can carry it, and no further" {
+  cases = [
+    (30, Divider { cycles: 512, bits: 16 }),
+    (100, Divider { cycles: 512, bits: 4 }),
+    (372, opening_divider),
+  ]
+  (safe_cycles_per_bit, divider) = each(cases)
+  Slot.insert(third_generation)
+  var reader = connected()
+  Slot.wear = Wear { safe_cycles_per_bit, fast_error_rate: 1.0 }
+  expect ask(edit reader, command_of(200)) == echo(command_of(200))
+  expect reader.divider() == divider and Slot.commands_run.size == 1
+
+  // The next card starts at its own best speed.
+  Slot.insert(third_generation)
+  _ = reader.connect()
+  expect reader.divider() == third_generation.fastest()
+}
+
+test "a card that misses some breaks is brought back into step" {
+  Slot.insert(third_generation)
+  var reader = connected()
+  Slot.faults = three_bad_answers + List.filled(each(1..12), Fault.lost)
+  expect ask(edit reader, "pay") == echo("pay")
+  expect reader.divider() == Slot.card_divider() and Slot.commands_run.size == 1
+}
+
+test "a fixed speed stays as it is" {
+  card = Model { speed_code: 0x13, is_speed_fixed: true }
+  Slot.insert(card)
+  var reader = connected()
+  Slot.faults = three_bad_answers
+  expect ask(edit reader, "pay") == echo("pay")
+  expect reader.divider() == card.fastest()
+  expect Slot.send_break never called
+}
