@@ -16,6 +16,7 @@ import ./src/speed
 
 pub type Options = settings.Options
 pub type Tries = settings.Tries
+pub type GreetingTries = settings.GreetingTries
 
 pub type ConnectError = failures.ConnectError
 pub type CommandError = failures.CommandError

@@ -2,9 +2,12 @@
 
 pub type Tries = Int where it >= 1
 
+pub type GreetingTries = Int where it >= 2
+
 pub data Options {
-  // How often a card is powered at one voltage before it gets the next.
-  greeting_tries: Tries = 4,
+  // How often a card is powered at one voltage before it gets the next. Two of those greetings
+  // have to agree.
+  greeting_tries: GreetingTries = 8,
 
   // How many tries in a row may fail at one speed before a command does.
   block_tries: Tries = 12,

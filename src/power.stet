@@ -32,30 +32,53 @@ pub fn find_voltage(edit buffer: [u8], insertion: u64, tries: Int) -> Powered fa
   var problem = ConnectError.no_greeting, known = Greeting {}
   for voltage in Voltage.all {
     if not known.accepts(voltage) { continue }
-
-    // A scratched card gets all its tries here before it's given a voltage that it may not need.
-    for _ in 0..tries {
-      down()
-      if Slot.insertion() != insertion { fail :card_removed }
-      up(voltage)
-      match read_greeting(edit buffer) {
-        :greeting(greeting) => {
-          if greeting.accepts(voltage) { return Powered { voltage, greeting } }
-          known = greeting
-          problem = :no_common_voltage
-          break
-        }
-        :bad(:unsupported) => problem = :unsupported_card
-        :bad(:damaged) => if problem is not :unsupported_card { problem = :damaged_greeting }
-        :silence => {}
+    match try_voltage(edit buffer, insertion, voltage, tries) {
+      :greeting(greeting) => {
+        if greeting.accepts(voltage) { return Powered { voltage, greeting } }
+        known = greeting
+        problem = :no_common_voltage
       }
+      // This card is awake, and more voltage wouldn't change what it says.
+      :bad(:unsupported) => fail :unsupported_card
+      :bad(:damaged) => problem = :damaged_greeting
+      :silence => {}
     }
-
-    // This card is awake, and more voltage wouldn't change what it says.
-    if problem is :unsupported_card { break }
   }
 
   fail problem
+}
+
+// Powers the card until it has given the same greeting twice, or else returns the most telling
+// thing that was heard. One lost byte can turn a greeting into a shorter one whose XOR still fits,
+// and that names other voltages and speeds.
+fn try_voltage(edit buffer: [u8], insertion: u64, voltage: Voltage, tries: Int) -> Heard
+    fails ConnectError {
+  require buffer.size >= 2
+
+  var unconfirmed: Greeting? = none, problem = Heard.silence, unsupported_count = 0
+  for _ in 0..tries {
+    down()
+    if Slot.insertion() != insertion { fail :card_removed }
+    up(voltage)
+    match read_greeting(edit buffer) {
+      :greeting(greeting) => {
+        if greeting == unconfirmed { return :greeting(greeting) }
+        unconfirmed = greeting
+      }
+      :bad(:unsupported) => unsupported_count += 1
+      :bad(:damaged) => {}
+      :silence => continue
+    }
+
+    problem = :bad(:damaged)
+  }
+
+  // Damage can look like another protocol, so that's only believed once every try is used.
+  if unsupported_count >= 2 { return :bad(:unsupported) }
+
+  // A card that has greeted soundly at a voltage that it accepts isn't short of power.
+  if unconfirmed is some(greeting) and greeting.accepts(voltage) { fail :damaged_greeting }
+  problem
 }
 
 fn up(voltage: Voltage) {

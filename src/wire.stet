@@ -31,7 +31,11 @@ pub fn stays_quiet(divider: Divider) -> Bool {
 // Lets the card finish a damaged frame, so that the reader doesn't talk over it. A line that never
 // goes quiet is only noise, so it isn't waited for.
 pub fn skip_rest(byte_wait: Int) {
+  // The frame may look damaged because the card has fallen back to the opening speed.
+  turnaround: Int = opening_divider.cycles_for(turnaround_bits)
   for _ in 0..longest_frame {
-    if Slot.receive(byte_wait) is :silence { return }
+    if Slot.receive(max(byte_wait, turnaround)) is :silence { return }
   }
+
+  Slot.wait(turnaround)
 }

@@ -10,9 +10,9 @@ const two_tries = Options { greeting_tries: 2 }
 
 test "each generation gets the lowest voltage that wakes it" {
   cases: List<(Model, List<Voltage>)> = [
-    (third_generation, [:v1_8]),
-    (second_generation, [:v1_8, :v1_8, :v3]),
-    (first_generation, [:v1_8, :v1_8, :v3, :v3, :v5]),
+    (third_generation, [:v1_8, :v1_8]),
+    (second_generation, [:v1_8, :v1_8, :v3, :v3]),
+    (first_generation, [:v1_8, :v1_8, :v3, :v3, :v5, :v5]),
   ]
   (model, voltages) = each(cases)
   Slot.insert(model)
@@ -29,9 +29,34 @@ test "each generation gets the lowest voltage that wakes it" {
 test "a damaged greeting is tried again at the same voltage" {
   at = u8(each(0..third_generation.greeting().size))
   fault = each(Fault.lost, :bad_parity(at), :changed(at), :dropped(at))
-  Slot.insert(third_generation, [fault])
-  var reader = Reader.new(two_tries)
+  Slot.insert(third_generation, List.filled(each(0, 1), Fault.intact) + [fault])
+  var reader = Reader.new()
   expect reader.connect().label() == "ID 3".bytes
+  expect Slot.voltages == [:v1_8, :v1_8, :v1_8]
+}
+
+test "a greeting that has lost a byte isn't believed, though its checksum fits" {
+  card = Model {
+    ..first_generation,
+    wakes_at: :v1_8,
+    speed_code: 0xfb,
+    extra_guard_bits: 0x25,
+    is_speed_fixed: true,
+    block_size: 0x15,
+    wait_code: 0x4c,
+  }
+
+  Slot.insert(card, [:dropped(2)])
+  var reader = Reader.new()
+
+  // Its real greeting fixes the speed at a reserved code.
+  expect reader.connect() fails :unsupported_card
+}
+
+test "a card that has greeted once gets no more voltage" {
+  Slot.insert(Model {}, [:intact, :bad_parity(1)])
+  var reader = Reader.new(two_tries)
+  expect reader.connect() fails :damaged_greeting
   expect Slot.voltages == [:v1_8, :v1_8]
 }
 
@@ -39,14 +64,14 @@ test "a card that asks for 5 V gets it next" {
   Slot.insert(Model { voltages: [:v5] })
   var reader = Reader.new(two_tries)
   _ = reader.connect()
-  expect Slot.voltages == [:v1_8, :v5]
+  expect Slot.voltages == [:v1_8, :v1_8, :v5, :v5]
 }
 
 test "a card never gets a voltage that it has ruled out" {
   Slot.insert(Model { voltages: [:v1_8] }, [:lost, :lost])
   var reader = Reader.new(two_tries)
   expect reader.connect() fails :no_common_voltage
-  expect Slot.voltages == [:v1_8, :v1_8, :v3] and Slot.supply is none
+  expect Slot.voltages == [:v1_8, :v1_8, :v3, :v3] and Slot.supply is none
 }
 
 test "a silent card is told apart from an unreadable one" {
@@ -68,7 +93,7 @@ test "a greeting that never ends is unreadable" {
 }
 
 test "a card with another protocol gets no more voltage" {
-  Slot.insert(Model {}, [:replaced([0x3b, 0x02, 0x14, 0x50]), :bad_parity(1)])
+  Slot.insert(Model {}, List.filled(2, Fault.replaced([0x3b, 0x02, 0x14, 0x50])))
   var reader = Reader.new(two_tries)
   expect reader.connect() fails :unsupported_card
   expect Slot.voltages == [:v1_8, :v1_8] and Slot.supply is none

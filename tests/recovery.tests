@@ -101,13 +101,13 @@ test "a card that restarts by itself isn't given the command, or its tail, again
 }
 
 test "a damaged opening is tried again" {
-  Slot.insert(Model {}, List.filled(each(1, 2), Fault.intact) + [each(slips + [Fault.restart])])
+  Slot.insert(Model {}, List.filled(each(2, 3), Fault.intact) + [each(slips + [Fault.restart])])
   var reader = connected()
   expect ask(edit reader, "read") == echo("read")
 }
 
 test "a card that greets but never opens isn't connected" {
-  Slot.insert(Model {}, [Fault.intact] + List.filled(100, Fault.lost))
+  Slot.insert(Model {}, [Fault.intact, :intact] + List.filled(100, Fault.lost))
   var reader = Reader.new()
   expect reader.connect() fails :no_session
   expect Slot.supply is none and not reader.is_connected()

@@ -51,7 +51,7 @@ test "a refused divider is followed by the next fastest" {
 test "a damaged offer or answer is tried again" {
   at = u8(each(0..4))
   fault = each(Fault.lost, :bad_parity(at), :changed(at), :dropped(at))
-  Slot.insert(second_generation, List.filled(each(1, 2), Fault.intact) + [fault])
+  Slot.insert(second_generation, List.filled(each(2, 3), Fault.intact) + [fault])
   var reader = Reader.new()
   _ = reader.connect()
   expect reader.divider() == second_generation.fastest()
@@ -60,7 +60,7 @@ test "a damaged offer or answer is tried again" {
 
 test "both sides end at the opening speed if every answer is lost" {
   one_try: List<Fault> = [:intact, :lost, :intact]  // The offer, its answer and the break.
-  Slot.insert(second_generation, [Fault.intact] + one_try + one_try + one_try)
+  Slot.insert(second_generation, [Fault.intact, :intact] + one_try + one_try + one_try)
   var reader = Reader.new()
   _ = reader.connect()
   expect reader.divider() == opening_divider and Slot.card_divider() == opening_divider
@@ -79,7 +79,7 @@ test "a fixed speed is used without an offer, if the board supports it" {
 }
 
 test "a card that leaves during an offer is reported as removed" {
-  Slot.insert(second_generation, List.filled(each(1, 2), Fault.intact) + [:pulled(2)])
+  Slot.insert(second_generation, List.filled(each(2, 3), Fault.intact) + [:pulled(2)])
   var reader = Reader.new()
   expect reader.connect() fails :card_removed
 }

@@ -11,10 +11,11 @@ const three_bad_answers: List<Fault> = bad_answer + bad_answer + bad_answer
 test "three errors in a row halve the speed, and the command carries on" {
   Slot.insert(third_generation)
   var reader = connected()
+  power_ups = Slot.voltages.size
   Slot.faults = three_bad_answers
   expect ask(edit reader, "pay") == echo("pay")
   expect reader.divider() == Divider { cycles: 512, bits: 16 }
-  expect Slot.commands_run.size == 1 and Slot.voltages.size == 1
+  expect Slot.commands_run.size == 1 and Slot.voltages.size == power_ups
 }
 
 test "frequent errors lower the speed, and rare ones don't" {
@@ -64,4 +65,11 @@ test "a fixed speed stays as it is" {
   expect ask(edit reader, "pay") == echo("pay")
   expect reader.divider() == card.fastest()
   expect Slot.send_break never called
+}
+
+test "a burst of noise that's longer than any block is overcome" {
+  Slot.insert(Model {})
+  var reader = connected()
+  Slot.faults = [:intact, :replaced(concat([[u8(0), 0, 34], List.filled(260, u8(0))]))]
+  expect ask(edit reader, "read") == echo("read")
 }
