@@ -37,7 +37,18 @@ pub unique type Reader { options: Options, buffers: Buffers = Buffers {}, sessio
 pub fn Reader.new(options: Options = Options {}) -> Reader { Reader { options } }
 
 // Starts a session with the card in the slot, and ends any earlier one.
-pub fn Reader.connect(edit self) -> Greeting fails ConnectError uses slot.Slot {
+pub fn Reader.connect(edit self) -> Greeting fails ConnectError uses Slot {
+  claim terminates
+  claim before Slot.set_supply(supply) {
+    if supply is some(voltage) { power.may_follow(voltage) }
+  }
+
+  claim before Slot.set_supply(supply) {
+    if supply is not none { power.is_fully_down() }
+  }
+
+  claim if fails { power.is_fully_down() and @session is none }
+
   insertion = Slot.insertion() else {
     @disconnect()
     fail :no_card
@@ -61,7 +72,7 @@ fn Reader.start_session(edit self, insertion: u64) -> Greeting fails ConnectErro
 // Has the card run a command, puts its reply at the start of `reply`, and returns the reply's size.
 // Any failure but `reply_too_long` ends the session.
 pub fn Reader.transmit(edit self, command: [u8], edit reply: [u8]) -> Size fails CommandError
-    uses slot.Slot {
+    uses Slot {
   edit session = @session else fail :not_run(:not_connected)
   session.transmit(edit @buffers, command, edit reply) catch error {
     if error is not :reply_too_long(_) { @disconnect() }
@@ -70,12 +81,12 @@ pub fn Reader.transmit(edit self, command: [u8], edit reply: [u8]) -> Size fails
 }
 
 // Whether there's a session, and its card is still in the slot.
-pub fn Reader.is_connected(self) -> Bool uses slot.Slot {
+pub fn Reader.is_connected(self) -> Bool uses Slot {
   @session is some(session) and session.has_card()
 }
 
 // Ends the session, and powers the card down.
-pub fn Reader.disconnect(edit self) uses slot.Slot {
+pub fn Reader.disconnect(edit self) uses Slot {
   @session = none
   power.down()
 }

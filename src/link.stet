@@ -115,7 +115,7 @@ fn Link.exchange(edit self, edit buffers: Buffers, step: Step, payload: [u8]) ->
 
   var request = Request.step, failures = 0, cause = Cause.card_silent, time_factor = u8(1)
   while @has_card() {
-    decreases (@time_requests_left, @options.block_tries - failures)
+    decreases (@time_requests_left, speed.rank(@divider), @options.block_tries - failures)
 
     if failures >= @options.block_tries { fail cause }
     match request {

@@ -17,6 +17,23 @@ const inverse_mark_as_direct: u8 = 0x03
 
 pub data Powered { voltage: Voltage, greeting: Greeting }
 
+// Every contact and the supply are off, and the card has had 10 ms to drain since then.
+pub spec fn is_fully_down() -> Bool {
+  (last Slot.set_reset(is_on) returned _ and not is_on)
+    and (last Slot.set_clock(is_on) returned _ and not is_on)
+    and (last Slot.set_data(is_on) returned _ and not is_on)
+    and (last Slot.set_supply(supply) returned _ and supply is none)
+    and after Slot.set_supply(_) returned _ { Slot.wait(40_000) returned _ }
+}
+
+// The search began at the lowest voltage, and hasn't been above this one.
+pub spec fn may_follow(voltage: Voltage) -> Bool {
+  (voltage == :v1_8 or any Slot.set_supply(supply) returned _ { supply == :v1_8 })
+    and every Slot.set_supply(supply) returned _ {
+      if supply is some(earlier) { Int(earlier) <= Int(voltage) }
+    }
+}
+
 pub fn down() {
   Slot.set_reset(false)
   Slot.set_clock(false)

@@ -32,6 +32,8 @@ fn all_offers() -> List<Offer> {
 // Sets the line to the fastest divider that both sides can use, just after the greeting. Returns
 // none if the card's speed is fixed at one that the board doesn't support.
 pub fn start(card: Greeting) -> Divider? {
+  claim before Slot.configure(line) { suits_both(card, line.divider) }
+
   if card.is_speed_fixed {
     if card.fastest != opening_divider and not Slot.supports(card.fastest) { return none }
     configure(card, card.fastest)
@@ -45,15 +47,49 @@ pub fn start(card: Greeting) -> Divider? {
 // Moves both sides to at most half of the current speed, or else to the opening speed. The break is
 // sent even if the reader is already there, since the card may have missed the last one.
 pub fn lower(card: Greeting, current: Divider) -> Divider {
+  claim before Slot.configure(line) { suits_both(card, line.divider) }
+  claim result == current or rank(result) < rank(current)
+
   if card.is_speed_fixed { return current }
 
   Slot.send_break(break_cycles)
   configure(card, opening_divider)
-  negotiate(card, current)
+  if current == opening_divider { current } else { negotiate(card, current) }
+}
+
+// Every card and board has the opening speed. Any other has to be one that the board says it
+// supports, and that's within what the card announced.
+spec fn suits_both(card: Greeting, divider: Divider) -> Bool {
+  suits_board = divider == opening_divider or Slot.supports(divider) returned true
+  is_within = divider.cycles <= card.fastest.cycles and divider.bits <= card.fastest.bits
+  suits_board and if card.is_speed_fixed { divider == card.fastest } else { is_within }
+}
+
+// Gets smaller each time that the speed drops, which shows that it can't drop forever.
+pub spec fn rank(divider: Divider) -> Int {
+  claim result >= 0
+
+  if divider == opening_divider { 0 } else { 2048 * divider.bits / divider.cycles }
 }
 
 fn is_at_most_half(divider: Divider, other: Divider) -> Bool {
+  claim if result and other != opening_divider { rank(divider) < rank(other) }
+
+  proof halving(divider, other)
+
   divider.cycles * other.bits >= 2 * other.cycles * divider.bits
+}
+
+proof fn halving(slow: Divider, fast: Divider) {
+  spec rate = 2048 * slow.bits / slow.cycles
+  spec is_halved = slow.cycles * fast.bits >= 2 * fast.cycles * slow.bits
+  claim if is_halved { 2 * rate <= 2048 * fast.bits / fast.cycles }
+
+  if is_halved {
+    prove rate * slow.cycles * fast.bits <= 2048 * slow.bits * fast.bits
+    prove rate * (2 * fast.cycles * slow.bits) <= rate * (slow.cycles * fast.bits)
+    prove 2 * rate * fast.cycles <= 2048 * fast.bits
+  }
 }
 
 // Both sides have to be at the opening speed, and they stay there if nothing better is agreed.
