@@ -73,6 +73,21 @@ fn Reader.start_session(edit self, insertion: u64) -> Greeting fails ConnectErro
 // Any failure but `reply_too_long` ends the session.
 pub fn Reader.transmit(edit self, command: [u8], edit reply: [u8]) -> Size fails CommandError
     uses Slot {
+  claim terminates
+
+  // "Not run" means that the command's last piece never went out, and any other result but
+  // "unknown" means that it did.
+  claim if fails :not_run(_) { not link.has_sent_last_piece() }
+  claim if succeeds or fails :reply_too_long(_) { link.has_sent_last_piece() }
+
+  // Nothing makes a repeated block look new: not a new number, an opening or a reset.
+  claim before Slot.send(bytes) { link.cannot_start_again(bytes) }
+  claim before Slot.set_reset(is_on) { not is_on }
+  claim before Slot.set_supply(supply) { supply is none }
+
+  claim if fails :not_run(_) or fails :unknown(_) { @session is none }
+  claim if succeeds { result <= reply.size and @session is not none }
+
   edit session = @session else fail :not_run(:not_connected)
   session.transmit(edit @buffers, command, edit reply) catch error {
     if error is not :reply_too_long(_) { @disconnect() }

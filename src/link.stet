@@ -49,9 +49,38 @@ pub fn Link.open(edit self, edit buffers: Buffers) fails Cause {
   _ = @exchange(edit buffers, :open, [u8(max_payload)])
 }
 
+// These read the bytes on the line as PROTOCOL.md does, without the code that wrote them.
+spec fn is_data(bytes: [u8]) -> Bool { bytes.size > 3 and bytes[0] == 0 and bytes[1] < 0x80 }
+spec fn is_last_piece(bytes: [u8]) -> Bool { is_data(bytes) and (bytes[1] & 0x20) == 0 }
+spec fn is_opening(bytes: [u8]) -> Bool { bytes.size > 3 and bytes[1] == 0xc1 }
+
+pub spec fn has_sent_last_piece() -> Bool {
+  any Slot.send(bytes) returned _ { is_last_piece(bytes) }
+}
+
+spec fn only_sent_data_as(control: u8) -> Bool {
+  every Slot.send(bytes) returned _ {
+    if is_data(bytes) { bytes[1] == control }
+  }
+}
+
+// After a command's last piece, the only data block that may follow has the same control byte, and
+// so the same number.
+pub spec fn cannot_start_again(bytes: [u8]) -> Bool {
+  not is_opening(bytes)
+    and every Slot.send(earlier) returned _ {
+      if is_last_piece(earlier) and is_data(bytes) { bytes[1] == earlier[1] }
+    }
+}
+
 // Returns the reply's size.
 pub fn Link.transmit(edit self, edit buffers: Buffers, command: [u8], edit reply: [u8]) -> Size
     fails CommandError {
+  // A piece of a command only goes out if the session's own card was there at the latest look.
+  claim before Slot.send(bytes) {
+    if is_data(bytes) { last Slot.insertion returned seen and seen == old @insertion }
+  }
+
   @time_requests_left = @options.max_time_requests
 
   // The card runs nothing until it has the last piece.
@@ -70,6 +99,8 @@ fn Link.send_leading_pieces(edit self, edit buffers: Buffers, command: [u8]) -> 
   size = min(@card.block_size, max_payload)
   var rest = command
   while rest.size > size {
+    invariant not has_sent_last_piece()
+
     _ = @exchange(edit buffers, :leading_piece, rest[..size])
     @send_number = 1 - @send_number
     rest = rest[size..]
@@ -112,9 +143,11 @@ const no_piece = Piece { number: 0, has_more: false, size: 0 }
 // Takes one step, and returns the piece of the reply that it brought into the incoming buffer.
 fn Link.exchange(edit self, edit buffers: Buffers, step: Step, payload: [u8]) -> Piece fails Cause {
   proved require payload.size <= max_payload
+  claim only_sent_data_as((old self).control_for(step))
 
   var request = Request.step, failures = 0, cause = Cause.card_silent, time_factor = u8(1)
   while @has_card() {
+    invariant @send_number == old @send_number and only_sent_data_as(@control_for(step))
     decreases (@time_requests_left, speed.rank(@divider), @options.block_tries - failures)
 
     if failures >= @options.block_tries { fail cause }
