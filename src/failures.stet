@@ -41,3 +41,9 @@ CommandError is Shown {
     }
   }
 }
+
+expect "{ConnectError.no_card}" == "there's no card in the slot"
+expect "{CommandError.not_run(:card_removed)}" == "the command didn't run: the card was removed"
+
+expect "{CommandError.unknown(:card_removed)}"
+  == "the command's outcome is unknown: the card was removed"
