@@ -3,8 +3,6 @@
 
 pub module
 
-must not panic
-
 import ./slot { Divider, Slot, Voltage }
 import ./src/checksum
 import ./src/failures

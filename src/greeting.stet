@@ -4,11 +4,13 @@ must not panic
 
 import ../slot { Convention, Divider, DividerBits, DividerCycles, Voltage, opening_divider }
 import ./checksum { Checksum, xor_of }
-import ./wire { turnaround_bits }
 
-pub const max_size = 33
+const max_size = 33
 pub const direct_mark: u8 = 0x3b
 pub const inverse_mark: u8 = 0x3f
+
+// Every card needs this much silence after it has sent, before it can listen.
+pub const turnaround_bits: u16 = 22
 
 // The topics that a group of parameters can have.
 const block_protocol: u8 = 1

@@ -1,7 +1,5 @@
 // Carries commands to a powered card, a block at a time.
 
-must not panic
-
 import ../slot { Divider, Slot, Voltage }
 import ./block { Block, Buffer, Number, Piece, header_size, max_payload }
 import ./failures { Cause, CommandError }

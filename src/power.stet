@@ -1,7 +1,5 @@
 // Powers a card up and down, and finds the voltage at which it greets.
 
-must not panic
-
 import ../slot { Line, Slot, Voltage, opening_divider }
 import ./failures { ConnectError }
 import ./greeting { Greeting, GreetingError, direct_mark, inverse_mark, parse, size_needed }

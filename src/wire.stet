@@ -1,13 +1,10 @@
 // Reads frames from the line. A frame is whatever the card sends in one turn.
 
-must not panic
-
 import ../slot { Divider, Slot, opening_divider }
+import ./greeting { turnaround_bits }
 
 // The longest pause in a greeting or a speed exchange.
 pub const opening_wait: Int = opening_divider.cycles_for(9600)
-
-pub const turnaround_bits: u16 = 22
 
 // The largest frame that a block's length byte could describe.
 const longest_frame = 3 + 255 + 2

@@ -1,0 +1,39 @@
+// This file is only here for its proofs. On the driver's own functions, these claims would also
+// cover each program's board, and so would refuse one that may panic or allocate.
+
+import ./slot { Divider, Line, Slot, Voltage }
+import ./smartcard { Reader }
+
+// Every call, from any state, and with any answers from the board.
+pub fn use_reader(edit reader: Reader, command: [u8], edit reply: [u8]) {
+  claim never panics
+
+  _ = reader.is_connected()
+  _ = reader.transmit(command, edit reply) catch _ {}
+  _ = reader.connect() catch _ {}
+  reader.disconnect()
+}
+
+// A board that doesn't allocate.
+pub data BareBoard { card: u64?, is_supported: Bool, heard: Slot.receive }
+
+BareBoard is Slot {
+  fn insertion(self) -> u64? { @card }
+  fn set_supply(self, _voltage: Voltage?) {}
+  fn set_reset(self, _is_on: Bool) {}
+  fn set_clock(self, _is_on: Bool) {}
+  fn set_data(self, _is_on: Bool) {}
+  fn supports(self, _divider: Divider) -> Bool { @is_supported }
+  fn configure(self, _line: Line) {}
+  fn send(self, _bytes: [u8]) {}
+  fn send_break(self, _cycles: Int) {}
+  fn receive(self, _cycles: Int) -> Slot.receive { @heard }
+  fn wait(self, _cycles: Int) {}
+}
+
+pub fn use_bare_board(board: BareBoard, command: [u8], edit reply: [u8]) {
+  claim never allocates
+
+  var reader = Reader.new()
+  with Slot = board { use_reader(edit reader, command, edit reply) }
+}
