@@ -2,7 +2,7 @@
 
 ## Open questions
 - **What does the invented card speak?** SPEC.md doesn't say. It speaks a subset of ISO/IEC 7816-3's block protocol (T=1), with two additions, which PROTOCOL.md describes. A standard card only changes speed after a reset, which forgets the PIN and the command in progress, so this one also slows down on a break signal. And a standard card that loses power for a moment would run a repeated block again, so this one refuses blocks until a session is opened.
-- **Should a card that can't be understood get a higher voltage?** It may be a scratched new card, or an old one that's short of power. It gets several tries at each voltage, and then the next one.
+- **Should a card that can't be understood get a higher voltage?** It may be a scratched new card, or an old one that's short of power. It gets eight tries at each voltage, and then the next one. The search stops if even one sound greeting accepts the present voltage.
 - **What if the card leaves halfway through its answer?** The outcome is unknown, since part of a reply doesn't say whether the command worked.
 
 ## Rules that must always hold
@@ -12,3 +12,11 @@
 4. The reply that I get is the one that my card gave, and my command never goes to the next person's card.
 5. The line only runs at a speed that both the card and the reader can use.
 6. Whatever a card sends, I get a reply or a precise failure. The driver doesn't crash or hang, and needs only one small block buffer in each direction.
+
+## Other rules
+- A greeting is only believed once it has been heard twice, so every card is powered at least twice.
+- A card whose greeting rules out a voltage isn't given it later in that search.
+- The speed is at least halved after three errors in a row, or when more than a fifth of the tries keep failing. It never goes below the opening speed for that, and doesn't rise again until the next `connect`. A card with a fixed speed keeps it.
+- If three tries at one speed offer go unanswered, the session carries on at the opening speed.
+- A failure counts as unknown from the moment that a command's last piece is about to go out, even if the card then says that it didn't get it.
+- With a card that uses the XOR checksum, a reply that ends in a short block takes one byte wait longer, to be sure that it wasn't cut off. That's about 0.8 s at 4 MHz if the card announces no wait of its own.
