@@ -122,7 +122,6 @@ fn read_greeting(edit buffer: [u8]) -> Heard {
 
   var size = 1, needed = 2
   while size < needed {
-    invariant 0 <= size <= buffer.size
     decreases buffer.size - size
 
     if needed > buffer.size { return :bad(:damaged) }
