@@ -30,8 +30,9 @@ pub type Fault =
   | changed(u8)  // Two bits of this byte are flipped, which its parity doesn't show.
   | dropped(u8)  // This byte is missing.
   | replaced(List<u8>)
-  | restart     // The card loses power for a moment. The frame and the new greeting are lost.
-  | pulled(u8)  // The card leaves just before this byte.
+  | restart      // The card loses power for a moment. The frame and the new greeting are lost.
+  | pulled(u8)   // The card leaves just before this byte.
+  | swapped(u8)  // The same, and another card of its model takes its place at once.
 
 // Scratched contacts. Each rate is the chance that a byte is damaged, from 0 to 1. The fast one
 // applies when a bit takes fewer than `safe_cycles_per_bit`.
@@ -243,6 +244,10 @@ fn SimulatedSlot.carry(edit self, frame: [u8]) -> List<Symbol> {
     }
     :pulled(at) => {
       @pull()
+      symbols.truncate(at % frame.size)
+    }
+    :swapped(at) => {
+      @insert(@model)
       symbols.truncate(at % frame.size)
     }
   }

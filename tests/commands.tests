@@ -69,3 +69,15 @@ test "a failure ends the session, and the next one starts afresh" {
   expect ask(edit reader, "again") == echo("again")
   expect Slot.commands_run == [copy "again".bytes]
 }
+
+test "a card that's swapped in during a command gets no more of it" {
+  frame = each(0..10)
+  Slot.insert(Model {})
+  var reader = connected()
+  earlier = Slot.send.calls.size
+  Slot.faults = List.filled(frame, Fault.intact) + [:swapped(each(0, 3))]
+  expected: CommandError = if frame < 4 { :not_run(:card_removed) } else { :unknown(:card_removed) }
+  expect ask(edit reader, command_of(70)) fails expected
+  expect Slot.send.calls.size - earlier == frame / 2 + 1
+  expect Slot.voltages == [] and Slot.commands_run == []
+}

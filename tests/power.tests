@@ -112,3 +112,22 @@ test "the search stops when the card leaves" {
   expect reader.connect() fails :card_removed
   expect Slot.voltages.size == earlier + 1 and Slot.supply is none
 }
+
+test "a card that's swapped in during the search gets no power, until a search of its own" {
+  earlier = each(0..6)
+  Slot.insert(Model {}, List.filled(earlier, Fault.lost) + [:swapped(each(0, 3))])
+  var reader = Reader.new(two_tries)
+  expect reader.connect() fails :card_removed
+  expect Slot.voltages == [] and Slot.supply is none
+
+  _ = reader.connect()
+  expect Slot.voltages == [:v1_8, :v1_8]
+}
+
+test "a card that's swapped in after the greeting doesn't get the session" {
+  // Frames 0 and 1 are the greetings. The offer, the opening and their answers follow.
+  Slot.insert(second_generation, List.filled(each(1..6), Fault.intact) + [:swapped(each(0, 3))])
+  var reader = Reader.new()
+  expect reader.connect() fails :card_removed
+  expect Slot.voltages == [] and not reader.is_connected()
+}
