@@ -1,8 +1,9 @@
 # Notes
 
 ## Open questions
+- **May a card that asks for a higher voltage be powered again at the one that's too low?** Yes, until it has asked twice or its tries are used. These notes used to say that a voltage which a greeting rules out is never given again, and also that a greeting has to be heard twice. For this card both can't hold, and moving up at once would let one misheard greeting give a 1.8 V card 5 V. Too low a voltage does no harm.
 - **What does the invented card speak?** SPEC.md doesn't say. It speaks a subset of ISO/IEC 7816-3's block protocol (T=1), with two additions, which PROTOCOL.md describes. A standard card only changes speed after a reset, which forgets the PIN and the command in progress, so this one also slows down on a break signal. And a standard card that loses power for a moment would run a repeated block again, so this one refuses blocks until a session is opened.
-- **Should a card that can't be understood get a higher voltage?** It may be a scratched new card, or an old one that's short of power. It gets eight tries at each voltage, and then the next one. The search stops if even one sound greeting accepts the present voltage.
+- **Should a card that can't be understood get a higher voltage?** It may be a scratched new card, or an old one that's short of power. It gets eight tries at each voltage, and then the next one. The search stops if even one sound greeting accepts the present voltage. It also stops if a greeting seems to be of an unsupported kind, unless two others agree on a higher voltage.
 - **What if the card leaves halfway through its answer?** The outcome is unknown, since part of a reply doesn't say whether the command worked.
 
 ## Rules that must always hold
@@ -14,8 +15,8 @@
 6. Whatever a card sends, I get a reply or a precise failure. The driver doesn't crash or hang, and needs only one small block buffer in each direction.
 
 ## Other rules
-- A greeting is only believed once it has been heard twice, so every card is powered at least twice.
-- A card whose greeting rules out a voltage isn't given it later in that search.
+- A session only starts on a greeting that has been heard twice, so the card is powered at least twice.
+- A card whose greeting rules out a voltage isn't given it later in that search, even if that greeting was only heard once. The one exception is in the first open question.
 - The speed is at least halved after three errors in a row, or when more than a fifth of the tries keep failing. It never goes below the opening speed for that, and doesn't rise again until the next `connect`. A card with a fixed speed keeps it.
 - If three tries at one speed offer go unanswered, the session carries on at the opening speed.
 - A failure counts as unknown from the moment that a command's last piece is about to go out, even if the card then says that it didn't get it.

@@ -40,17 +40,19 @@ pub fn down() {
   Slot.wait(drain_cycles)
 }
 
+// For each voltage, whether the search may still move up to it.
+type Candidates = [Bool; 3]
+
 // Tries each voltage, lowest first. The card may still be powered if this fails.
 pub fn find_voltage(edit buffer: [u8], insertion: u64, tries: Int) -> Powered fails ConnectError {
   require buffer.size >= 2
 
-  var problem = ConnectError.no_greeting, known = Greeting {}
+  var problem = ConnectError.no_greeting, candidates: Candidates = [true; 3]
   for voltage in Voltage.all {
-    if not known.accepts(voltage) { continue }
-    match try_voltage(edit buffer, insertion, voltage, tries) {
+    if not candidates[Int(voltage)] { continue }
+    match try_voltage(edit buffer, insertion, voltage, tries, edit candidates) {
       :greeting(greeting) => {
         if greeting.accepts(voltage) { return Powered { voltage, greeting } }
-        known = greeting
         problem = :no_common_voltage
       }
       // This card is awake, and more voltage wouldn't change what it says.
@@ -65,9 +67,15 @@ pub fn find_voltage(edit buffer: [u8], insertion: u64, tries: Int) -> Powered fa
 
 // Powers the card until it has given the same greeting twice, or else returns the most telling
 // thing that was heard. One lost byte can turn a greeting into a shorter one whose XOR still fits,
-// and that names other voltages and speeds.
-fn try_voltage(edit buffer: [u8], insertion: u64, voltage: Voltage, tries: Int) -> Heard
-    fails ConnectError {
+// and that names other voltages and speeds. One sound greeting is enough to withhold a voltage,
+// though, since that mistake only costs another `connect`.
+fn try_voltage(
+  edit buffer: [u8],
+  insertion: u64,
+  voltage: Voltage,
+  tries: Int,
+  edit candidates: Candidates,
+) -> Heard fails ConnectError {
   require buffer.size >= 2
 
   var unconfirmed: Greeting? = none, problem = Heard.silence, unsupported_count = 0
@@ -77,6 +85,8 @@ fn try_voltage(edit buffer: [u8], insertion: u64, voltage: Voltage, tries: Int) 
     up(voltage)
     match read_greeting(edit buffer) {
       :greeting(greeting) => {
+        if is_too_high(voltage, greeting) { fail :no_common_voltage }
+        narrow(edit candidates, greeting, voltage)
         if greeting == unconfirmed { return :greeting(greeting) }
         unconfirmed = greeting
       }
@@ -91,9 +101,22 @@ fn try_voltage(edit buffer: [u8], insertion: u64, voltage: Voltage, tries: Int) 
   // Damage can look like another protocol, so that's only believed once every try is used.
   if unsupported_count >= 2 { return :bad(:unsupported) }
 
-  // A card that has greeted soundly at a voltage that it accepts isn't short of power.
-  if unconfirmed is some(greeting) and greeting.accepts(voltage) { fail :damaged_greeting }
+  // A greeting that couldn't be parsed may have ruled out the next voltage.
+  if unsupported_count == 1 { fail :damaged_greeting }
   problem
+}
+
+fn is_too_high(voltage: Voltage, greeting: Greeting) -> Bool {
+  not Voltage.all.any(other => Int(other) >= Int(voltage) and greeting.accepts(other))
+}
+
+fn narrow(edit candidates: Candidates, greeting: Greeting, present: Voltage) {
+  for voltage in Voltage.all {
+    // A card that has greeted soundly at a voltage that it accepts isn't short of power.
+    if greeting.accepts(present) or not greeting.accepts(voltage) {
+      candidates[Int(voltage)] = false
+    }
+  }
 }
 
 fn up(voltage: Voltage) {

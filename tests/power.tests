@@ -71,7 +71,61 @@ test "a card never gets a voltage that it has ruled out" {
   Slot.insert(Model { voltages: [:v1_8] }, [:lost, :lost])
   var reader = Reader.new(two_tries)
   expect reader.connect() fails :no_common_voltage
-  expect Slot.voltages == [:v1_8, :v1_8, :v3, :v3] and Slot.supply is none
+  expect Slot.voltages == [:v1_8, :v1_8, :v3] and Slot.supply is none
+}
+
+test "one sound greeting among damaged ones is enough to rule a voltage out" {
+  var faults = List.filled(24, Fault.bad_parity(1))
+  faults[8] = :intact
+  Slot.insert(Model { voltages: [:v1_8] }, faults)
+  var reader = Reader.new()
+  expect reader.connect() fails :no_common_voltage
+  expect Slot.voltages == List.filled(8, Voltage.v1_8) + [:v3] and Slot.supply is none
+}
+
+test "a voltage that one greeting has ruled out is skipped" {
+  Slot.insert(Model { voltages: [:v5] }, [:intact, :bad_parity(1)])
+  var reader = Reader.new(two_tries)
+  _ = reader.connect()
+  expect Slot.voltages == [:v1_8, :v1_8, :v5, :v5]
+}
+
+fn naming(voltages: List<Voltage>) -> Fault { :replaced(Model { voltages }.greeting()) }
+
+test "a later greeting doesn't undo an earlier one" {
+  cases: List<(List<Fault>, List<Voltage>)> = [
+    // The first greeting accepts 1.8 V, or rules out 5 V, and the later ones ask for 5 V.
+    ([naming([:v1_8, :v5]), naming([:v5])], [:v1_8, :v1_8]),
+    ([naming([:v3]), naming([:v5])], [:v1_8, :v1_8]),
+    ([naming([:v3]), naming([:v3]), naming([:v5]), naming([:v5])], [:v1_8, :v1_8, :v3, :v3]),
+  ]
+  (faults, voltages) = each(cases)
+  Slot.insert(Model {}, faults)
+  var reader = Reader.new(two_tries)
+  expect reader.connect() fails _
+  expect Slot.voltages == voltages
+}
+
+test "one misheard greeting that asks for 5 V doesn't get it" {
+  Slot.insert(third_generation, [naming([:v5])])
+  var reader = Reader.new()
+  expect reader.connect().label() == "ID 3".bytes
+  expect Slot.voltages == [:v1_8, :v1_8, :v1_8]
+}
+
+test "a card that has been heard once never gets more than the most that it names" {
+  choices: List<List<Voltage>> = [[:v1_8], [:v3], [:v1_8, :v3], [:v1_8, :v5], [:v3, :v5], [:v5]]
+  card = Model { voltages: each(choices), wakes_at: each(Voltage.all) }
+  most = card.voltages.map(voltage => Int(voltage)).max() else panic("it names one")
+  silent_tries = 2 * Int(card.wakes_at)
+  for pattern in 0..64 {
+    faults = List.filled_by(6, at => if (pattern >> at) % 2 == 1 { Fault.intact } else { :lost })
+    Slot.insert(card, faults)
+    var reader = Reader.new(two_tries)
+    _ = reader.connect() catch _ {}
+    first_heard = silent_tries + (faults.find(:intact) else 6)
+    for at, voltage in Slot.voltages { expect at <= first_heard or Int(voltage) <= most }
+  }
 }
 
 test "a silent card is told apart from an unreadable one" {
@@ -96,6 +150,14 @@ test "a card with another protocol gets no more voltage" {
   Slot.insert(Model {}, List.filled(2, Fault.replaced([0x3b, 0x02, 0x14, 0x50])))
   var reader = Reader.new(two_tries)
   expect reader.connect() fails :unsupported_card
+  expect Slot.voltages == [:v1_8, :v1_8] and Slot.supply is none
+}
+
+test "nor does one whose unsupported greeting is only heard once" {
+  card = Model { voltages: [:v1_8], wait_code: 0xa0 }
+  Slot.insert(card, [Fault.intact] + List.filled(5, Fault.bad_parity(1)))
+  var reader = Reader.new(two_tries)
+  expect reader.connect() fails :damaged_greeting
   expect Slot.voltages == [:v1_8, :v1_8] and Slot.supply is none
 }
 
