@@ -45,6 +45,33 @@ pub fn Reader.connect(edit self) -> Greeting fails ConnectError uses Slot {
     if supply is not none { power.is_fully_down() }
   }
 
+  // Once a sound greeting has been heard, the card never gets more than the most that it names, and
+  // the search never moves to a voltage that it rules out.
+  claim before Slot.set_supply(supply) {
+    if supply is some(voltage) { power.is_harmless(voltage) }
+  }
+
+  claim before Slot.set_supply(supply) {
+    if supply is some(voltage) { power.is_allowed(voltage) or power.has_been_tried(voltage) }
+  }
+
+  // A card that's swapped in doesn't inherit the search, or the session.
+  claim before Slot.set_supply(supply) {
+    if supply is not none { power.has_same_card() }
+  }
+
+  claim if succeeds {
+    @session is some(session) and power.has_only_seen(session.insertion)
+  }
+
+  // A session runs on a greeting that was heard twice, and at a voltage that it accepts.
+  claim if succeeds {
+    power.times_heard(result) >= 2
+      and @voltage() is some(voltage)
+      and power.is_supplied(voltage)
+      and not power.rules_out(result, voltage)
+  }
+
   claim if fails { power.is_fully_down() and @session is none }
 
   insertion = Slot.insertion() else {

@@ -25,7 +25,7 @@ pub data Buffers { outgoing: Buffer = [0; block.max_size], incoming: Buffer = [0
 // so the link mustn't be used again.
 pub type Link {
   options: Options,
-  insertion: u64,
+  pub readonly insertion: u64,
   card: Greeting,
   pub readonly voltage: Voltage,
   pub readonly divider: Divider,

@@ -3,6 +3,7 @@
 import ../slot { Line, Slot, Voltage, opening_divider }
 import ./failures { ConnectError }
 import ./greeting { Greeting, GreetingError, direct_mark, inverse_mark, parse, size_needed }
+import ./options { GreetingTries }
 import ./wire
 
 // This is 10 ms at the fastest clock, which lets the card's supply drain away.
@@ -26,10 +27,60 @@ pub spec fn is_fully_down() -> Bool {
 
 // The search began at the lowest voltage, and hasn't been above this one.
 pub spec fn may_follow(voltage: Voltage) -> Bool {
-  (voltage == :v1_8 or any Slot.set_supply(supply) returned _ { supply == :v1_8 })
+  (voltage == :v1_8 or has_been_tried(:v1_8))
     and every Slot.set_supply(supply) returned _ {
       if supply is some(earlier) { Int(earlier) <= Int(voltage) }
     }
+}
+
+pub spec fn has_been_tried(voltage: Voltage) -> Bool {
+  any Slot.set_supply(supply) returned _ { supply == voltage }
+}
+
+// No sound greeting so far rules this voltage out.
+pub spec fn is_allowed(voltage: Voltage) -> Bool {
+  every parse(_) returned greeting { not rules_out(greeting, voltage) }
+}
+
+// Every sound greeting so far accepts this voltage or a higher one.
+pub spec fn is_harmless(voltage: Voltage) -> Bool {
+  every parse(_) returned greeting {
+    not rules_out(greeting, :v5)
+      or (voltage != :v5 and not rules_out(greeting, :v3))
+      or (voltage == :v1_8 and not rules_out(greeting, :v1_8))
+  }
+}
+
+// This reads the flags as PROTOCOL.md does, without `Greeting.accepts`.
+pub spec fn rules_out(greeting: Greeting, voltage: Voltage) -> Bool {
+  flag: u8 = if voltage == :v1_8 { 0x04 } else if voltage == :v3 { 0x02 } else { 0x01 }
+  greeting.voltage_flags is some(flags) and (flags & flag) == 0
+}
+
+pub spec fn times_heard(greeting: Greeting) -> Int {
+  parse.calls.count(call => call.result == greeting)
+}
+
+pub spec fn is_supplied(voltage: Voltage) -> Bool {
+  last Slot.set_supply(supply) returned _ and supply == voltage
+}
+
+pub spec fn has_only_seen(insertion: u64) -> Bool {
+  every Slot.insertion returned seen { seen == insertion }
+}
+
+// The card that's in the slot now is the one that every look has found.
+pub spec fn has_same_card() -> Bool {
+  last Slot.insertion returned some(insertion)
+    and wire.has_just_seen(insertion)
+    and has_only_seen(insertion)
+}
+
+spec fn may_supply(voltage: Voltage, insertion: u64) -> Bool {
+  wire.has_just_seen(insertion)
+    and has_only_seen(insertion)
+    and is_harmless(voltage)
+    and (is_allowed(voltage) or has_been_tried(voltage))
 }
 
 pub fn down() {
@@ -43,12 +94,33 @@ pub fn down() {
 // For each voltage, whether the search may still move up to it.
 type Candidates = [Bool; 3]
 
+spec fn are_allowed(candidates: Candidates) -> Bool {
+  every voltage: Voltage { not candidates[Int(voltage)] or is_allowed(voltage) }
+}
+
 // Tries each voltage, lowest first. The card may still be powered if this fails.
-pub fn find_voltage(edit buffer: [u8], insertion: u64, tries: Int) -> Powered fails ConnectError {
+pub fn find_voltage(edit buffer: [u8], insertion: u64, tries: GreetingTries) -> Powered
+    fails ConnectError {
   require buffer.size >= 2
+  claim if succeeds { has_only_seen(insertion) and is_supplied(result.voltage) }
+  claim if succeeds {
+    times_heard(result.greeting) >= 2 and not rules_out(result.greeting, result.voltage)
+  }
+
+  claim before Slot.set_supply(supply) {
+    if supply is some(voltage) { may_follow(voltage) and may_supply(voltage, insertion) }
+  }
 
   var problem = ConnectError.no_greeting, candidates: Candidates = [true; 3]
-  for voltage in Voltage.all {
+  for at, voltage in Voltage.all {
+    invariant has_only_seen(insertion)
+    invariant if at == 0 { candidates[0] } else { has_been_tried(:v1_8) }
+    invariant every Slot.set_supply(supply) returned _ {
+      if supply is some(earlier) { Int(earlier) < at }
+    }
+
+    invariant are_allowed(candidates)
+
     if not candidates[Int(voltage)] { continue }
     match try_voltage(edit buffer, insertion, voltage, tries, edit candidates) {
       :greeting(greeting) => {
@@ -73,13 +145,36 @@ fn try_voltage(
   edit buffer: [u8],
   insertion: u64,
   voltage: Voltage,
-  tries: Int,
+  tries: GreetingTries,
   edit candidates: Candidates,
 ) -> Heard fails ConnectError {
   require buffer.size >= 2
+  claim if succeeds { has_only_seen(insertion) and are_allowed(candidates) }
+  claim if succeeds { has_been_tried(voltage) }
+  claim every at in 0..3 {
+    if candidates[at] { (old candidates)[at] }
+  }
+
+  claim every Slot.set_supply(supply) returned _ { supply is none or supply == voltage }
+  claim if succeeds and result is :greeting(greeting) {
+    times_heard(greeting) >= 2 and is_supplied(voltage)
+  }
+
+  claim before Slot.set_supply(supply) {
+    supply is none or (supply == voltage and may_supply(voltage, insertion))
+  }
 
   var unconfirmed: Greeting? = none, problem = Heard.silence, unsupported_count = 0
-  for _ in 0..tries {
+  for done in 0..tries {
+    invariant has_only_seen(insertion) and are_allowed(candidates) and is_harmless(voltage)
+    invariant if unconfirmed is some(greeting) { times_heard(greeting) >= 1 }
+    invariant if done == 0 { is_allowed(voltage) } else { has_been_tried(voltage) }
+    invariant every at in 0..3 {
+      if candidates[at] { (old candidates)[at] }
+    }
+
+    invariant every Slot.set_supply(supply) returned _ { supply is none or supply == voltage }
+
     down()
     if Slot.insertion() != insertion { fail :card_removed }
     up(voltage)
@@ -132,6 +227,8 @@ type Heard = greeting(Greeting) | bad(GreetingError) | silence
 
 fn read_greeting(edit buffer: [u8]) -> Heard {
   require buffer.size >= 2
+  claim every parse(_) returned greeting { result == :greeting(greeting) }
+  claim if result is :greeting(greeting) { times_heard(greeting) >= 1 }
 
   match Slot.receive(greeting_wait) {
     :silence => return :silence

@@ -46,6 +46,7 @@ pub fn start(card: Greeting) -> Divider? {
 // sent even if the reader is already there, since the card may have missed the last one.
 pub fn lower(card: Greeting, current: Divider) -> Divider {
   claim before Slot.configure(line) { suits_both(card, line.divider) }
+  claim only_sent_offers()
   claim result == current or rank(result) < rank(current)
 
   if card.is_speed_fixed { return current }
@@ -61,6 +62,11 @@ spec fn suits_both(card: Greeting, divider: Divider) -> Bool {
   suits_board = divider == opening_divider or Slot.supports(divider) returned true
   is_within = divider.cycles <= card.fastest.cycles and divider.bits <= card.fastest.bits
   suits_board and if card.is_speed_fixed { divider == card.fastest } else { is_within }
+}
+
+// No frame could be taken for a block.
+spec fn only_sent_offers() -> Bool {
+  every Slot.send(bytes) returned _ { bytes.size == 4 and bytes[0] == 0xff and bytes[1] == 0x11 }
 }
 
 // Gets smaller each time that the speed drops, which shows that it can't drop forever.

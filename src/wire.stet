@@ -9,6 +9,13 @@ pub const opening_wait: Int = opening_divider.cycles_for(9600)
 // The largest frame that a block's length byte could describe.
 const longest_frame = 3 + 255 + 2
 
+// The latest look at the slot found this insertion, and the driver hasn't waited or listened since.
+pub spec fn has_just_seen(insertion: u64) -> Bool {
+  (last Slot.insertion returned seen and seen == insertion)
+    and (after Slot.wait(_) returned _ { Slot.insertion called })
+    and after Slot.receive(_) returned _ { Slot.insertion called }
+}
+
 // Fills `bytes`, and returns false if one is missing or has the wrong parity.
 pub fn read(edit bytes: [u8], byte_wait: Int) -> Bool {
   for edit byte in bytes {
