@@ -82,6 +82,20 @@ test "a block with bytes after it isn't trusted, though its checksum fits" {
   expect ask(edit reader, "read") == echo("read")
 }
 
+test "nor is a CRC block, a full XOR block or a Ready, with a byte just after it" {
+  // The simulator leaves the longest pauses that it may, so this card needs a short byte wait.
+  card = Model { has_crc: each(true, false), wait_code: 0x43 }
+  Slot.insert(card)
+  var reader = connected()
+  Slot.faults = [:intact, :replaced(concat([card.block(0x00, command_of(each(2, 32))), "x"]))]
+  expect ask(edit reader, "read") == echo("read")
+
+  // The card misses the first piece, and the Ready claims that it arrived.
+  Slot.faults = [:bad_parity(3), :replaced(concat([card.block(0x80, []), "x"]))]
+  expect ask(edit reader, command_of(40)) == echo(command_of(40))
+  expect Slot.commands_run == [copy "read".bytes, command_of(40)]
+}
+
 test "a card that restarts by itself isn't given the command, or its tail, again" {
   command = command_of(each(4, 70))
   frames = if command.size == 4 { 2 } else { 10 }
