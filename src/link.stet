@@ -217,11 +217,12 @@ type Verdict = done(Piece) | grant(u8) | retry(Request, Cause)
 fn Link.judge(self, step: Step, heard: Block?) -> Verdict fails Cause {
   // A card that hasn't opened yet doesn't understand Ready.
   again: Request = if step is :open { :step } else { :ask_again }
+  wants_piece = step is :last_piece | :next_reply_piece
   match heard else return :retry(again, :card_silent) {
     :opened if step is :open => :done(no_piece)
     :more_time(factor) => :grant(factor)
     :closed => fail :card_restarted
-    :piece(piece) if step is not :leading_piece and piece.number == @receive_number => :done(piece)
+    :piece(piece) if wants_piece and piece.number == @receive_number => :done(piece)
     :ready(expected) if expected == @send_number => :retry(:step, :poor_contact)
     :ready(_) if step is :leading_piece => :done(no_piece)
     :ready(_) | :damaged => :retry(again, :poor_contact)

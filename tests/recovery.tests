@@ -120,6 +120,13 @@ test "a damaged opening is tried again" {
   expect ask(edit reader, "read") == echo("read")
 }
 
+test "only Opened answers an opening" {
+  stray = Model {}.block(each(0x00, 0x20), "stray")
+  Slot.insert(Model {}, [:intact, :intact, :bad_parity(1), :replaced(stray)])
+  var reader = connected()
+  expect ask(edit reader, "read") == echo("read")
+}
+
 test "a card that greets but never opens isn't connected" {
   Slot.insert(Model {}, [Fault.intact, :intact] + List.filled(100, Fault.lost))
   var reader = Reader.new()
