@@ -3,6 +3,7 @@
 must not panic
 
 import ./checksum { Checksum, crc_of, xor_of }
+import ./protocol { is_sound, meaning_of }
 
 pub const header_size: Int = 3
 pub const max_payload: Int = 32
@@ -34,6 +35,10 @@ pub fn ready_control(expected: Number) -> u8 { 0x80 | (expected << 4) }
 pub fn write(edit buffer: Buffer, checksum: Checksum, control: u8, payload: [u8]) -> Size {
   proved require payload.size <= max_payload
   claim result == header_size + payload.size + checksum.size
+  claim is_sound(buffer[..result], checksum)
+  claim buffer[1] == control
+    and buffer[2] == payload.size
+    and buffer[3..3 + payload.size] == payload
 
   end = header_size + payload.size
   buffer[0] = 0
@@ -48,7 +53,25 @@ pub fn write(edit buffer: Buffer, checksum: Checksum, control: u8, payload: [u8]
   end + checksum.size
 }
 
+// The bytes are sound, and they're that block.
+pub spec fn is_read_as(bytes: [u8], checksum: Checksum, block: Block) -> Bool {
+  is_sound(bytes, checksum) and match block {
+    :piece(piece) => meaning_of(bytes) is :data(number, sent)
+      and number == piece.number
+      and sent.has_more == piece.has_more
+      and sent.payload.size == piece.size
+    :ready(expected) => meaning_of(bytes) is :ready(number) and number == expected
+    :more_time(factor) => bytes[1] == 0xc3 and bytes[3] == factor
+    :opened => bytes[1] == 0xe1
+    :closed => bytes[1] == 0xc5
+    :unknown | :damaged => true
+  }
+}
+
 pub fn parse(bytes: [u8], checksum: Checksum) -> Block {
+  claim if bytes.size <= max_size and result is not :damaged { is_read_as(bytes, checksum, result) }
+  claim if is_sound(bytes, checksum) { result is not :damaged }
+
   [address, control, length, ..] = bytes else return :damaged
   end = header_size + Int(length)
   if bytes.size != end + checksum.size { return :damaged }

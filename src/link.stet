@@ -239,6 +239,12 @@ fn Link.send(self, edit buffer: Buffer, control: u8, payload: [u8]) {
 
 // Returns none if the card stays silent for `wait` cycles.
 fn Link.receive(self, edit buffer: Buffer, wait: Int) -> Block? {
+  // Anything but `damaged` is a sound block that came in whole, with silence after it.
+  claim if result is some(heard) and heard is not :damaged {
+    frame = @frame_in(buffer)
+    wire.has_received_frame(frame, @divider) and block.is_read_as(frame, @card.checksum, heard)
+  }
+
   byte_wait = @card.byte_wait(@divider)
   heard: Block = match Slot.receive(wait) {
     :silence => return none
@@ -251,6 +257,10 @@ fn Link.receive(self, edit buffer: Buffer, wait: Int) -> Block? {
 
   if heard is :damaged { wire.skip_rest(byte_wait) }
   heard
+}
+
+spec fn Link.frame_in(self, buffer: Buffer) -> [u8] {
+  buffer[..min(header_size + buffer[2] + @card.checksum.size, buffer.size)]
 }
 
 // Reads a block whose first byte is already in the buffer.

@@ -2,6 +2,7 @@
 
 import ../slot { Divider, Line, Slot, opening_divider }
 import ./greeting { Greeting, divider_of }
+import ./protocol
 import ./wire
 
 const offer_tries = 3
@@ -66,7 +67,7 @@ spec fn suits_both(card: Greeting, divider: Divider) -> Bool {
 
 // No frame could be taken for a block.
 spec fn only_sent_offers() -> Bool {
-  every Slot.send(bytes) returned _ { bytes.size == 4 and bytes[0] == 0xff and bytes[1] == 0x11 }
+  every Slot.send(bytes) returned _ { protocol.is_offer(bytes) }
 }
 
 // Gets smaller each time that the speed drops, which shows that it can't drop forever.

@@ -16,9 +16,29 @@ pub spec fn has_just_seen(insertion: u64) -> Bool {
     and after Slot.receive(_) returned _ { Slot.insertion called }
 }
 
+// These are the first bytes that the board handed over, and each had a good parity.
+pub spec fn has_received(bytes: [u8]) -> Bool {
+  bytes.size <= Slot.receive.calls.size
+    and every at in 0..bytes.size { Slot.receive.calls[at].result == :byte(bytes[at]) }
+}
+
+// The board handed over just these bytes, and then the line was silent for 22 bits.
+pub spec fn has_received_frame(bytes: [u8], divider: Divider) -> Bool {
+  has_received(bytes)
+    and Slot.receive.calls.get(bytes.size) is some(next)
+    and next.result == :silence
+    and next.args.cycles * divider.bits >= 22 * divider.cycles
+}
+
 // Fills `bytes`, and returns false if one is missing or has the wrong parity.
 pub fn read(edit bytes: [u8], byte_wait: Int) -> Bool {
-  for edit byte in bytes {
+  claim if result {
+    Slot.receive.calls.size == bytes.size and has_received(bytes)
+  }
+
+  for at, edit byte in bytes {
+    invariant Slot.receive.calls.size == at and has_received(bytes[..at])
+
     :byte(value) = Slot.receive(byte_wait) else return false
     byte = value
   }
