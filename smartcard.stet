@@ -4,6 +4,7 @@
 pub module
 
 import ./slot { Divider, Slot, Voltage }
+import ./src/any_card { Fates }
 import ./src/checksum
 import ./src/failures
 import ./src/greeting
@@ -109,6 +110,16 @@ pub fn Reader.transmit(edit self, command: [u8], edit reply: [u8]) -> Size fails
   claim before Slot.send(bytes) { link.cannot_start_again(bytes) }
   claim before Slot.set_reset(is_on) { not is_on }
   claim before Slot.set_supply(supply) { supply is none }
+
+  // Whichever blocks are lost, even if the card restarts, and whatever the reader hears, the card
+  // runs at most one command. If the outcome is "not run", it runs none.
+  claim every fates: Fates {
+    runs = any_card.runs_between(old @buffers.frames, @buffers.frames, fates)
+    if fails :not_run(_) { runs == 0 } else { runs <= 1 }
+  }
+
+  // The card gets nothing that `frames` leaves out, except for offers of a speed.
+  claim never uses Slot.send except [Link.send, speed.lower]
 
   claim if fails :not_run(_) or fails :unknown(_) { @session is none }
   claim if succeeds { result <= reply.size and @session is not none }

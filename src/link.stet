@@ -1,11 +1,13 @@
 // Carries commands to a powered card, a block at a time.
 
 import ../slot { Divider, Slot, Voltage }
+import ./any_card { Fates, Frame, only_repeats, runs_between }
 import ./block { Block, Buffer, Number, Piece, header_size, max_payload }
 import ./failures { Cause, CommandError }
 import ./greeting { Greeting }
 import ./options { Options }
 import ./power { Powered }
+import ./protocol { Meaning, is_sound, meaning, meaning_of }
 import ./speed
 import ./wire
 
@@ -19,7 +21,14 @@ const strain_limit = 12
 
 type Strain = Int where 0 <= it < strain_limit
 
-pub data Buffers { outgoing: Buffer = [0; block.max_size], incoming: Buffer = [0; block.max_size] }
+pub data Buffers {
+  outgoing: Buffer = [0; block.max_size],
+  incoming: Buffer = [0; block.max_size],
+
+  // Every block that the latest session sent, and every sound one that it heard. It takes no
+  // memory.
+  frames: ProofOnly<List<Frame>> = proof_only([]),
+}
 
 // One session. After a command fails with a Cause, the two sides may disagree on the block numbers,
 // so the link mustn't be used again.
@@ -44,6 +53,7 @@ pub fn Link.has_card(self) -> Bool { Slot.insertion() == @insertion }
 // The card refuses commands until this is done, and again if it restarts. Opening it a second time
 // would hide a restart, and could have a command run twice.
 pub fn Link.open(edit self, edit buffers: Buffers) fails Cause {
+  buffers.frames = proof_only([])
   _ = @exchange(edit buffers, :open, [u8(max_payload)])
 }
 
@@ -93,11 +103,13 @@ pub fn Link.transmit(edit self, edit buffers: Buffers, command: [u8], edit reply
 // Sends all of a command but its last piece, which it returns.
 fn Link.send_leading_pieces(edit self, edit buffers: Buffers, command: [u8]) -> [u8] fails Cause {
   claim if succeeds { result.size <= max_payload }
+  claim every fates: Fates { runs_between(old buffers.frames, buffers.frames, fates) == 0 }
 
   size = min(@card.block_size, max_payload)
   var rest = command
   while rest.size > size {
     invariant not has_sent_last_piece()
+    invariant every fates: Fates { runs_between(old buffers.frames, buffers.frames, fates) == 0 }
 
     _ = @exchange(edit buffers, :leading_piece, rest[..size])
     @send_number = 1 - @send_number
@@ -112,11 +124,13 @@ fn Link.send_leading_pieces(edit self, edit buffers: Buffers, command: [u8]) -> 
 fn Link.finish_command(edit self, edit buffers: Buffers, last_piece: [u8], edit reply: [u8]) -> Size
     fails Cause {
   proved require last_piece.size <= max_payload
+  claim every fates: Fates { runs_between(old buffers.frames, buffers.frames, fates) <= 1 }
 
   var piece = @exchange(edit buffers, :last_piece, last_piece), size = 0
   @send_number = 1 - @send_number
   loop {
     invariant 0 <= size <= max_reply_size
+    invariant every fates: Fates { runs_between(old buffers.frames, buffers.frames, fates) <= 1 }
     decreases max_reply_size - size
 
     @receive_number = 1 - @receive_number
@@ -138,24 +152,44 @@ type Step = open | leading_piece | last_piece | next_reply_piece
 // What `exchange` returns for a step whose answer carries no part of a reply.
 const no_piece = Piece { number: 0, has_more: false, size: 0 }
 
+spec fn Link.block_for(self, step: Step, payload: [u8]) -> Meaning {
+  match step {
+    :open => :opening
+    :leading_piece => :data(@send_number, protocol.Piece { payload, has_more: true })
+    :last_piece => :data(@send_number, protocol.Piece { payload, has_more: false })
+    :next_reply_piece => :ready(@receive_number)
+  }
+}
+
 // Takes one step, and returns the piece of the reply that it brought into the incoming buffer.
 fn Link.exchange(edit self, edit buffers: Buffers, step: Step, payload: [u8]) -> Piece fails Cause {
+  spec sent = (old self).block_for(step, payload)
+  spec earlier = old buffers.frames
   proved require payload.size <= max_payload
   claim only_sent_data_as((old self).control_for(step))
+
+  // A repeated block has the same number and the same payload.
+  claim only_repeats(earlier, buffers.frames, sent, @receive_number)
+  claim every fates: Fates {
+    0 <= runs_between(earlier, buffers.frames, fates) <= if step is :last_piece { 1 } else { 0 }
+  } by {
+    any_card.repeats_run_at_most_once(earlier, buffers.frames, sent, @receive_number, fates)
+  }
 
   var request = Request.step, failures = 0, cause = Cause.card_silent, time_factor = u8(1)
   while @has_card() {
     invariant @send_number == old @send_number and only_sent_data_as(@control_for(step))
+    invariant only_repeats(earlier, buffers.frames, sent, @receive_number)
     decreases (@time_requests_left, speed.rank(@divider), @options.block_tries - failures)
 
     if failures >= @options.block_tries { fail cause }
     match request {
-      :step => @send(edit buffers.outgoing, @control_for(step), payload)
-      :ask_again => @send(edit buffers.outgoing, block.ready_control(@receive_number), [])
-      :grant(factor) => @send(edit buffers.outgoing, block.grant_control, [factor])
+      :step => @send(edit buffers, @control_for(step), payload)
+      :ask_again => @send(edit buffers, block.ready_control(@receive_number), [])
+      :grant(factor) => @send(edit buffers, block.grant_control, [factor])
     }
 
-    heard = @receive(edit buffers.incoming, Int(@card.block_wait(@divider)) * time_factor)
+    heard = @receive(edit buffers, Int(@card.block_wait(@divider)) * time_factor)
 
     // Noise may interrupt the wait for a card that's still working, so it keeps its extra time.
     if heard != :damaged { time_factor = 1 }
@@ -230,19 +264,34 @@ fn Link.judge(self, step: Step, heard: Block?) -> Verdict fails Cause {
   }
 }
 
-fn Link.send(self, edit buffer: Buffer, control: u8, payload: [u8]) {
+fn Link.send(self, edit buffers: Buffers, control: u8, payload: [u8]) {
   proved require payload.size <= max_payload
 
-  size = block.write(edit buffer, @card.checksum, control, payload)
-  Slot.send(buffer[..size])
+  // `frames` records just what goes out.
+  claim buffers.frames == old buffers.frames + [:sent(meaning(control, payload))]
+  claim Slot.send.calls.size == 1
+  claim every Slot.send(bytes) returned _ {
+    is_sound(bytes, @card.checksum)
+      and bytes[1] == control
+      and meaning_of(bytes) == meaning(control, payload)
+  }
+
+  size = block.write(edit buffers.outgoing, @card.checksum, control, payload)
+  Slot.send(buffers.outgoing[..size])
+  buffers.frames = proof_only(buffers.frames + [:sent(meaning_of(buffers.outgoing[..size]))])
 }
 
 // Returns none if the card stays silent for `wait` cycles.
-fn Link.receive(self, edit buffer: Buffer, wait: Int) -> Block? {
-  // Anything but `damaged` is a sound block that came in whole, with silence after it.
+fn Link.receive(self, edit buffers: Buffers, wait: Int) -> Block? {
+  // Anything but `damaged` is a sound block that came in whole, with silence after it. `frames`
+  // records just those.
   claim if result is some(heard) and heard is not :damaged {
-    frame = @frame_in(buffer)
-    wire.has_received_frame(frame, @divider) and block.is_read_as(frame, @card.checksum, heard)
+    frame = @frame_in(buffers.incoming)
+    wire.has_received_frame(frame, @divider)
+      and block.is_read_as(frame, @card.checksum, heard)
+      and buffers.frames == old buffers.frames + [:heard(meaning_of(frame))]
+  } else {
+    buffers.frames == old buffers.frames
   }
 
   byte_wait = @card.byte_wait(@divider)
@@ -250,12 +299,17 @@ fn Link.receive(self, edit buffer: Buffer, wait: Int) -> Block? {
     :silence => return none
     :bad_parity(_) => :damaged
     :byte(first) => {
-      buffer[0] = first
-      @read_block(edit buffer, byte_wait)
+      buffers.incoming[0] = first
+      @read_block(edit buffers.incoming, byte_wait)
     }
   }
 
-  if heard is :damaged { wire.skip_rest(byte_wait) }
+  if heard is :damaged {
+    wire.skip_rest(byte_wait)
+  } else {
+    buffers.frames = proof_only(buffers.frames + [:heard(meaning_of(@frame_in(buffers.incoming)))])
+  }
+
   heard
 }
 

@@ -20,8 +20,11 @@ pub spec data Piece { payload: List<u8>, has_more: Bool }
 
 pub spec fn meaning_of(bytes: [u8]) -> Meaning {
   if bytes.size < 4 or bytes[0] != 0 or bytes.size < 4 + bytes[2] { return :other }
-  payload = bytes[3..3 + Int(bytes[2])]
-  match bytes[1] {
+  meaning(bytes[1], bytes[3..3 + Int(bytes[2])])
+}
+
+pub spec fn meaning(control: u8, payload: [u8]) -> Meaning {
+  match control {
     0x00 => :data(0, Piece { payload, has_more: false })
     0x20 => :data(0, Piece { payload, has_more: true })
     0x40 => :data(1, Piece { payload, has_more: false })
