@@ -4,8 +4,8 @@
 pub module
 
 import ./slot { Divider, Slot, Voltage }
-import ./src/any_card { Fates }
 import ./src/checksum
+import ./src/delivery { has_answered, has_run_at_most, has_run_no_more_than }
 import ./src/failures
 import ./src/greeting
 import ./src/link { Buffers, Link }
@@ -32,6 +32,9 @@ pub const max_reply_size: Int = link.max_reply_size
 
 // It can't be copied, since a copy would go on with stale block numbers.
 pub unique type Reader { options: Options, buffers: Buffers = Buffers {}, session: Link? = none }
+  // Between two commands, both sides agree on the block numbers, so a new block never looks like a
+  // repeat, nor a repeat like a new one.
+  claim if @session is some(session) { session.is_in_step(@buffers.frames, []) }
 
 pub fn Reader.new(options: Options = Options {}) -> Reader { Reader { options } }
 
@@ -87,6 +90,7 @@ pub fn Reader.connect(edit self) -> Greeting fails ConnectError uses Slot {
 }
 
 fn Reader.start_session(edit self, insertion: u64) -> Greeting fails ConnectError {
+  @session = none
   powered = power.find_voltage(edit @buffers.incoming, insertion, @options.greeting_tries)
   divider = speed.start(powered.greeting) else fail :no_common_speed
   var session = Link.new(@options, insertion, powered, divider)
@@ -113,9 +117,20 @@ pub fn Reader.transmit(edit self, command: [u8], edit reply: [u8]) -> Size fails
 
   // Whichever blocks are lost, even if the card restarts, and whatever the reader hears, the card
   // runs at most one command. If the outcome is "not run", it runs none.
-  claim every fates: Fates {
-    runs = any_card.runs_between(old @buffers.frames, @buffers.frames, fates)
-    if fails :not_run(_) { runs == 0 } else { runs <= 1 }
+  claim has_run_no_more_than(1, old @buffers.frames, @buffers.frames)
+  claim if fails :not_run(_) {
+    has_run_no_more_than(0, old @buffers.frames, @buffers.frames)
+  }
+
+  // Unless the card is misheard, what it runs is this very command. A reply means that it has run
+  // it, and is what the card gave: every piece of it, once and in order.
+  claim has_run_at_most(command, old @buffers.frames, @buffers.frames)
+  claim if succeeds {
+    has_answered(command, reply, result, old @buffers.frames, @buffers.frames)
+  }
+
+  claim if fails :reply_too_long(size) {
+    size > reply.size and has_answered(command, reply, size, old @buffers.frames, @buffers.frames)
   }
 
   // The card gets nothing that `frames` leaves out, except for offers of a speed.
@@ -126,7 +141,11 @@ pub fn Reader.transmit(edit self, command: [u8], edit reply: [u8]) -> Size fails
 
   edit session = @session else fail :not_run(:not_connected)
   session.transmit(edit @buffers, command, edit reply) catch error {
-    if error is not :reply_too_long(_) { @disconnect() }
+    if error is not :reply_too_long(_) {
+      @session = none
+      power.down()
+    }
+
     fail error
   }
 }

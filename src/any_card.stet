@@ -65,41 +65,48 @@ spec fn State.give(self, piece: Piece) -> State {
   State { ..self, send_number: 1 - @send_number, latest_piece: piece, reply }
 }
 
-// How many commands the card ran from `was` to `now`.
-pub spec fn runs_between(was: [Frame], now: [Frame], fates: Fates) -> Int {
-  card_after(now, fates).commands_run.size - card_after(was, fates).commands_run.size
+// The card could have sent every Ready and data block that the reader heard. So this rules out
+// damage that both the parity and the checksum miss, and a card that breaks the protocol.
+pub spec fn is_heard_truly(frames: [Frame], fates: Fates) -> Bool {
+  frame = frames.last() else return true
+  earlier = frames[..frames.size - 1]
+  :heard(block) = frame else return is_heard_truly(earlier, fates)
+  is_heard_truly(earlier, fates) and card_after(earlier, fates).could_send(block)
 }
 
-// From `was` to `now`, the reader has only sent this very block, Ready for the piece that it
-// expects, and grants of time.
-pub spec fn only_repeats(was: [Frame], now: [Frame], block: Meaning, expected: Int) -> Bool {
-  was.is_prefix_of(now) and every at in was.size..now.size {
-    if now[at] is :sent(sent) { sent == block or sent == :ready(expected) or sent is :other }
+spec fn Card.could_send(self, block: Meaning) -> Bool {
+  match block {
+    :data(number, piece) =>
+      @state is some(state) and number == 1 - state.send_number and state.latest_piece == piece
+    // A closed card still answers a damaged block with Ready.
+    :ready(number) => number == (@state?.receive_number else 0)
+    :opening | :other => true
   }
 }
 
-// The card has run nothing more, unless `block` is a last piece. It may have run one command for
-// that, and then doesn't expect its number, so it will discard a repeat.
-pub spec fn has_run_at_most_once(was: Card, now: Card, block: Meaning) -> Bool {
-  now.commands_run.size == was.commands_run.size
-    or (block is :data(number, piece)
-      and not piece.has_more
-      and now.commands_run.size == was.commands_run.size + 1
-      and not (now.state is some(state) and state.receive_number == number))
+// A session whose first opening is damaged, and whose last piece arrives twice.
+spec fn example(head: [u8], tail: [u8], reply: Piece) -> [Frame] {
+  last: Meaning = :data(1, Piece { payload: tail, has_more: false })
+  [
+    :sent(:opening),
+    :heard(:ready(0)),
+    :sent(:opening),
+    :sent(:data(0, Piece { payload: head, has_more: true })),
+    :heard(:ready(1)),
+    :sent(last),
+    :sent(last),
+    :heard(:data(0, reply)),
+  ]
 }
 
-pub proof fn repeats_run_at_most_once(
-  was: [Frame],
-  now: [Frame],
-  block: Meaning,
-  expected: Int,
-  fates: Fates,
-) {
-  require only_repeats(was, now, block, expected)
-  decreases now.size
-  claim has_run_at_most_once(card_after(was, fates), card_after(now, fates), block)
-
-  if now.size > was.size {
-    repeats_run_at_most_once(was, now[..now.size - 1], block, expected, fates)
-  }
+// The model isn't empty. This card runs that command once, and would run its tail again if the
+// repeat had the other number.
+pub proof fn example_is_heard_truly(head: [u8], tail: [u8], answer: [u8]) {
+  spec reply = Piece { payload: answer, has_more: false }
+  spec frames = example(head, tail, reply)
+  spec fine = Fate.arrives(reply)
+  spec fates = Fates { by_frame: [:lost, fine, fine, fine, fine, fine, fine, fine, fine] }
+  spec renumbered = Frame.sent(:data(0, Piece { payload: tail, has_more: false }))
+  claim is_heard_truly(frames, fates) and card_after(frames, fates).commands_run == [head + tail]
+  claim card_after(frames + [renumbered], fates).commands_run == [head + tail, tail]
 }

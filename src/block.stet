@@ -70,6 +70,7 @@ pub spec fn is_read_as(bytes: [u8], checksum: Checksum, block: Block) -> Bool {
 
 pub fn parse(bytes: [u8], checksum: Checksum) -> Block {
   claim if bytes.size <= max_size and result is not :damaged { is_read_as(bytes, checksum, result) }
+  claim if result is :piece(piece) and piece.has_more { piece.size > 0 }
   claim if is_sound(bytes, checksum) { result is not :damaged }
 
   [address, control, length, ..] = bytes else return :damaged

@@ -1,8 +1,9 @@
 // Carries commands to a powered card, a block at a time.
 
 import ../slot { Divider, Slot, Voltage }
-import ./any_card { Fates, Frame, only_repeats, runs_between }
+import ./any_card { Fates, Frame, card_after, is_heard_truly }
 import ./block { Block, Buffer, Number, Piece, header_size, max_payload }
+import ./delivery { Turn, has_answered, has_run_at_most, has_run_no_more_than, has_run_nothing }
 import ./failures { Cause, CommandError }
 import ./greeting { Greeting }
 import ./options { Options }
@@ -25,9 +26,15 @@ pub data Buffers {
   outgoing: Buffer = [0; block.max_size],
   incoming: Buffer = [0; block.max_size],
 
-  // Every block that the latest session sent, and every sound one that it heard. It takes no
-  // memory.
+  // Every block that the latest session sent, and every sound one that it heard.
   frames: ProofOnly<List<Frame>> = proof_only([]),
+}
+
+spec fn Buffers.content_of(self, piece: Piece) -> protocol.Piece {
+  protocol.Piece {
+    payload: @incoming[header_size..header_size + piece.size],
+    has_more: piece.has_more,
+  }
 }
 
 // One session. After a command fails with a Cause, the two sides may disagree on the block numbers,
@@ -48,13 +55,22 @@ pub fn Link.new(options: Options, insertion: u64, powered: Powered, divider: Div
   Link { options, insertion, card: powered.greeting, voltage: powered.voltage, divider }
 }
 
+// The card agrees with this link on both block numbers, and holds just this much of a command.
+pub spec fn Link.is_in_step(self, frames: [Frame], command: [u8]) -> Bool {
+  delivery.is_waiting(command, @send_number, @receive_number, frames)
+}
+
 pub fn Link.has_card(self) -> Bool { Slot.insertion() == @insertion }
 
 // The card refuses commands until this is done, and again if it restarts. Opening it a second time
 // would hide a restart, and could have a command run twice.
 pub fn Link.open(edit self, edit buffers: Buffers) fails Cause {
+  proved require @send_number == 0 and @receive_number == 0
+  claim if succeeds { @is_in_step(buffers.frames, []) }
+
   buffers.frames = proof_only([])
   _ = @exchange(edit buffers, :open, [u8(max_payload)])
+  proof delivery.opening_leaves_a_fresh_card(buffers.frames)
 }
 
 // These read the bytes on the line as PROTOCOL.md does, without the code that wrote them.
@@ -84,6 +100,22 @@ pub spec fn cannot_start_again(bytes: [u8]) -> Bool {
 // Returns the reply's size.
 pub fn Link.transmit(edit self, edit buffers: Buffers, command: [u8], edit reply: [u8]) -> Size
     fails CommandError {
+  proved require @is_in_step(buffers.frames, [])
+  claim if succeeds or fails :reply_too_long(_) { @is_in_step(buffers.frames, []) }
+  claim has_run_no_more_than(
+    if fails :not_run(_) { 0 } else { 1 },
+    old buffers.frames,
+    buffers.frames,
+  )
+  claim has_run_at_most(command, old buffers.frames, buffers.frames)
+  claim if succeeds {
+    has_answered(command, reply, result, old buffers.frames, buffers.frames)
+  }
+
+  claim if fails :reply_too_long(size) {
+    has_answered(command, reply, size, old buffers.frames, buffers.frames)
+  }
+
   // A piece of a command only goes out if the session's own card was there at the latest look.
   claim before Slot.send(bytes) {
     if is_data(bytes) { last Slot.insertion returned seen and seen == old @insertion }
@@ -95,21 +127,34 @@ pub fn Link.transmit(edit self, edit buffers: Buffers, command: [u8], edit reply
   last_piece = @send_leading_pieces(edit buffers, command) catch cause { fail :not_run(cause) }
   if not @has_card() { fail :not_run(:card_removed) }
 
-  size = @finish_command(edit buffers, last_piece, edit reply) catch cause { fail :unknown(cause) }
+  leading: ProofOnly<List<u8>> = proof_only(command[..command.size - last_piece.size])
+  size = @finish_command(edit buffers, leading, last_piece, edit reply) catch cause {
+    fail :unknown(cause)
+  }
+
   if size > reply.size { fail :reply_too_long(size) }
   size
 }
 
 // Sends all of a command but its last piece, which it returns.
 fn Link.send_leading_pieces(edit self, edit buffers: Buffers, command: [u8]) -> [u8] fails Cause {
+  proved require @is_in_step(buffers.frames, [])
   claim if succeeds { result.size <= max_payload }
-  claim every fates: Fates { runs_between(old buffers.frames, buffers.frames, fates) == 0 }
+  claim if succeeds {
+    result.size <= command.size
+      and result == command[command.size - result.size..]
+      and @is_in_step(buffers.frames, command[..command.size - result.size])
+  }
+
+  claim has_run_nothing(old buffers.frames, buffers.frames)
 
   size = min(@card.block_size, max_payload)
   var rest = command
   while rest.size > size {
     invariant not has_sent_last_piece()
-    invariant every fates: Fates { runs_between(old buffers.frames, buffers.frames, fates) == 0 }
+    invariant rest.size <= command.size and rest == command[command.size - rest.size..]
+    invariant @is_in_step(buffers.frames, command[..command.size - rest.size])
+    invariant has_run_nothing(old buffers.frames, buffers.frames)
 
     _ = @exchange(edit buffers, :leading_piece, rest[..size])
     @send_number = 1 - @send_number
@@ -121,16 +166,44 @@ fn Link.send_leading_pieces(edit self, edit buffers: Buffers, command: [u8]) -> 
 
 // Sends the last piece, and returns the reply's full size. What doesn't fit in `reply` is still
 // read, to keep the session in step.
-fn Link.finish_command(edit self, edit buffers: Buffers, last_piece: [u8], edit reply: [u8]) -> Size
-    fails Cause {
+fn Link.finish_command(
+  edit self,
+  edit buffers: Buffers,
+  leading: ProofOnly<List<u8>>,
+  last_piece: [u8],
+  edit reply: [u8],
+) -> Size fails Cause {
+  spec command = leading + last_piece
   proved require last_piece.size <= max_payload
-  claim every fates: Fates { runs_between(old buffers.frames, buffers.frames, fates) <= 1 }
+  proved require @is_in_step(buffers.frames, leading)
+  claim has_run_at_most(command, old buffers.frames, buffers.frames)
+  claim if succeeds {
+    has_answered(command, reply, result, old buffers.frames, buffers.frames)
+      and @is_in_step(buffers.frames, [])
+  }
+
+  claim has_run_no_more_than(1, old buffers.frames, buffers.frames)
 
   var piece = @exchange(edit buffers, :last_piece, last_piece), size = 0
   @send_number = 1 - @send_number
   loop {
-    invariant 0 <= size <= max_reply_size
-    invariant every fates: Fates { runs_between(old buffers.frames, buffers.frames, fates) <= 1 }
+    invariant 0 <= size <= max_reply_size and (piece.size > 0 or not piece.has_more)
+    invariant has_run_no_more_than(1, old buffers.frames, buffers.frames)
+    invariant every fates: Fates {
+      card = card_after(buffers.frames, fates)
+      if is_heard_truly(buffers.frames, fates) {
+        card.commands_run == card_after(old buffers.frames, fates).commands_run + [command]
+          and card.state is some(state)
+          and state.command == []
+          and state.receive_number == @send_number
+          and state.send_number == 1 - @receive_number
+          and state.latest_piece == buffers.content_of(piece)
+          and state.reply.size == size + piece.size
+          and state.reply[size..] == buffers.content_of(piece).payload
+          and delivery.holds_start(reply, state.reply, size)
+      }
+    }
+
     decreases max_reply_size - size
 
     @receive_number = 1 - @receive_number
@@ -152,34 +225,45 @@ type Step = open | leading_piece | last_piece | next_reply_piece
 // What `exchange` returns for a step whose answer carries no part of a reply.
 const no_piece = Piece { number: 0, has_more: false, size: 0 }
 
-spec fn Link.block_for(self, step: Step, payload: [u8]) -> Meaning {
-  match step {
+spec fn Link.turn(self, step: Step, payload: [u8], was: [Frame], now: [Frame]) -> Turn {
+  sent: Meaning = match step {
     :open => :opening
     :leading_piece => :data(@send_number, protocol.Piece { payload, has_more: true })
     :last_piece => :data(@send_number, protocol.Piece { payload, has_more: false })
     :next_reply_piece => :ready(@receive_number)
   }
+
+  Turn { was, now, block: sent, expected: @receive_number }
 }
 
 // Takes one step, and returns the piece of the reply that it brought into the incoming buffer.
 fn Link.exchange(edit self, edit buffers: Buffers, step: Step, payload: [u8]) -> Piece fails Cause {
-  spec sent = (old self).block_for(step, payload)
-  spec earlier = old buffers.frames
   proved require payload.size <= max_payload
   claim only_sent_data_as((old self).control_for(step))
+  claim if succeeds and result.has_more { result.size > 0 }
 
-  // A repeated block has the same number and the same payload.
-  claim only_repeats(earlier, buffers.frames, sent, @receive_number)
-  claim every fates: Fates {
-    0 <= runs_between(earlier, buffers.frames, fates) <= if step is :last_piece { 1 } else { 0 }
+  // A repeated block has the same number and the same payload, and the step only succeeds on the
+  // answer that shows that the card has taken it.
+  claim @turn(step, payload, old buffers.frames, buffers.frames).only_repeats()
+  claim if succeeds and step is not :open {
+    @turn(step, payload, old buffers.frames, buffers.frames).is_answered(buffers.content_of(result))
+  }
+
+  claim @turn(step, payload, old buffers.frames, buffers.frames).is_harmless() by {
+    delivery.turn_is_harmless(@turn(step, payload, old buffers.frames, buffers.frames))
+  }
+
+  claim if succeeds and step is not :open {
+    @turn(step, payload, old buffers.frames, buffers.frames).has_arrived(buffers.content_of(result))
   } by {
-    any_card.repeats_run_at_most_once(earlier, buffers.frames, sent, @receive_number, fates)
+    turn = @turn(step, payload, old buffers.frames, buffers.frames)
+    delivery.answer_shows_arrival(turn, buffers.content_of(result))
   }
 
   var request = Request.step, failures = 0, cause = Cause.card_silent, time_factor = u8(1)
   while @has_card() {
     invariant @send_number == old @send_number and only_sent_data_as(@control_for(step))
-    invariant only_repeats(earlier, buffers.frames, sent, @receive_number)
+    invariant @turn(step, payload, old buffers.frames, buffers.frames).only_repeats()
     decreases (@time_requests_left, speed.rank(@divider), @options.block_tries - failures)
 
     if failures >= @options.block_tries { fail cause }

@@ -1,6 +1,5 @@
 import ../simulator { Fault, Model, SimulatedSlot, Wear, echo, generations, third_generation }
 import ../slot { Divider, Slot, opening_divider }
-import ../smartcard { CommandError, Reader }
 import ./helpers { ask, command_of, connected }
 
 with Slot = SimulatedSlot.new()
