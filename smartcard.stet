@@ -11,7 +11,9 @@ import ./src/greeting
 import ./src/link { Buffers, Link }
 import ./src/options as settings
 import ./src/power
+import ./src/protocol
 import ./src/speed
+import ./src/wire
 
 pub type Options = settings.Options
 pub type Tries = settings.Tries
@@ -110,6 +112,25 @@ pub fn Reader.transmit(edit self, command: [u8], edit reply: [u8]) -> Size fails
   claim if fails :not_run(_) { not link.has_sent_last_piece() }
   claim if succeeds or fails :reply_too_long(_) { link.has_sent_last_piece() }
 
+  // Once that piece has gone out, the outcome is unknown unless the reply's own last piece is
+  // heard.
+  claim if link.has_sent_last_piece()
+      and not delivery.has_heard_last_piece(old @buffers.frames, @buffers.frames) {
+    fails :unknown(_)
+  }
+
+  // A card that's seen to have left is reported as removed, and no other is.
+  claim if old @session is some(session) {
+    (fails :not_run(:card_removed) or fails :unknown(:card_removed))
+      == not power.has_only_seen(session.insertion)
+  }
+
+  // A block only goes out if the session's own card has just been seen in the slot.
+  claim before Slot.send(bytes) {
+    old @session is some(session)
+      and (protocol.is_offer(bytes) or wire.has_just_seen(session.insertion))
+  }
+
   // Nothing makes a repeated block look new: not a new number, an opening or a reset.
   claim before Slot.send(bytes) { link.cannot_start_again(bytes) }
   claim before Slot.set_reset(is_on) { not is_on }
@@ -137,6 +158,8 @@ pub fn Reader.transmit(edit self, command: [u8], edit reply: [u8]) -> Size fails
   claim never uses Slot.send except [Link.send, speed.lower]
 
   claim if fails :not_run(_) or fails :unknown(_) { @session is none }
+  claim if old @session is not none and @session is none { power.is_fully_down() }
+  claim if @session is some(now) { old @session is some(was) and now.insertion == was.insertion }
   claim if succeeds { result <= reply.size and @session is not none }
 
   edit session = @session else fail :not_run(:not_connected)

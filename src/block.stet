@@ -60,6 +60,7 @@ pub spec fn is_read_as(bytes: [u8], checksum: Checksum, block: Block) -> Bool {
       and number == piece.number
       and sent.has_more == piece.has_more
       and sent.payload.size == piece.size
+      and (piece.size > 0 or not piece.has_more)
     :ready(expected) => meaning_of(bytes) is :ready(number) and number == expected
     :more_time(factor) => bytes[1] == 0xc3 and bytes[3] == factor
     :opened => bytes[1] == 0xe1
@@ -70,7 +71,6 @@ pub spec fn is_read_as(bytes: [u8], checksum: Checksum, block: Block) -> Bool {
 
 pub fn parse(bytes: [u8], checksum: Checksum) -> Block {
   claim if bytes.size <= max_size and result is not :damaged { is_read_as(bytes, checksum, result) }
-  claim if result is :piece(piece) and piece.has_more { piece.size > 0 }
   claim if is_sound(bytes, checksum) { result is not :damaged }
 
   [address, control, length, ..] = bytes else return :damaged

@@ -57,6 +57,11 @@ pub spec fn is_waiting(command: [u8], receive_number: Int, send_number: Int, now
   }
 }
 
+// A new frame ends the session so far, and it's a sound data block with no more to follow.
+pub spec fn has_heard_last_piece(was: [Frame], now: [Frame]) -> Bool {
+  now.size > was.size and now.last() is some(:heard(:data(_, piece))) and not piece.has_more
+}
+
 // The rest of this file is only steps on the way to those.
 
 pub spec fn has_run_nothing(was: [Frame], now: [Frame]) -> Bool {

@@ -116,9 +116,17 @@ pub fn Link.transmit(edit self, edit buffers: Buffers, command: [u8], edit reply
     has_answered(command, reply, size, old buffers.frames, buffers.frames)
   }
 
-  // A piece of a command only goes out if the session's own card was there at the latest look.
   claim before Slot.send(bytes) {
-    if is_data(bytes) { last Slot.insertion returned seen and seen == old @insertion }
+    protocol.is_offer(bytes) or wire.has_just_seen(old @insertion)
+  }
+
+  claim before Slot.send(bytes) { cannot_start_again(bytes) }
+  claim if fails :not_run(_) { not has_sent_last_piece() }
+  claim if succeeds or fails :reply_too_long(_) { has_sent_last_piece() }
+  claim (fails :not_run(:card_removed) or fails :unknown(:card_removed))
+    == not power.has_only_seen(@insertion)
+  claim if succeeds or fails :reply_too_long(_) {
+    delivery.has_heard_last_piece(old buffers.frames, buffers.frames)
   }
 
   @time_requests_left = @options.max_time_requests
@@ -146,12 +154,15 @@ fn Link.send_leading_pieces(edit self, edit buffers: Buffers, command: [u8]) -> 
       and @is_in_step(buffers.frames, command[..command.size - result.size])
   }
 
-  claim has_run_nothing(old buffers.frames, buffers.frames)
+  claim has_run_nothing(old buffers.frames, buffers.frames) and not has_sent_last_piece()
+  claim buffers.frames.size >= old buffers.frames.size
+  claim (fails :card_removed) == not power.has_only_seen(@insertion)
 
   size = min(@card.block_size, max_payload)
   var rest = command
   while rest.size > size {
-    invariant not has_sent_last_piece()
+    invariant not has_sent_last_piece() and power.has_only_seen(@insertion)
+    invariant buffers.frames.size >= old buffers.frames.size
     invariant rest.size <= command.size and rest == command[command.size - rest.size..]
     invariant @is_in_step(buffers.frames, command[..command.size - rest.size])
     invariant has_run_nothing(old buffers.frames, buffers.frames)
@@ -183,12 +194,20 @@ fn Link.finish_command(
   }
 
   claim has_run_no_more_than(1, old buffers.frames, buffers.frames)
+  claim if succeeds {
+    has_sent_last_piece() and delivery.has_heard_last_piece(old buffers.frames, buffers.frames)
+  }
+
+  claim (fails :card_removed) == not power.has_only_seen(@insertion)
 
   var piece = @exchange(edit buffers, :last_piece, last_piece), size = 0
   @send_number = 1 - @send_number
   loop {
     invariant 0 <= size <= max_reply_size and (piece.size > 0 or not piece.has_more)
-    invariant has_run_no_more_than(1, old buffers.frames, buffers.frames)
+    invariant power.has_only_seen(@insertion) and buffers.frames.size > old buffers.frames.size
+    invariant buffers.frames.last() is some(:heard(:data(_, heard)))
+      and heard.has_more == piece.has_more
+    invariant has_sent_last_piece() and has_run_no_more_than(1, old buffers.frames, buffers.frames)
     invariant every fates: Fates {
       card = card_after(buffers.frames, fates)
       if is_heard_truly(buffers.frames, fates) {
@@ -240,7 +259,13 @@ spec fn Link.turn(self, step: Step, payload: [u8], was: [Frame], now: [Frame]) -
 fn Link.exchange(edit self, edit buffers: Buffers, step: Step, payload: [u8]) -> Piece fails Cause {
   proved require payload.size <= max_payload
   claim only_sent_data_as((old self).control_for(step))
+  claim if succeeds and step is :last_piece { has_sent_last_piece() }
   claim if succeeds and result.has_more { result.size > 0 }
+  claim if succeeds { buffers.frames.size > old buffers.frames.size }
+  claim (fails :card_removed) == not power.has_only_seen(@insertion)
+  claim before Slot.send(bytes) {
+    protocol.is_offer(bytes) or wire.has_just_seen(old @insertion)
+  }
 
   // A repeated block has the same number and the same payload, and the step only succeeds on the
   // answer that shows that the card has taken it.
@@ -262,8 +287,10 @@ fn Link.exchange(edit self, edit buffers: Buffers, step: Step, payload: [u8]) ->
 
   var request = Request.step, failures = 0, cause = Cause.card_silent, time_factor = u8(1)
   while @has_card() {
-    invariant @send_number == old @send_number and only_sent_data_as(@control_for(step))
+    invariant only_sent_data_as((old self).control_for(step))
     invariant @turn(step, payload, old buffers.frames, buffers.frames).only_repeats()
+    invariant power.has_only_seen(@insertion)
+    invariant request is :step or step is not :last_piece or has_sent_last_piece()
     decreases (@time_requests_left, speed.rank(@divider), @options.block_tries - failures)
 
     if failures >= @options.block_tries { fail cause }
@@ -308,6 +335,8 @@ fn Link.note_success(edit self) { @strain = max(@strain - 1, 0) }
 
 // Returns whether the speed has dropped.
 fn Link.note_error(edit self) -> Bool {
+  claim every Slot.send(bytes) returned _ { not is_data(bytes) }
+
   if @strain + error_strain < strain_limit {
     @strain += error_strain
     return false
@@ -356,6 +385,8 @@ fn Link.send(self, edit buffers: Buffers, control: u8, payload: [u8]) {
   claim Slot.send.calls.size == 1
   claim every Slot.send(bytes) returned _ {
     is_sound(bytes, @card.checksum)
+      and bytes.size > 3
+      and bytes[0] == 0
       and bytes[1] == control
       and meaning_of(bytes) == meaning(control, payload)
   }

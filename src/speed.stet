@@ -48,6 +48,7 @@ pub fn start(card: Greeting) -> Divider? {
 pub fn lower(card: Greeting, current: Divider) -> Divider {
   claim before Slot.configure(line) { suits_both(card, line.divider) }
   claim only_sent_offers()
+  claim before Slot.send(bytes) { protocol.is_offer(bytes) }
   claim result == current or rank(result) < rank(current)
 
   if card.is_speed_fixed { return current }
