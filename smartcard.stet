@@ -3,7 +3,7 @@
 
 pub module
 
-import ./slot { Divider, Slot, Voltage }
+import ./slot { Divider, Slot, Voltage, opening_divider }
 import ./src/checksum
 import ./src/delivery { has_answered, has_run_at_most, has_run_no_more_than }
 import ./src/failures
@@ -78,6 +78,20 @@ pub fn Reader.connect(edit self) -> Greeting fails ConnectError uses Slot {
       and not power.rules_out(result, voltage)
   }
 
+  // Any speed but the opening one suits the board and the card's greeting. The card has just
+  // accepted it, unless the greeting fixes it.
+  claim before Slot.configure(line) {
+    line.divider == opening_divider
+      or (last greeting.parse returned card and speed.may_run_at(card, line.divider))
+  }
+
+  claim if succeeds {
+    @session is some(session)
+      and session.card == result
+      and speed.is_set_to(session.divider)
+      and power.was_last_heard(result)
+  }
+
   claim if fails { power.is_fully_down() and @session is none }
 
   insertion = Slot.insertion() else {
@@ -96,6 +110,7 @@ fn Reader.start_session(edit self, insertion: u64) -> Greeting fails ConnectErro
   powered = power.find_voltage(edit @buffers.incoming, insertion, @options.greeting_tries)
   divider = speed.start(powered.greeting) else fail :no_common_speed
   var session = Link.new(@options, insertion, powered, divider)
+  prove power.was_last_heard(session.card)
   session.open(edit @buffers) catch _ { fail :no_session }
   @session = session
   powered.greeting
@@ -131,6 +146,12 @@ pub fn Reader.transmit(edit self, command: [u8], edit reply: [u8]) -> Size fails
       and (protocol.is_offer(bytes) or wire.has_just_seen(session.insertion))
   }
 
+  // Any new speed suits the board and the session's greeting, and is the opening one or one that
+  // the card has just accepted.
+  claim before Slot.configure(line) {
+    old @session is some(session) and speed.may_run_at(session.card, line.divider)
+  }
+
   // Nothing makes a repeated block look new: not a new number, an opening or a reset.
   claim before Slot.send(bytes) { link.cannot_start_again(bytes) }
   claim before Slot.set_reset(is_on) { not is_on }
@@ -159,7 +180,13 @@ pub fn Reader.transmit(edit self, command: [u8], edit reply: [u8]) -> Size fails
 
   claim if fails :not_run(_) or fails :unknown(_) { @session is none }
   claim if old @session is not none and @session is none { power.is_fully_down() }
-  claim if @session is some(now) { old @session is some(was) and now.insertion == was.insertion }
+  claim if @session is some(now) {
+    old @session is some(was)
+      and now.insertion == was.insertion
+      and now.card == was.card
+      and speed.has_kept_up(was.divider, now.divider)
+  }
+
   claim if succeeds { result <= reply.size and @session is not none }
 
   edit session = @session else fail :not_run(:not_connected)

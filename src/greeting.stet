@@ -4,6 +4,7 @@ must not panic
 
 import ../slot { Convention, Divider, DividerBits, DividerCycles, Voltage, opening_divider }
 import ./checksum { Checksum, xor_of }
+import ./protocol
 
 const max_size = 33
 pub const direct_mark: u8 = 0x3b
@@ -168,6 +169,8 @@ fn Greeting.set_blocks(edit self, group: Group) fails GreetingError {
 
 // Returns none if either half of the code is reserved.
 pub fn divider_of(code: u8) -> Divider? {
+  claim if result is some(divider) { protocol.is_code_of(code, divider) }
+
   Divider { cycles: try cycles_of(code >> 4), bits: try bits_of(code & 0x0f) }
 }
 

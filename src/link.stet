@@ -42,7 +42,7 @@ spec fn Buffers.content_of(self, piece: Piece) -> protocol.Piece {
 pub type Link {
   options: Options,
   pub readonly insertion: u64,
-  card: Greeting,
+  pub readonly card: Greeting,
   pub readonly voltage: Voltage,
   pub readonly divider: Divider,
   send_number: Number = 0,
@@ -67,6 +67,7 @@ pub fn Link.has_card(self) -> Bool { Slot.insertion() == @insertion }
 pub fn Link.open(edit self, edit buffers: Buffers) fails Cause {
   proved require @send_number == 0 and @receive_number == 0
   claim if succeeds { @is_in_step(buffers.frames, []) }
+  claim before Slot.configure(line) { speed.may_run_at(old @card, line.divider) }
 
   buffers.frames = proof_only([])
   _ = @exchange(edit buffers, :open, [u8(max_payload)])
@@ -121,6 +122,8 @@ pub fn Link.transmit(edit self, edit buffers: Buffers, command: [u8], edit reply
   }
 
   claim before Slot.send(bytes) { cannot_start_again(bytes) }
+  claim before Slot.configure(line) { speed.may_run_at(old @card, line.divider) }
+  claim speed.has_kept_up(old @divider, @divider)
   claim if fails :not_run(_) { not has_sent_last_piece() }
   claim if succeeds or fails :reply_too_long(_) { has_sent_last_piece() }
   claim (fails :not_run(:card_removed) or fails :unknown(:card_removed))
@@ -155,7 +158,7 @@ fn Link.send_leading_pieces(edit self, edit buffers: Buffers, command: [u8]) -> 
   }
 
   claim has_run_nothing(old buffers.frames, buffers.frames) and not has_sent_last_piece()
-  claim buffers.frames.size >= old buffers.frames.size
+  claim buffers.frames.size >= old buffers.frames.size and speed.has_kept_up(old @divider, @divider)
   claim (fails :card_removed) == not power.has_only_seen(@insertion)
 
   size = min(@card.block_size, max_payload)
@@ -163,6 +166,7 @@ fn Link.send_leading_pieces(edit self, edit buffers: Buffers, command: [u8]) -> 
   while rest.size > size {
     invariant not has_sent_last_piece() and power.has_only_seen(@insertion)
     invariant buffers.frames.size >= old buffers.frames.size
+      and speed.has_kept_up(old @divider, @divider)
     invariant rest.size <= command.size and rest == command[command.size - rest.size..]
     invariant @is_in_step(buffers.frames, command[..command.size - rest.size])
     invariant has_run_nothing(old buffers.frames, buffers.frames)
@@ -194,6 +198,7 @@ fn Link.finish_command(
   }
 
   claim has_run_no_more_than(1, old buffers.frames, buffers.frames)
+  claim speed.has_kept_up(old @divider, @divider)
   claim if succeeds {
     has_sent_last_piece() and delivery.has_heard_last_piece(old buffers.frames, buffers.frames)
   }
@@ -207,6 +212,7 @@ fn Link.finish_command(
     invariant power.has_only_seen(@insertion) and buffers.frames.size > old buffers.frames.size
     invariant buffers.frames.last() is some(:heard(:data(_, heard)))
       and heard.has_more == piece.has_more
+    invariant speed.has_kept_up(old @divider, @divider)
     invariant has_sent_last_piece() and has_run_no_more_than(1, old buffers.frames, buffers.frames)
     invariant every fates: Fates {
       card = card_after(buffers.frames, fates)
@@ -259,6 +265,8 @@ spec fn Link.turn(self, step: Step, payload: [u8], was: [Frame], now: [Frame]) -
 fn Link.exchange(edit self, edit buffers: Buffers, step: Step, payload: [u8]) -> Piece fails Cause {
   proved require payload.size <= max_payload
   claim only_sent_data_as((old self).control_for(step))
+  claim before Slot.configure(line) { speed.may_run_at(old @card, line.divider) }
+  claim speed.has_kept_up(old @divider, @divider)
   claim if succeeds and step is :last_piece { has_sent_last_piece() }
   claim if succeeds and result.has_more { result.size > 0 }
   claim if succeeds { buffers.frames.size > old buffers.frames.size }
@@ -289,7 +297,7 @@ fn Link.exchange(edit self, edit buffers: Buffers, step: Step, payload: [u8]) ->
   while @has_card() {
     invariant only_sent_data_as((old self).control_for(step))
     invariant @turn(step, payload, old buffers.frames, buffers.frames).only_repeats()
-    invariant power.has_only_seen(@insertion)
+    invariant power.has_only_seen(@insertion) and speed.has_kept_up(old @divider, @divider)
     invariant request is :step or step is not :last_piece or has_sent_last_piece()
     decreases (@time_requests_left, speed.rank(@divider), @options.block_tries - failures)
 

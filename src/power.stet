@@ -61,6 +61,10 @@ pub spec fn times_heard(greeting: Greeting) -> Int {
   parse.calls.count(call => call.result == greeting)
 }
 
+pub spec fn was_last_heard(greeting: Greeting) -> Bool {
+  last parse returned heard and heard == greeting
+}
+
 pub spec fn is_supplied(voltage: Voltage) -> Bool {
   last Slot.set_supply(supply) returned _ and supply == voltage
 }
@@ -102,9 +106,12 @@ spec fn are_allowed(candidates: Candidates) -> Bool {
 pub fn find_voltage(edit buffer: [u8], insertion: u64, tries: GreetingTries) -> Powered
     fails ConnectError {
   require buffer.size >= 2
+  claim before Slot.configure(line) { line.divider == opening_divider }
   claim if succeeds { has_only_seen(insertion) and is_supplied(result.voltage) }
   claim if succeeds {
-    times_heard(result.greeting) >= 2 and not rules_out(result.greeting, result.voltage)
+    times_heard(result.greeting) >= 2
+      and not rules_out(result.greeting, result.voltage)
+      and was_last_heard(result.greeting)
   }
 
   claim before Slot.set_supply(supply) {
@@ -157,7 +164,7 @@ fn try_voltage(
 
   claim every Slot.set_supply(supply) returned _ { supply is none or supply == voltage }
   claim if succeeds and result is :greeting(greeting) {
-    times_heard(greeting) >= 2 and is_supplied(voltage)
+    times_heard(greeting) >= 2 and was_last_heard(greeting) and is_supplied(voltage)
   }
 
   claim before Slot.set_supply(supply) {
@@ -206,6 +213,13 @@ fn is_too_high(voltage: Voltage, greeting: Greeting) -> Bool {
 }
 
 fn narrow(edit candidates: Candidates, greeting: Greeting, present: Voltage) {
+  claim every voltage: Voltage {
+    candidates[Int(voltage)]
+      == ((old candidates)[Int(voltage)]
+        and rules_out(greeting, present)
+        and not rules_out(greeting, voltage))
+  }
+
   for voltage in Voltage.all {
     // A card that has greeted soundly at a voltage that it accepts isn't short of power.
     if greeting.accepts(present) or not greeting.accepts(voltage) {
@@ -228,7 +242,7 @@ type Heard = greeting(Greeting) | bad(GreetingError) | silence
 fn read_greeting(edit buffer: [u8]) -> Heard {
   require buffer.size >= 2
   claim every parse(_) returned greeting { result == :greeting(greeting) }
-  claim if result is :greeting(greeting) { times_heard(greeting) >= 1 }
+  claim if result is :greeting(greeting) { times_heard(greeting) >= 1 and was_last_heard(greeting) }
 
   match Slot.receive(greeting_wait) {
     :silence => return :silence

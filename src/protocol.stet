@@ -1,6 +1,7 @@
-// What PROTOCOL.md says about the bytes of a block, for the claims to use. None of it runs. It
+// What PROTOCOL.md says about the bytes of a frame, for the claims to use. None of it runs. It
 // shares only the checksums with the driver, so that it can judge it.
 
+import ../slot { Divider }
 import ./checksum { Checksum, crc_of, xor_of }
 
 // A block of the size that it announces, with a good checksum.
@@ -38,4 +39,14 @@ pub spec fn meaning(control: u8, payload: [u8]) -> Meaning {
 
 pub spec fn is_offer(bytes: [u8]) -> Bool {
   bytes.size == 4 and bytes[0] == 0xff and bytes[1] == 0x11
+}
+
+pub spec fn is_offer_of(bytes: [u8], divider: Divider) -> Bool {
+  is_offer(bytes) and is_code_of(bytes[2], divider) and bytes[3] == (0xff ^ 0x11 ^ bytes[2])
+}
+
+pub spec fn is_code_of(code: u8, divider: Divider) -> Bool {
+  cycles = [372, 372, 558, 744, 1116, 1488, 1860, 0, 0, 512, 768, 1024, 1536, 2048, 0, 0]
+  bits = [0, 1, 2, 4, 8, 16, 32, 64, 12, 20, 0, 0, 0, 0, 0, 0]
+  divider.cycles == cycles[code / 16] and divider.bits == bits[code % 16]
 }

@@ -9,7 +9,8 @@ const offer_tries = 3
 const break_cycles: Int = opening_divider.cycles_for(24)
 const refusal: [u8; 3] = [0xff, 0x01, 0xfe]
 
-data Offer { code: u8, divider: Divider }
+type Offer { code: u8, divider: Divider }
+  claim protocol.is_code_of(@code, @divider)
 
 // Every divider that's faster than the opening one, fastest first.
 const offers: List<Offer> = all_offers()
@@ -31,7 +32,8 @@ fn all_offers() -> List<Offer> {
 // Sets the line to the fastest divider that both sides can use, just after the greeting. Returns
 // none if the card's speed is fixed at one that the board doesn't support.
 pub fn start(card: Greeting) -> Divider? {
-  claim before Slot.configure(line) { suits_both(card, line.divider) }
+  claim before Slot.configure(line) { may_run_at(card, line.divider) }
+  claim if result is some(divider) { is_set_to(divider) }
 
   if card.is_speed_fixed {
     if card.fastest != opening_divider and not Slot.supports(card.fastest) { return none }
@@ -46,7 +48,13 @@ pub fn start(card: Greeting) -> Divider? {
 // Moves both sides to at most half of the current speed, or else to the opening speed. The break is
 // sent even if the reader is already there, since the card may have missed the last one.
 pub fn lower(card: Greeting, current: Divider) -> Divider {
-  claim before Slot.configure(line) { suits_both(card, line.divider) }
+  claim before Slot.configure(line) { may_run_at(card, line.divider) }
+  claim if card.is_speed_fixed {
+    result == current and Slot.configure never called
+  } else {
+    is_set_to(result)
+  }
+
   claim only_sent_offers()
   claim before Slot.send(bytes) { protocol.is_offer(bytes) }
   claim result == current or rank(result) < rank(current)
@@ -56,6 +64,31 @@ pub fn lower(card: Greeting, current: Divider) -> Divider {
   Slot.send_break(break_cycles)
   configure(card, opening_divider)
   if current == opening_divider { current } else { negotiate(card, current) }
+}
+
+pub spec fn may_run_at(card: Greeting, divider: Divider) -> Bool {
+  suits_both(card, divider)
+    and (card.is_speed_fixed or divider == opening_divider or has_accepted(divider))
+}
+
+// The latest frame that went out offered this divider. The card repeated it, with nothing after it,
+// and no break has undone that.
+spec fn has_accepted(divider: Divider) -> Bool {
+  last Slot.send(offer) returned _
+    and protocol.is_offer_of(offer, divider)
+    and wire.has_just_received(offer)
+    and (after Slot.send(_) returned _ { Slot.receive.calls.size > 4 })
+    and after Slot.send_break(_) returned _ { Slot.send called }
+}
+
+pub spec fn is_set_to(divider: Divider) -> Bool {
+  last Slot.configure(line) returned _ and line.divider == divider
+}
+
+// The driver's idea of the speed has gone from `was` to `now` along with the board's, and hasn't
+// risen.
+pub spec fn has_kept_up(was: Divider, now: Divider) -> Bool {
+  rank(now) <= rank(was) and (is_set_to(now) or (now == was and not Slot.configure called))
 }
 
 // Every card and board has the opening speed. Any other has to be one that the board says it
@@ -119,6 +152,11 @@ type Answer = accepted | refused | unanswered
 
 // Leaves the card at the opening speed, unless it accepts.
 fn propose(code: u8) -> Answer {
+  claim only_sent_offers()
+  claim every divider: Divider {
+    if result is :accepted and protocol.is_code_of(code, divider) { has_accepted(divider) }
+  }
+
   request: [u8; 4] = [0xff, 0x11, code, 0xff ^ 0x11 ^ code]
   for _ in 0..offer_tries {
     Slot.send(request)
@@ -134,6 +172,8 @@ fn propose(code: u8) -> Answer {
 }
 
 fn read_answer(request: [u8; 4]) -> Answer {
+  claim if result is :accepted { Slot.receive.calls.size == 4 and wire.has_received(request) }
+
   var answer = [u8(0); 4]
   if not wire.read(edit answer[..3], wire.opening_wait) { return :unanswered }
   if answer[..3] == refusal { return :refused }

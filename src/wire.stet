@@ -30,6 +30,15 @@ pub spec fn has_received_frame(bytes: [u8], divider: Divider) -> Bool {
     and next.args.cycles * divider.bits >= 22 * divider.cycles
 }
 
+// The latest that the board handed over was these bytes, and then silence.
+pub spec fn has_just_received(bytes: [u8]) -> Bool {
+  calls = Slot.receive.calls
+  start = calls.size - 1 - bytes.size
+  start >= 0
+    and calls[calls.size - 1].result == :silence
+    and every at in 0..bytes.size { calls[start + at].result == :byte(bytes[at]) }
+}
+
 // Fills `bytes`, and returns false if one is missing or has the wrong parity.
 pub fn read(edit bytes: [u8], byte_wait: Int) -> Bool {
   claim if result {
