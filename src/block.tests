@@ -17,6 +17,10 @@ test parse {
   [0x00, 0x40, 0x00, 0x40], :xor       => :piece(Piece { number: 1, has_more: false, size: 0 })
   [0x00, 0x81, 0x00, 0x81], :xor       => :ready(0)
   [0x00, 0x90, 0x00, 0x90], :xor       => :ready(1)
+  [0x00, 0x82, 0x00, 0x82], :xor       => :ready(0)
+  [0x00, 0x92, 0x00, 0x92], :xor       => :ready(1)
+  [0x00, 0xe1, 0x01, 0x20, 0xc0], :xor => :opened
+  [0x00, 0xe1, 0x01, 0x10, 0xf0], :xor => :unknown
   [0x00, 0x20, 0x00, 0x20], :xor       => :unknown
   [0x00, 0x80, 0x01, 0x07, 0x86], :xor => :unknown
   [0x01, 0x80, 0x00, 0x81], :xor       => :damaged

@@ -1,3 +1,5 @@
+import ../simulator/model { Model }
+
 // Adds the opening mark and the checksum.
 fn sealed(body: [u8]) -> List<u8> { concat([[direct_mark], body, [xor_of(body)]]) }
 
@@ -53,4 +55,50 @@ test "other protocols and reserved values are unsupported" {
   expect parse(sealed([0x80, 0x11, 0x00])) fails :unsupported
   expect parse(sealed([0x80, 0x81, 0x11, each(0x00, 0xff)])) fails :unsupported
   expect parse(sealed([0x80, 0x81, 0x21, 0xa0])) fails :unsupported
+}
+
+test "a greeting needs one of the two marks" {
+  expect parse([each(0x00, 0x03, 0x3a), 0x80, 0x01, 0x81]) fails :damaged
+}
+
+// The claims on voltages and speeds take the parser's word for what a greeting says.
+test "every greeting that the simulator writes reads back" (
+  voltages: List<Voltage>,
+  convention: Convention,
+  speed_code: u8,
+  is_speed_fixed: Bool,
+  extra_guard_bits: u8,
+  block_size: BlockSize,
+  waits: (BlockWaitExponent, Nibble),
+  has_crc: Bool,
+  label_size: Nibble,
+) {
+  (block_wait, byte_wait) = waits
+  card = Model {
+    label: "x".repeat(label_size),
+    voltages,
+    convention,
+    speed_code,
+    is_speed_fixed,
+    extra_guard_bits,
+    block_size: u8(block_size),
+    wait_code: u8(block_wait * 16 + byte_wait),
+    has_crc,
+  }
+
+  if is_speed_fixed and model.decode_divider(speed_code) is none {
+    expect parse(card.greeting()) fails :unsupported
+    return
+  }
+
+  greeting = parse(card.greeting())
+  for voltage in Voltage.all {
+    expect greeting.accepts(voltage) == (voltages.is_empty() or voltages.has(voltage))
+  }
+
+  expect greeting.fastest == card.fastest() and greeting.is_speed_fixed == is_speed_fixed
+  expect greeting.convention == convention and greeting.extra_guard_bits == extra_guard_bits
+  expect greeting.block_size == block_size and (greeting.checksum == :crc) == has_crc
+  expect (greeting.block_wait_exponent, greeting.byte_wait_exponent) == waits
+  expect greeting.label() == card.label.bytes
 }

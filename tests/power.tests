@@ -90,6 +90,13 @@ test "a voltage that one greeting has ruled out is skipped" {
   expect Slot.voltages == [:v1_8, :v1_8, :v5, :v5]
 }
 
+test "a card that's silent at the voltage that it asked for has no common one" {
+  Slot.insert(Model { voltages: [:v3] }, [:intact, :intact, :lost, :lost])
+  var reader = Reader.new(two_tries)
+  expect reader.connect() fails :no_common_voltage
+  expect Slot.voltages == [:v1_8, :v1_8, :v3, :v3]
+}
+
 fn naming(voltages: List<Voltage>) -> Fault { :replaced(Model { voltages }.greeting()) }
 
 test "a later greeting doesn't undo an earlier one" {

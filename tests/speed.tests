@@ -64,6 +64,24 @@ test "both sides end at the opening speed if every answer is lost" {
   var reader = Reader.new()
   _ = reader.connect()
   expect reader.divider() == opening_divider and Slot.card_divider() == opening_divider
+  expect Slot.send.calls.count(call => call.args.bytes[0] == 0xff) == 3
+}
+
+test "a sound answer that names another divider isn't an acceptance" {
+  wrong = Fault.replaced([0xff, 0x11, 0x13, 0xfd])
+  Slot.insert(Model { speed_code: 0x12 }, [:intact, :intact, :intact, wrong])
+  var reader = Reader.new()
+  _ = reader.connect()
+  expect Slot.send.calls.count(call => call.args.bytes[0] == 0xff) == 2
+  expect reader.divider() == Slot.card_divider()
+}
+
+test "bytes are as close together as the greeting allows" {
+  (extra_guard_bits, byte_bits) = each((u8(0), 12), (254, 266), (255, 11))
+  Slot.insert(Model { extra_guard_bits })
+  var reader = Reader.new()
+  _ = reader.connect()
+  expect Slot.configure.calls.last()?.args.line.byte_bits == byte_bits
 }
 
 test "a fixed speed is used without an offer, if the board supports it" {

@@ -47,3 +47,15 @@ test "a card that's pulled while it works leaves the outcome unknown" {
   Slot.faults = List.filled(each(1..8), Fault.intact) + [:pulled(0)]
   expect ask(edit reader, "sign") fails :unknown(:card_removed)
 }
+
+test "extra time is only for the answer that it was asked for" {
+  Slot.insert(Model { time_requests: 1, time_factor: 200 })
+  var reader = connected()
+  earlier = Slot.receive.calls.size
+  Slot.faults = [:intact, :intact, :intact, :lost]
+  expect ask(edit reader, "sign") == echo("sign")
+
+  block_wait = 11 * 372 + 16 * 960 * 372
+  waits = Slot.receive.calls[earlier..].map(call => call.args.cycles)
+  expect waits.filter(cycles => cycles >= block_wait) == [block_wait, 200 * block_wait, block_wait]
+}

@@ -72,3 +72,12 @@ test "a burst of noise that's longer than any block is overcome" {
   Slot.faults = [:intact, :replaced(concat([[u8(0), 0, 34], List.filled(260, u8(0))]))]
   expect ask(edit reader, "read") == echo("read")
 }
+
+test "rare errors in a long job don't lower the speed" {
+  Slot.insert(Model { ..third_generation, time_requests: 100 })
+  var reader = connected()
+  Slot.faults =
+    List.filled_by(200, frame => if frame % 20 == 19 { Fault.lost } else { Fault.intact })
+  expect ask(edit reader, "sign") == echo("sign")
+  expect reader.divider() == third_generation.fastest()
+}
