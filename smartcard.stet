@@ -191,6 +191,7 @@ pub fn Reader.transmit(edit self, command: [u8], edit reply: [u8]) -> Size fails
 
   edit session = @session else fail :not_run(:not_connected)
   session.transmit(edit @buffers, command, edit reply) catch error {
+    // The link may be out of step, so it's dropped before any method sees the Reader.
     if error is not :reply_too_long(_) {
       @session = none
       power.down()
@@ -207,6 +208,8 @@ pub fn Reader.is_connected(self) -> Bool uses Slot {
 
 // Ends the session, and powers the card down.
 pub fn Reader.disconnect(edit self) uses Slot {
+  claim @session is none and power.is_fully_down()
+
   @session = none
   power.down()
 }

@@ -98,7 +98,7 @@ pub spec fn cannot_start_again(bytes: [u8]) -> Bool {
     }
 }
 
-// Returns the reply's size.
+// Returns the reply's size. `Reader.transmit` says what these claims mean.
 pub fn Link.transmit(edit self, edit buffers: Buffers, command: [u8], edit reply: [u8]) -> Size
     fails CommandError {
   proved require @is_in_step(buffers.frames, [])
