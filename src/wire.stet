@@ -45,9 +45,7 @@ pub fn read(edit bytes: [u8], byte_wait: Int) -> Bool {
     Slot.receive.calls.size == bytes.size and has_received(bytes)
   }
 
-  for at, edit byte in bytes {
-    invariant Slot.receive.calls.size == at and has_received(bytes[..at])
-
+  for edit byte in bytes {
     :byte(value) = Slot.receive(byte_wait) else return false
     byte = value
   }
