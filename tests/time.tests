@@ -59,3 +59,11 @@ test "extra time is only for the answer that it was asked for" {
   waits = Slot.receive.calls[earlier..].map(call => call.args.cycles)
   expect waits.filter(cycles => cycles >= block_wait) == [block_wait, 200 * block_wait, block_wait]
 }
+
+test "a card may ask for more time to open its session" {
+  // Frames 0 and 1 are the greetings, and 2 is the opening.
+  Slot.insert(Model {}, [:intact, :intact, :intact, :replaced(Model {}.block(0xc3, [2]))])
+  var reader = connected()
+  expect Slot.send.calls[Slot.send.calls.size - 2].args.bytes == Model {}.block(0xe3, [2])
+  expect ask(edit reader, "sign") == echo("sign")
+}
