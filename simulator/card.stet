@@ -21,6 +21,7 @@ pub type Card {
   reply: List<u8> = [],
   reply_sent: Size = 0,
   time_requests_left: Size = 0,
+  held_answer: List<u8> = [],  // What it will send once it has had all its time.
   latest_piece: List<u8>? = none,
 }
 
@@ -62,9 +63,15 @@ fn Card.hear_grant(edit self, control: u8, payload: [u8]) -> Answer {
   answer
 }
 
-// Starts the reply, unless the card needs more time first.
+fn Card.start_work(edit self, take answer: List<u8>, extra_requests: Size = 0) -> List<u8> {
+  @held_answer = answer
+  @time_requests_left = @model.step_time_requests + extra_requests
+  @work()
+}
+
+// Gives the answer, unless the card needs more time first.
 fn Card.work(edit self) -> List<u8> {
-  if @time_requests_left > 0 { @time_request() } else { @next_reply_block() }
+  if @time_requests_left > 0 { @time_request() } else { replace(edit @held_answer, []) }
 }
 
 fn Card.time_request(self) -> List<u8> { @model.block(0xc3, [@model.time_factor]) }
@@ -93,21 +100,24 @@ fn Card.hear_block(
   match control {
     0xc1 if payload == [32] => {
       @is_open = true
-      @model.block(0xe1, payload)
+      @start_work(@model.block(0xe1, payload))
     }
     _ if not @is_open => @model.block(0xc5, [])
     0x00 | 0x20 | 0x40 | 0x60 if control / 0x40 == @receive_number and not is_replying => {
       @receive_number = 1 - @receive_number
       @latest_piece = none
       @command.extend(payload)
-      if (control & 0x20) != 0 { return @ready_block() }
+      if (control & 0x20) != 0 { return @start_work(@ready_block()) }
 
       (@reply, @reply_sent) = (@model.application(@command), 0)
       commands_run.push(replace(edit @command, []))
-      @time_requests_left = @model.time_requests
-      @work()
+      first_piece = @next_reply_block()
+      @start_work(first_piece, @model.time_requests)
     }
-    0x80 | 0x90 if control / 0x10 % 2 == @send_number and is_replying => @next_reply_block()
+    0x80 | 0x90 if control / 0x10 % 2 == @send_number and is_replying => {
+      piece = @next_reply_block()
+      @start_work(piece)
+    }
     0x80 | 0x90 if control / 0x10 % 2 != @send_number => @latest_piece else @complaint()
     else => @complaint()
   }

@@ -15,7 +15,8 @@ pub data Model {
   block_size: u8 = 32,
   wait_code: u8 = 0x4d,
   has_crc: Bool = false,
-  time_requests: Size = 0,  // How often it asks for more time in each command.
+  time_requests: Size = 0,       // How often it asks for more time in each command.
+  step_time_requests: Size = 0,  // And how often before it opens, or takes or gives any piece.
   time_factor: u8 = 1,
   application: fn([u8]) -> List<u8> = echo,  // This turns a command into its reply.
 }

@@ -16,6 +16,7 @@ fn random_model(edit rng: random.Rng) -> Model {
     block_size: u8(1 + rng.below(40)),
     wait_code: u8(rng.below(0xa0)),
     time_requests: rng.below(3),
+    step_time_requests: if rng.chance(0.2) { 1 } else { 0 },
     time_factor: u8(rng.below(4)),
   }
 }

@@ -1,7 +1,7 @@
 import ../simulator { Fault, Model, SimulatedSlot, echo }
 import ../slot { Slot }
 import ../smartcard { Options, Reader }
-import ./helpers { ask, connected }
+import ./helpers { ask, command_of, connected }
 
 with Slot = SimulatedSlot.new()
 
@@ -66,4 +66,28 @@ test "a card may ask for more time to open its session" {
   var reader = connected()
   expect Slot.send.calls[Slot.send.calls.size - 2].args.bytes == Model {}.block(0xe3, [2])
   expect ask(edit reader, "sign") == echo("sign")
+}
+
+test "a card may ask for more time at every step, whichever frame is then hit by a fault" {
+  fault = each(Fault.intact, :lost, :crackle, :bad_parity(3), :changed(3), :dropped(1))
+  faults = List.filled(each(0..34), Fault.intact) + [fault]
+  Slot.insert(Model { step_time_requests: 2, time_factor: 200 }, faults)
+  var reader = connected()
+  expect ask(edit reader, command_of(70)) == echo(command_of(70))
+  expect Slot.commands_run.size == 1
+}
+
+test "a card that restarts while it has more time to open is opened again" {
+  Slot.insert(Model { step_time_requests: 1 }, List.filled(each(2..6), Fault.intact) + [:restart])
+  var reader = connected()
+  expect ask(edit reader, "sign") == echo("sign")
+}
+
+test "a card that never stops asking for time to open isn't connected" {
+  Slot.insert(Model { step_time_requests: 3 })
+  var reader = Reader.new(Options { max_time_requests: 3 })
+  _ = reader.connect()
+
+  Slot.insert(Model { step_time_requests: 4 })
+  expect reader.connect() fails :no_session
 }
