@@ -70,6 +70,7 @@ pub fn Link.open(edit self, edit buffers: Buffers) fails Cause {
   claim before Slot.configure(line) { speed.may_run_at(old @card, line.divider) }
 
   buffers.frames = proof_only([])
+  @time_requests_left = @options.max_time_requests
   _ = @exchange(edit buffers, :open, [u8(max_payload)])
   proof delivery.opening_leaves_a_fresh_card(buffers.frames)
 }
@@ -376,6 +377,7 @@ fn Link.judge(self, step: Step, heard: Block?) -> Verdict fails Cause {
   match heard else return :retry(again, :card_silent) {
     :opened if step is :open => :done(no_piece)
     :more_time(factor) => :grant(factor)
+    :closed if step is :open => :retry(:step, :card_restarted)
     :closed => fail :card_restarted
     :piece(piece) if wants_piece and piece.number == @receive_number => :done(piece)
     :ready(expected) if expected == @send_number => :retry(:step, :poor_contact)

@@ -12,7 +12,7 @@ pub data Options {
   // How many tries in a row may fail at one speed before a command does.
   block_tries: Tries = 12,
 
-  // How often a card may ask for more time in one command, so that a stuck card can't keep the
-  // reader forever. With the usual block wait, the default allows for over four hours.
+  // How often a card may ask for more time in one command or `connect`, so that a stuck card can't
+  // keep the reader forever. With the usual block wait, the default allows for over four hours.
   max_time_requests: Size = 12_000,
 }
