@@ -46,6 +46,9 @@ pub type SimulatedSlot {
   pub wear: Wear = Wear {},
   rng: random.Rng,
 
+  // The card is pulled once this many more of its bytes have been read, whatever their faults.
+  pub pull_after: Size? = none,
+
   // The board's own speed limit.
   pub least_cycles_per_bit: Int = 1,
 
@@ -97,6 +100,7 @@ pub fn SimulatedSlot.insert(edit self, model: Model, take faults: List<Fault> = 
 
 pub fn SimulatedSlot.pull(edit self) {
   @is_occupied = false
+  @pull_after = none
   @supply = none
   (@is_reset_on, @is_clock_on, @is_data_on) = (false, false, false)
   @pending.clear()
@@ -182,6 +186,10 @@ pub SimulatedSlot is Slot {
     symbol = @pending.pop_front() else panic("a byte is pending")
     @delay = @gap
     @turnaround = 22 * @pending_divider.cycles / @pending_divider.bits
+    if @pull_after is some(count) {
+      if count > 1 { @pull_after = count - 1 } else { @pull() }
+    }
+
     if @line.divider != @pending_divider { return :bad_parity(0) }
     if @line.convention != @model.convention { return :bad_parity(~symbol.value.reverse_bits()) }
     if symbol.has_good_parity { :byte(symbol.value) } else { :bad_parity(symbol.value) }

@@ -81,3 +81,24 @@ test "a card that's swapped in during a command gets no more of it" {
   expect Slot.send.calls.size - earlier == frame / 2 + 1
   expect Slot.voltages == [] and Slot.commands_run == []
 }
+
+test "a reply that's cut off as the card leaves isn't taken for a shorter one" {
+  // Two bits of the size are flipped, from 15 to 3, and the fourth byte then passes for the XOR.
+  command = concat([[u8(1), 2, 3, 3], "more data"])
+  var misheard = Model {}.block(0x00, echo(command))
+  misheard[2] = 3
+
+  Slot.insert(Model {})
+  var reader = connected()
+  Slot.faults = [:intact, :replaced(misheard)]
+  Slot.pull_after = 7
+  expect ask(edit reader, command) fails :unknown(:card_removed)
+}
+
+test "nor is a line that falls low as the card leaves taken for an empty reply" {
+  Slot.insert(Model {})
+  var reader = connected()
+  Slot.faults = [:intact, :replaced([0, 0, 0, 0])]
+  Slot.pull_after = 4
+  expect ask(edit reader, "pay") fails :unknown(:card_removed)
+}
