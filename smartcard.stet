@@ -134,6 +134,12 @@ pub fn Reader.transmit(edit self, command: [u8], edit reply: [u8]) -> Size fails
     fails :unknown(_)
   }
 
+  // A card that has left is silent too. So the silence that ends a reply only counts if the card is
+  // still there after it.
+  claim if succeeds or fails :reply_too_long(_) {
+    old @session is some(session) and wire.has_just_seen(session.insertion)
+  }
+
   // A card that's seen to have left is reported as removed, and no other is.
   claim if old @session is some(session) {
     (fails :not_run(:card_removed) or fails :unknown(:card_removed))

@@ -127,6 +127,7 @@ pub fn Link.transmit(edit self, edit buffers: Buffers, command: [u8], edit reply
   claim speed.has_kept_up(old @divider, @divider)
   claim if fails :not_run(_) { not has_sent_last_piece() }
   claim if succeeds or fails :reply_too_long(_) { has_sent_last_piece() }
+  claim if succeeds or fails :reply_too_long(_) { wire.has_just_seen(@insertion) }
   claim (fails :not_run(:card_removed) or fails :unknown(:card_removed))
     == not power.has_only_seen(@insertion)
   claim if succeeds or fails :reply_too_long(_) {
@@ -204,6 +205,7 @@ fn Link.finish_command(
     has_sent_last_piece() and delivery.has_heard_last_piece(old buffers.frames, buffers.frames)
   }
 
+  claim if succeeds { wire.has_just_seen(@insertion) }
   claim (fails :card_removed) == not power.has_only_seen(@insertion)
 
   var piece = @exchange(edit buffers, :last_piece, last_piece), size = 0
