@@ -4,7 +4,7 @@
 - **May a card that asks for a higher voltage be powered again at the one that's too low?** Yes, until it has asked twice or its tries are used. These notes used to say that a voltage which a greeting rules out is never given again, and also that a greeting has to be heard twice. For this card both can't hold, and moving up at once would let one misheard greeting give a 1.8 V card 5 V. Too low a voltage does no harm.
 - **What does the invented card speak?** SPEC.md doesn't say. It speaks a subset of ISO/IEC 7816-3's block protocol (T=1), with two additions, which PROTOCOL.md describes. A standard card only changes speed after a reset, which forgets the PIN and the command in progress, so this one also slows down on a break signal. And a standard card that loses power for a moment would run a repeated block again, so this one refuses blocks until a session is opened.
 - **Should a card that can't be understood get a higher voltage?** It may be a scratched new card, or an old one that's short of power. It gets eight tries at each voltage, and then the next one. The search stops if even one sound greeting accepts the present voltage. It also stops if a greeting seems to be of an unsupported kind, unless two others agree on a higher voltage.
-- **What if the card leaves halfway through its answer?** The outcome is unknown, since part of a reply doesn't say whether the command worked.
+- **What if the card leaves halfway through its answer?** The outcome is unknown, since part of a reply doesn't say whether the command worked. So it is if the card leaves during the silence that has to follow its reply, since that looks just like a reply that was cut off.
 
 ## Rules that must always hold
 1. My card gets the lowest voltage first, never a lower one after a higher, and is fully powered down between any two tries.

@@ -242,9 +242,13 @@ fn Link.finish_command(
 
     size += piece.size
     if size > max_reply_size { fail :protocol_error }
-    if not piece.has_more { return size }
+    if not piece.has_more { break }
     piece = @exchange(edit buffers, :next_reply_piece, [])
   }
+
+  // If the card has left, the silence after its last block doesn't show that the block was whole.
+  if not @has_card() { fail :card_removed }
+  size
 }
 
 // What the reader sends to move the session forward.

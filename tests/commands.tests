@@ -102,3 +102,11 @@ test "nor is a line that falls low as the card leaves taken for an empty reply" 
   Slot.pull_after = 4
   expect ask(edit reader, "pay") fails :unknown(:card_removed)
 }
+
+test "a card that leaves after any byte of its reply, even the last, leaves the outcome unknown" {
+  card = each(generations)
+  Slot.insert(card)
+  var reader = connected()
+  Slot.pull_after = each(1..=card.block(0x00, echo("pay")).size)
+  expect ask(edit reader, "pay") fails :unknown(:card_removed)
+}
