@@ -200,3 +200,27 @@ test "a card that's swapped in after the greeting doesn't get the session" {
   expect reader.connect() fails :card_removed
   expect Slot.voltages == [] and not reader.is_connected()
 }
+
+// Two bits of the second group's topic are flipped, and the checksum shows it.
+fn with_wrong_topic(card: Model) -> Fault {
+  var bytes = card.greeting()
+  bytes[4] ^= 0x03
+  :replaced(bytes)
+}
+
+test "a scratched card isn't said to be of an unsupported kind" {
+  // The second fault makes the greeting announce fewer bytes than it has.
+  fault = each(with_wrong_topic(third_generation), Fault.changed(1))
+  Slot.insert(third_generation, List.filled(6, fault))
+  var reader = Reader.new(two_tries)
+  expect reader.connect() fails :damaged_greeting
+}
+
+test "an old card that garbles its greeting when it's short of power still gets its voltage" {
+  card = Model { ..first_generation, wakes_at: :v3 }
+  fault = each(with_wrong_topic(card), Fault.dropped(1))
+  Slot.insert(card, [fault, :lost])
+  var reader = Reader.new(two_tries)
+  _ = reader.connect()
+  expect reader.voltage() == :v5
+}
