@@ -1,6 +1,7 @@
 import ../simulator {
-  Fault, Model, SimulatedSlot, first_generation, second_generation, third_generation,
+  Fault, Model, SimulatedSlot, first_generation, generations, second_generation, third_generation,
 }
+import ../simulator/model { plain_xor }
 import ../slot { Slot, Voltage }
 import ../smartcard { Options, Reader }
 
@@ -223,4 +224,36 @@ test "an old card that garbles its greeting when it's short of power still gets 
   var reader = Reader.new(two_tries)
   _ = reader.connect()
   expect reader.voltage() == :v5
+}
+
+// Whether the bytes are just one greeting, as PROTOCOL.md lays it out, whatever its topics.
+fn is_whole_greeting(bytes: [u8]) -> Bool {
+  var at = 1, has_checksum = false
+  while bytes.get(at) is some(flags) {
+    if at > 1 and flags % 16 != 0 { has_checksum = true }
+    at += 1 + [u8(0x10), 0x20, 0x40].count(bit => (flags & bit) != 0)
+    if flags >= 0x80 { continue }
+
+    end = at + Int(bytes[1] % 16)
+    if not has_checksum { return bytes.size == end }
+    return bytes.size == end + 1 and plain_xor(bytes[1..]) == 0
+  }
+
+  false
+}
+
+test "whichever byte is changed or lost, only a whole greeting is called unsupported" {
+  card = Model { ..each(generations), wakes_at: :v1_8 }
+  at = each(1..card.greeting().size)
+  for mask in u8(0)..=255 {
+    var bytes = card.greeting()
+    if mask == 0 { _ = bytes.remove(at) } else { bytes[at] ^= mask }
+    var slot = SimulatedSlot.new(), reader = Reader.new(two_tries)
+    slot.insert(card, List.filled(6, Fault.replaced(bytes)))
+    with Slot = edit slot {
+      _ = reader.connect() catch error {
+        expect error != :unsupported_card or is_whole_greeting(bytes)
+      }
+    }
+  }
 }
