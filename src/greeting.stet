@@ -65,8 +65,13 @@ pub fn Greeting.byte_wait(self, divider: Divider) -> u32 {
 
 // Returns the least size of a greeting that starts with `bytes`. A greeting announces its size a
 // group at a time, so a reader asks again until it has that many.
-pub fn size_needed(bytes: [u8]) -> Size {
-  if bytes.size < 2 { return 2 }
+pub fn size_needed(bytes: [u8]) -> Size { outline_of(bytes).size }
+
+// What a greeting has announced so far.
+data Outline { size: Size, has_checksum: Bool }
+
+fn outline_of(bytes: [u8]) -> Outline {
+  if bytes.size < 2 { return Outline { size: 2, has_checksum: false } }
 
   label_size = Int(bytes[1] & 0x0f)
   var at = 1, has_checksum = false
@@ -77,23 +82,25 @@ pub fn size_needed(bytes: [u8]) -> Size {
     if at > 1 and (flags & 0x0f) != 0 { has_checksum = true }
     end = at + 1 + Int((flags & 0x70).count_ones())
     if (flags & 0x80) == 0 {
-      return end + label_size + if has_checksum { 1 } else { 0 }
+      size = end + label_size + if has_checksum { 1 } else { 0 }
+      return Outline { size, has_checksum }
     }
 
     at = end
   }
 
-  at + 1
+  Outline { size: at + 1, has_checksum }
 }
 
 pub fn parse(bytes: [u8]) -> Greeting fails GreetingError {
-  if not (2 <= bytes.size <= max_size) or bytes.size != size_needed(bytes) { fail :damaged }
+  outline = outline_of(bytes)
+  if not (2 <= bytes.size <= max_size) or bytes.size != outline.size { fail :damaged }
   if bytes[0] != direct_mark and bytes[0] != inverse_mark { fail :damaged }
+  if outline.has_checksum and xor_of(bytes[1..]) != 0 { fail :damaged }
 
   first = group_at(bytes, 1)
   second = group_at(bytes, first.next else fail :unsupported)
   if second.topic != block_protocol { fail :unsupported }
-  if xor_of(bytes[1..]) != 0 { fail :damaged }
 
   var greeting = Greeting {}
   if bytes[0] == inverse_mark { greeting.convention = :inverse }

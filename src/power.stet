@@ -265,5 +265,11 @@ fn read_greeting(edit buffer: [u8]) -> Heard {
   }
 
   if not wire.stays_quiet(opening_divider) { return :bad(:damaged) }
-  :greeting(parse(buffer[..size]) catch error { return :bad(error) })
+  greeting = parse(buffer[..size]) catch error {
+    // Another kind of greeting may have no checksum, so only a full wait shows that it has ended.
+    is_cut = error is :unsupported and Slot.receive(wire.opening_wait) is not :silence
+    return :bad(if is_cut { :damaged } else { error })
+  }
+
+  :greeting(greeting)
 }
