@@ -49,6 +49,10 @@ pub type SimulatedSlot {
   // The card is pulled once this many more of its bytes have been read, whatever their faults.
   pub pull_after: Size? = none,
 
+  // Bytes that the board has received and nobody has read, such as the noise of a card going in.
+  // They come before anything that the card sends, and only `send` discards them.
+  pub unread: List<u8> = [],
+
   // The board's own speed limit.
   pub least_cycles_per_bit: Int = 1,
 
@@ -153,6 +157,7 @@ pub SimulatedSlot is Slot {
   }
 
   fn send(edit self, bytes: [u8]) {
+    @unread.clear()
     if not @is_awake() { return }
     if @turnaround > 0 { panic("the reader answered too soon") }
     if @line.byte_bits < @model.byte_bits() { panic("the bytes are too close together") }
@@ -177,6 +182,7 @@ pub SimulatedSlot is Slot {
   }
 
   fn receive(edit self, cycles: Int) -> Slot.receive {
+    if not @unread.is_empty() { return :byte(@unread.remove(0)) }
     if replace(edit @has_stray_byte, false) { return :bad_parity(0xff) }
     if @pending.is_empty() or @delay > cycles {
       @pass(cycles)

@@ -257,3 +257,11 @@ test "whichever byte is changed or lost, only a whole greeting is called unsuppo
     }
   }
 }
+
+test "bytes that came before a power-up aren't taken for the card's greeting" {
+  Slot.insert(third_generation)
+  Slot.unread = each(List.filled(16, u8(0)), List.filled(5000, 0xff), second_generation.greeting())
+  var reader = Reader.new()
+  expect reader.connect().label() == "ID 3".bytes
+  expect Slot.voltages == [:v1_8, :v1_8]
+}
