@@ -61,6 +61,11 @@ pub fn Reader.connect(edit self) -> Greeting fails ConnectError uses Slot {
     if supply is some(voltage) { power.is_allowed(voltage) or power.has_been_tried(voltage) }
   }
 
+  // Nothing that the board received earlier can be taken for the greeting.
+  claim before Slot.set_reset(is_on) {
+    if is_on { wire.has_just_discarded() }
+  }
+
   // A card that's swapped in doesn't inherit the search, or the session.
   claim before Slot.set_supply(supply) {
     if supply is not none { power.has_same_card() }

@@ -16,6 +16,14 @@ pub spec fn has_just_seen(insertion: u64) -> Bool {
     and after Slot.receive(_) returned _ { Slot.insertion called }
 }
 
+// The board has dropped its unread bytes, and the driver hasn't waited or changed the data contact
+// since.
+pub spec fn has_just_discarded() -> Bool {
+  Slot.send called
+    and (after Slot.wait(_) returned _ { Slot.send called })
+    and after Slot.set_data(_) returned _ { Slot.send called }
+}
+
 // These are the first bytes that the board handed over, and each had a good parity.
 pub spec fn has_received(bytes: [u8]) -> Bool {
   bytes.size <= Slot.receive.calls.size
