@@ -23,6 +23,7 @@ pub port Slot {
   configure(line: Line)
 
   // Discards whatever was received and not read, and returns once the last byte has gone out.
+  // With no bytes it only discards, which the driver asks for while the card is in reset.
   send(bytes: [u8])
 
   // Holds the line low for this long, and then leaves it idle for as long again.

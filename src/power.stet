@@ -234,6 +234,9 @@ fn up(voltage: Voltage) {
   Slot.set_data(true)
   Slot.set_clock(true)
   Slot.wait(reset_cycles)
+
+  // This sends nothing, but drops whatever the board picked up before the card could speak.
+  Slot.send([])
   Slot.set_reset(true)
 }
 

@@ -64,7 +64,7 @@ test "both sides end at the opening speed if every answer is lost" {
   var reader = Reader.new()
   _ = reader.connect()
   expect reader.divider() == opening_divider and Slot.card_divider() == opening_divider
-  expect Slot.send.calls.count(call => call.args.bytes[0] == 0xff) == 3
+  expect Slot.send.calls.count(call => call.args.bytes.first() == 0xff) == 3
 }
 
 test "a sound answer that names another divider isn't an acceptance" {
@@ -72,7 +72,7 @@ test "a sound answer that names another divider isn't an acceptance" {
   Slot.insert(Model { speed_code: 0x12 }, [:intact, :intact, :intact, wrong])
   var reader = Reader.new()
   _ = reader.connect()
-  expect Slot.send.calls.count(call => call.args.bytes[0] == 0xff) == 2
+  expect Slot.send.calls.count(call => call.args.bytes.first() == 0xff) == 2
   expect reader.divider() == Slot.card_divider()
 }
 
@@ -89,7 +89,9 @@ test "a fixed speed is used without an offer, if the board supports it" {
   var reader = Reader.new()
   _ = reader.connect()
   expect reader.divider() == Divider { cycles: 372, bits: 4 }
-  expect Slot.send.calls.map(call => call.args.bytes[1]) == [0xc1]  // That is just the Open block.
+
+  // Those are the empty sends before the two greetings, and the Open block.
+  expect Slot.send.calls.map(call => call.args.bytes.get(1)) == [none, none, 0xc1]
 
   Slot.least_cycles_per_bit = 100
   expect reader.connect() fails :no_common_speed
