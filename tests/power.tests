@@ -4,6 +4,7 @@ import ../simulator {
 import ../simulator/model { plain_xor }
 import ../slot { Slot, Voltage }
 import ../smartcard { Options, Reader }
+import ./helpers { ask }
 
 with Slot = SimulatedSlot.new()
 
@@ -264,4 +265,16 @@ test "bytes that came before a power-up aren't taken for the card's greeting" {
   var reader = Reader.new()
   expect reader.connect().label() == "ID 3".bytes
   expect Slot.voltages == [:v1_8, :v1_8]
+}
+
+test "a card that has named its voltages doesn't get more when it's connected again" {
+  Slot.insert(third_generation)
+  var reader = Reader.new(two_tries)
+  _ = reader.connect()
+
+  // Its contacts fail, which ends the session and makes its next greetings unreadable.
+  Slot.faults = List.filled(1000, Fault.bad_parity(1))
+  expect ask(edit reader, "pay") fails :unknown(:poor_contact)
+  expect reader.connect() fails :damaged_greeting
+  expect Slot.voltages == [:v1_8, :v1_8, :v1_8, :v1_8, :v3, :v3]
 }
