@@ -1,8 +1,23 @@
-// This file is only here for its proofs. On the driver's own functions, these claims would also
-// cover each program's board, and so would refuse one that may panic or allocate.
+// This file is only here for its proofs. It has the claims that span several calls, and those that
+// on the driver's own functions would refuse a program whose board may panic or allocate.
 
 import ./slot { Divider, Line, Slot, Voltage }
 import ./smartcard { Reader }
+import ./src/power
+
+// While one card stays in the slot, it never gets more than the most that it has named, however
+// often it's connected.
+pub fn use_one_card(edit reader: Reader, sessions: Size, command: [u8], edit reply: [u8]) {
+  claim before Slot.set_supply(supply) {
+    if supply is some(voltage) and power.has_same_card() { power.is_harmless(voltage) }
+  }
+
+  for _ in 0..sessions {
+    _ = reader.connect() catch _ {}
+    _ = reader.transmit(command, edit reply) catch _ {}
+    reader.disconnect()
+  }
+}
 
 // Every call, from any state, and with any answers from the board.
 pub fn use_reader(edit reader: Reader, command: [u8], edit reply: [u8]) {
