@@ -17,6 +17,7 @@
 ## Other rules
 - A session only starts on a greeting that has been heard twice, so the card is powered at least twice.
 - A card whose greeting rules out a voltage isn't given it later in that search, even if that greeting was only heard once. The one exception is in the first open question.
+- Until a card is taken out, no later `connect` gives it more than the most that it has named. If it names none, that's the voltage at which it answered. So after a misheard greeting, a card may have to be put in again.
 - The speed is at least halved after three errors in a row, or when more than a fifth of the tries keep failing. It never goes below the opening speed for that, and doesn't rise again until the next `connect`. A card with a fixed speed keeps it.
 - If three tries at one speed offer go unanswered, the session carries on at the opening speed.
 - A failure counts as unknown from the moment that a command's last piece is about to go out, even if the card then says that it didn't get it.

@@ -13,6 +13,10 @@ pub fn use_one_card(edit reader: Reader, sessions: Size, command: [u8], edit rep
   }
 
   for _ in 0..sessions {
+    invariant every card: u64 {
+      if power.has_only_seen(card) { power.is_harmless(reader.ceiling_for(card)) }
+    }
+
     _ = reader.connect() catch _ {}
     _ = reader.transmit(command, edit reply) catch _ {}
     reader.disconnect()

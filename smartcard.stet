@@ -10,7 +10,7 @@ import ./src/failures
 import ./src/greeting
 import ./src/link { Buffers, Link }
 import ./src/options as settings
-import ./src/power
+import ./src/power { Ceiling }
 import ./src/protocol
 import ./src/speed
 import ./src/wire
@@ -33,12 +33,24 @@ pub type Checksum = checksum.Checksum
 pub const max_reply_size: Int = link.max_reply_size
 
 // It can't be copied, since a copy would go on with stale block numbers.
-pub unique type Reader { options: Options, buffers: Buffers = Buffers {}, session: Link? = none }
+pub unique type Reader {
+  options: Options,
+  buffers: Buffers = Buffers {},
+  session: Link? = none,
+
+  // This is for the latest card, and outlives its sessions.
+  ceiling: Ceiling = Ceiling { insertion: 0 },
+}
   // Between two commands, both sides agree on the block numbers, so a new block never looks like a
   // repeat, nor a repeat like a new one.
   claim if @session is some(session) { session.is_in_step(@buffers.frames, []) }
 
 pub fn Reader.new(options: Options = Options {}) -> Reader { Reader { options } }
+
+// The most that `connect` would give this card.
+pub spec fn Reader.ceiling_for(self, insertion: u64) -> Voltage {
+  if @ceiling.insertion == insertion { @ceiling.voltage } else { :v5 }
+}
 
 // Starts a session with the card in the slot, and ends any earlier one.
 pub fn Reader.connect(edit self) -> Greeting fails ConnectError uses Slot {
@@ -59,6 +71,19 @@ pub fn Reader.connect(edit self) -> Greeting fails ConnectError uses Slot {
 
   claim before Slot.set_supply(supply) {
     if supply is some(voltage) { power.is_allowed(voltage) or power.has_been_tried(voltage) }
+  }
+
+  // That limit is kept for as long as the card stays in the slot.
+  claim before Slot.set_supply(supply) {
+    if supply is some(voltage) {
+      last Slot.insertion returned some(card) and Int(voltage) <= Int((old self).ceiling_for(card))
+    }
+  }
+
+  claim every card: u64 {
+    if power.has_only_seen(card) {
+      power.has_lowered((old self).ceiling_for(card), @ceiling_for(card))
+    }
   }
 
   // Nothing that the board received earlier can be taken for the greeting.
@@ -112,7 +137,9 @@ pub fn Reader.connect(edit self) -> Greeting fails ConnectError uses Slot {
 
 fn Reader.start_session(edit self, insertion: u64) -> Greeting fails ConnectError {
   @session = none
-  powered = power.find_voltage(edit @buffers.incoming, insertion, @options.greeting_tries)
+  if @ceiling.insertion != insertion { @ceiling = Ceiling { insertion } }
+  tries = @options.greeting_tries
+  powered = power.find_voltage(edit @buffers.incoming, insertion, tries, edit @ceiling.voltage)
   divider = speed.start(powered.greeting) else fail :no_common_speed
   var session = Link.new(@options, insertion, powered, divider)
   prove power.was_last_heard(session.card)

@@ -3,7 +3,7 @@
 pub table ConnectError | message: Str {
   no_card              | "there's no card in the slot"
   card_removed         | "the card was removed"
-  no_greeting          | "the card is silent at every voltage"
+  no_greeting          | "the card is silent at every voltage that it may be given"
   damaged_greeting     | "the card's greeting is unreadable"
   unsupported_card     | "the card uses a protocol that this driver doesn't"
   no_common_voltage    | "the card doesn't answer at a voltage that it accepts"

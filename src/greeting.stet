@@ -93,6 +93,8 @@ fn outline_of(bytes: [u8]) -> Outline {
 }
 
 pub fn parse(bytes: [u8]) -> Greeting fails GreetingError {
+  claim if succeeds and result.voltage_flags is some(flags) { 1 <= flags <= 7 }
+
   outline = outline_of(bytes)
   if not (2 <= bytes.size <= max_size) or bytes.size != outline.size { fail :damaged }
   if bytes[0] != direct_mark and bytes[0] != inverse_mark { fail :damaged }

@@ -16,6 +16,9 @@ const inverse_mark_as_direct: u8 = 0x03
 
 pub data Powered { voltage: Voltage, greeting: Greeting }
 
+// The most that one card may be given, by what its greetings have said so far.
+pub data Ceiling { insertion: u64, voltage: Voltage = :v5 }
+
 // Every contact and the supply are off, and the card has had 10 ms to drain since then.
 pub spec fn is_fully_down() -> Bool {
   (last Slot.set_reset(is_on) returned _ and not is_on)
@@ -95,6 +98,11 @@ pub fn down() {
   Slot.wait(drain_cycles)
 }
 
+// A ceiling hasn't risen, and allows nothing above the most that any sound greeting names.
+pub spec fn has_lowered(was: Voltage, now: Voltage) -> Bool {
+  Int(now) <= Int(was) and is_harmless(now)
+}
+
 // For each voltage, whether the search may still move up to it.
 type Candidates = [Bool; 3]
 
@@ -102,10 +110,20 @@ spec fn are_allowed(candidates: Candidates) -> Bool {
   every voltage: Voltage { not candidates[Int(voltage)] or is_allowed(voltage) }
 }
 
-// Tries each voltage, lowest first. The card may still be powered if this fails.
-pub fn find_voltage(edit buffer: [u8], insertion: u64, tries: GreetingTries) -> Powered
-    fails ConnectError {
+// Tries each voltage up to the ceiling, lowest first, and lowers the ceiling by what it hears. The
+// card may still be powered if this fails.
+pub fn find_voltage(
+  edit buffer: [u8],
+  insertion: u64,
+  tries: GreetingTries,
+  edit ceiling: Voltage,
+) -> Powered fails ConnectError {
   require buffer.size >= 2
+  claim has_lowered(old ceiling, ceiling)
+  claim before Slot.set_supply(supply) {
+    if supply is some(voltage) { Int(voltage) <= Int(old ceiling) }
+  }
+
   claim before Slot.configure(line) { line.divider == opening_divider }
   claim if succeeds { has_only_seen(insertion) and is_supplied(result.voltage) }
   claim if succeeds {
@@ -126,10 +144,10 @@ pub fn find_voltage(edit buffer: [u8], insertion: u64, tries: GreetingTries) -> 
       if supply is some(earlier) { Int(earlier) < at }
     }
 
-    invariant are_allowed(candidates)
+    invariant are_allowed(candidates) and has_lowered(old ceiling, ceiling)
 
-    if not candidates[Int(voltage)] { continue }
-    match try_voltage(edit buffer, insertion, voltage, tries, edit candidates) {
+    if not candidates[Int(voltage)] or Int(voltage) > Int(ceiling) { continue }
+    match try_voltage(edit buffer, insertion, voltage, tries, edit candidates, edit ceiling) {
       :greeting(greeting) => {
         if greeting.accepts(voltage) { return Powered { voltage, greeting } }
         problem = :no_common_voltage
@@ -147,15 +165,17 @@ pub fn find_voltage(edit buffer: [u8], insertion: u64, tries: GreetingTries) -> 
 // Powers the card until it has given the same greeting twice, or else returns the most telling
 // thing that was heard. One lost byte can turn a greeting into a shorter one whose XOR still fits,
 // and that names other voltages and speeds. One sound greeting is enough to withhold a voltage,
-// though, since that mistake only costs another `connect`.
+// though, since that mistake only costs putting the card in again.
 fn try_voltage(
   edit buffer: [u8],
   insertion: u64,
   voltage: Voltage,
   tries: GreetingTries,
   edit candidates: Candidates,
+  edit ceiling: Voltage,
 ) -> Heard fails ConnectError {
   require buffer.size >= 2
+  claim has_lowered(old ceiling, ceiling)
   claim if succeeds { has_only_seen(insertion) and are_allowed(candidates) }
   claim if succeeds { has_been_tried(voltage) }
   claim every at in 0..3 {
@@ -174,6 +194,7 @@ fn try_voltage(
   var unconfirmed: Greeting? = none, problem = Heard.silence, unsupported_count = 0
   for done in 0..tries {
     invariant has_only_seen(insertion) and are_allowed(candidates) and is_harmless(voltage)
+    invariant has_lowered(old ceiling, ceiling)
     invariant if unconfirmed is some(greeting) { times_heard(greeting) >= 1 }
     invariant if done == 0 { is_allowed(voltage) } else { has_been_tried(voltage) }
     invariant every at in 0..3 {
@@ -187,7 +208,9 @@ fn try_voltage(
     up(voltage)
     match read_greeting(edit buffer) {
       :greeting(greeting) => {
-        if is_too_high(voltage, greeting) { fail :no_common_voltage }
+        most = most_for(greeting, voltage)
+        if Int(most) < Int(ceiling) { ceiling = most }
+        if Int(most) < Int(voltage) { fail :no_common_voltage }
         narrow(edit candidates, greeting, voltage)
         if greeting == unconfirmed { return :greeting(greeting) }
         unconfirmed = greeting
@@ -208,8 +231,10 @@ fn try_voltage(
   problem
 }
 
-fn is_too_high(voltage: Voltage, greeting: Greeting) -> Bool {
-  not Voltage.all.any(other => Int(other) >= Int(voltage) and greeting.accepts(other))
+// The highest voltage that a greeting names, or else the one at which it was given.
+fn most_for(greeting: Greeting, present: Voltage) -> Voltage {
+  if greeting.voltage_flags is none { return present }
+  if greeting.accepts(:v5) { :v5 } else if greeting.accepts(:v3) { :v3 } else { :v1_8 }
 }
 
 fn narrow(edit candidates: Candidates, greeting: Greeting, present: Voltage) {

@@ -278,3 +278,34 @@ test "a card that has named its voltages doesn't get more when it's connected ag
   expect reader.connect() fails :damaged_greeting
   expect Slot.voltages == [:v1_8, :v1_8, :v1_8, :v1_8, :v3, :v3]
 }
+
+test "a card that names no voltages isn't taken above the one at which it has answered" {
+  Slot.insert(Model { wakes_at: :v3 })
+  var reader = Reader.new(two_tries)
+  _ = reader.connect()
+  Slot.faults = List.filled(4, Fault.lost)
+  expect reader.connect() fails :no_greeting
+  expect not Slot.voltages.has(:v5)
+}
+
+test "a card's limit doesn't hold back the next card, or itself" {
+  var reader = Reader.new(two_tries)
+  Slot.insert(each(generations))
+  _ = reader.connect()
+
+  card = each(generations + [Model { voltages: [:v5] }])
+  Slot.insert(card)
+  for _ in 0..2 { expect reader.connect().label() == card.label.bytes }
+}
+
+test "a misheard limit lasts until the card is put in again" {
+  card = Model { wakes_at: :v5 }
+  Slot.insert(card, [naming([:v3])])
+  var reader = Reader.new(two_tries)
+  expect reader.connect() fails :no_common_voltage
+  expect reader.connect() fails :no_greeting
+
+  Slot.insert(card)
+  _ = reader.connect()
+  expect reader.voltage() == :v5
+}
