@@ -27,7 +27,7 @@ pub fn use_one_card(edit reader: Reader, sessions: Size, command: [u8], edit rep
 pub fn use_reader(edit reader: Reader, command: [u8], edit reply: [u8]) {
   claim never panics
 
-  _ = reader.is_connected()
+  _ = (reader.is_connected(), reader.voltage(), reader.divider())
   _ = reader.transmit(command, edit reply) catch _ {}
   _ = reader.connect() catch _ {}
   reader.disconnect()

@@ -60,7 +60,7 @@ pub fn Reader.connect(edit self) -> Greeting fails ConnectError uses Slot {
   }
 
   claim before Slot.set_supply(supply) {
-    if supply is not none { power.is_fully_down() }
+    if supply is not none { power.is_fully_down() and power.has_rested_contacts() }
   }
 
   // Once a sound greeting has been heard, the card never gets more than the most that it names, and
@@ -122,6 +122,8 @@ pub fn Reader.connect(edit self) -> Greeting fails ConnectError uses Slot {
       and power.was_last_heard(result)
   }
 
+  // The card has said that its session is open.
+  claim if succeeds { link.has_heard_opened() }
   claim if fails { power.is_fully_down() and @session is none }
 
   insertion = Slot.insertion() else {

@@ -66,7 +66,7 @@ pub fn Link.has_card(self) -> Bool { Slot.insertion() == @insertion }
 // would hide a restart, and could have a command run twice.
 pub fn Link.open(edit self, edit buffers: Buffers) fails Cause {
   proved require @send_number == 0 and @receive_number == 0
-  claim if succeeds { @is_in_step(buffers.frames, []) }
+  claim if succeeds { @is_in_step(buffers.frames, []) and has_heard_opened() }
   claim before Slot.configure(line) { speed.may_run_at(old @card, line.divider) }
 
   buffers.frames = proof_only([])
@@ -74,6 +74,8 @@ pub fn Link.open(edit self, edit buffers: Buffers) fails Cause {
   _ = @exchange(edit buffers, :open, [u8(max_payload)])
   proof delivery.opening_leaves_a_fresh_card(buffers.frames)
 }
+
+pub spec fn has_heard_opened() -> Bool { last block.parse returned :opened }
 
 // These read the bytes on the line as PROTOCOL.md does, without the code that wrote them.
 spec fn is_data(bytes: [u8]) -> Bool { bytes.size > 3 and bytes[0] == 0 and bytes[1] < 0x80 }
@@ -274,6 +276,7 @@ fn Link.exchange(edit self, edit buffers: Buffers, step: Step, payload: [u8]) ->
   claim only_sent_data_as((old self).control_for(step))
   claim before Slot.configure(line) { speed.may_run_at(old @card, line.divider) }
   claim speed.has_kept_up(old @divider, @divider)
+  claim if succeeds and step is :open { has_heard_opened() }
   claim if succeeds and step is :last_piece { has_sent_last_piece() }
   claim if succeeds and result.has_more { result.size > 0 }
   claim if succeeds { buffers.frames.size > old buffers.frames.size }

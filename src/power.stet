@@ -19,7 +19,7 @@ pub data Powered { voltage: Voltage, greeting: Greeting }
 // The most that one card may be given, by what its greetings have said so far.
 pub data Ceiling { insertion: u64, voltage: Voltage = :v5 }
 
-// Every contact and the supply are off, and the card has had 10 ms to drain since then.
+// Every contact is off, and the supply has been off for 10 ms.
 pub spec fn is_fully_down() -> Bool {
   (last Slot.set_reset(is_on) returned _ and not is_on)
     and (last Slot.set_clock(is_on) returned _ and not is_on)
@@ -28,9 +28,18 @@ pub spec fn is_fully_down() -> Bool {
     and after Slot.set_supply(_) returned _ { Slot.wait(40_000) returned _ }
 }
 
-// The search began at the lowest voltage, and hasn't been above this one.
+// A contact that's on can feed the card too, so the 10 ms only count once every one is off.
+pub spec fn has_rested_contacts() -> Bool {
+  (after Slot.set_reset(_) returned _ { Slot.wait(40_000) returned _ })
+    and (after Slot.set_clock(_) returned _ { Slot.wait(40_000) returned _ })
+    and after Slot.set_data(_) returned _ { Slot.wait(40_000) returned _ }
+}
+
+// The search began at the lowest voltage, has only skipped one that a greeting rules out, and
+// hasn't been above this one.
 pub spec fn may_follow(voltage: Voltage) -> Bool {
   (voltage == :v1_8 or has_been_tried(:v1_8))
+    and (voltage != :v5 or has_been_tried(:v3) or not is_allowed(:v3))
     and every Slot.set_supply(supply) returned _ {
       if supply is some(earlier) { Int(earlier) <= Int(voltage) }
     }
@@ -145,6 +154,9 @@ pub fn find_voltage(
     }
 
     invariant are_allowed(candidates) and has_lowered(old ceiling, ceiling)
+    invariant if candidates[2] and ceiling == :v5 and is_allowed(:v3) {
+      if at <= 1 { candidates[1] } else { has_been_tried(:v3) }
+    }
 
     if not candidates[Int(voltage)] or Int(voltage) > Int(ceiling) { continue }
     match try_voltage(edit buffer, insertion, voltage, tries, edit candidates, edit ceiling) {
@@ -178,6 +190,7 @@ fn try_voltage(
   claim has_lowered(old ceiling, ceiling)
   claim if succeeds { has_only_seen(insertion) and are_allowed(candidates) }
   claim if succeeds { has_been_tried(voltage) }
+  claim if succeeds and candidates[2] and is_allowed(:v3) { candidates[1] == (old candidates)[1] }
   claim every at in 0..3 {
     if candidates[at] { (old candidates)[at] }
   }
@@ -195,6 +208,7 @@ fn try_voltage(
   for done in 0..tries {
     invariant has_only_seen(insertion) and are_allowed(candidates) and is_harmless(voltage)
     invariant has_lowered(old ceiling, ceiling)
+    invariant if candidates[2] and is_allowed(:v3) { candidates[1] == (old candidates)[1] }
     invariant if unconfirmed is some(greeting) { times_heard(greeting) >= 1 }
     invariant if done == 0 { is_allowed(voltage) } else { has_been_tried(voltage) }
     invariant every at in 0..3 {
