@@ -33,7 +33,7 @@ pub fn ready_control(expected: Number) -> u8 { 0x80 | (expected << 4) }
 
 // Returns the block's size.
 pub fn write(edit buffer: Buffer, checksum: Checksum, control: u8, payload: [u8]) -> Size {
-  proved require payload.size <= max_payload
+  require payload.size <= max_payload
   claim result == header_size + payload.size + checksum.size
   claim is_sound(buffer[..result], checksum)
   claim buffer[1] == control
