@@ -20,7 +20,7 @@ pub const generations: List<Model> = [first_generation, second_generation, third
 pub fn echo(command: [u8]) -> List<u8> { models.echo(command) }
 
 // What happens to one frame, in either direction. A position is taken modulo the frame's size.
-// A break counts as a frame, which any fault makes the card miss.
+// A break counts as a frame, which the card misses if the fault damages it.
 pub type Fault =
   | intact
   | lost
