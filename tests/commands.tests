@@ -13,6 +13,14 @@ test "commands of every size reach the card whole, and their replies come back w
   expect Slot.commands_run == commands
 }
 
+test "an application can tell a card with only the XOR from its greeting" {
+  card = each(generations)
+  Slot.insert(card)
+  var reader = Reader.new()
+  greeting = reader.connect()
+  expect (greeting.checksum is :xor) == not card.has_crc
+}
+
 test "a reply that doesn't fit is reported with its size, and the session goes on" {
   Slot.insert(Model {})
   var reader = connected(), reply = List.filled(each(0, 32, 40, 101), u8(0))

@@ -170,6 +170,15 @@ test "nor does one whose unsupported greeting is only heard once" {
   expect Slot.voltages == [:v1_8, :v1_8] and Slot.supply is none
 }
 
+test "two sound greetings that agree outweigh one of an unsupported kind" {
+  var faults = List.filled(2, Fault.intact)
+  faults.insert(each(0, 1), :replaced([0x3b, 0x02, 0x14, 0x50]))
+  Slot.insert(Model { voltages: [:v3] }, faults)
+  var reader = Reader.new()
+  _ = reader.connect()
+  expect Slot.voltages == [:v1_8, :v1_8, :v1_8, :v3, :v3]
+}
+
 test "an empty slot isn't powered" {
   var reader = Reader.new()
   expect reader.connect() fails :no_card

@@ -41,6 +41,17 @@ test "the limit on requests for time applies to each command" {
   expect ask(edit reader, "sign") fails :unknown(:too_slow)
 }
 
+test "a request for time that's repeated counts as a new one" {
+  Slot.insert(Model { time_requests: 1 })
+  var reader = Reader.new(Options { max_time_requests: 1 })
+  _ = reader.connect()
+  expect ask(edit reader, "sign") == echo("sign")
+
+  // The command and the request get through, and the grant is damaged.
+  Slot.faults = [:intact, :intact, :bad_parity(3)]
+  expect ask(edit reader, "sign") fails :unknown(:too_slow)
+}
+
 test "a card that's pulled while it works leaves the outcome unknown" {
   Slot.insert(Model { time_requests: 3 })
   var reader = connected()
