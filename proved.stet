@@ -12,6 +12,16 @@ pub fn use_one_card(edit reader: Reader, sessions: Size, command: [u8], edit rep
     if supply is some(voltage) and power.has_same_card() { power.is_harmless(voltage) }
   }
 
+  // From when it's put in, it gets nothing above a voltage at which it has been awake, unless its
+  // own greeting, heard twice, allows it.
+  claim before Slot.set_supply(supply) {
+    every card: u64 {
+      if supply is some(voltage) and power.has_only_seen(card) and not (old reader).has_met(card) {
+        power.has_slept_below(voltage) or power.is_granted(voltage)
+      }
+    }
+  }
+
   for _ in 0..sessions {
     invariant every card: u64 {
       if power.has_only_seen(card) { power.is_harmless(reader.ceiling_for(card)) }

@@ -52,6 +52,9 @@ pub spec fn Reader.ceiling_for(self, insertion: u64) -> Voltage {
   if @ceiling.insertion == insertion { @ceiling.voltage } else { :v5 }
 }
 
+// Whether the Reader may remember something of this card.
+pub spec fn Reader.has_met(self, insertion: u64) -> Bool { @ceiling.insertion == insertion }
+
 // Starts a session with the card in the slot, and ends any earlier one.
 pub fn Reader.connect(edit self) -> Greeting fails ConnectError uses Slot {
   claim terminates

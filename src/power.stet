@@ -56,17 +56,42 @@ pub spec fn is_allowed(voltage: Voltage) -> Bool {
 
 // Every sound greeting so far accepts this voltage or a higher one.
 pub spec fn is_harmless(voltage: Voltage) -> Bool {
-  every parse(_) returned greeting {
-    not rules_out(greeting, :v5)
-      or (voltage != :v5 and not rules_out(greeting, :v3))
-      or (voltage == :v1_8 and not rules_out(greeting, :v1_8))
-  }
+  every parse(_) returned greeting { reaches(greeting, voltage) }
+}
+
+spec fn reaches(greeting: Greeting, voltage: Voltage) -> Bool {
+  not rules_out(greeting, :v5)
+    or (voltage != :v5 and not rules_out(greeting, :v3))
+    or (voltage == :v1_8 and not rules_out(greeting, :v1_8))
 }
 
 // This reads the flags as PROTOCOL.md does, without `Greeting.accepts`.
 pub spec fn rules_out(greeting: Greeting, voltage: Voltage) -> Bool {
   flag: u8 = if voltage == :v1_8 { 0x04 } else if voltage == :v3 { 0x02 } else { 0x01 }
   greeting.voltage_flags is some(flags) and (flags & flag) == 0
+}
+
+// Each time that the card had less than this voltage, the first thing that the board handed over
+// wasn't a mark.
+pub spec fn has_slept_below(voltage: Voltage) -> Bool {
+  after Slot.set_supply(supply) returned _ {
+    if supply is some(earlier) and Int(earlier) < Int(voltage) {
+      Slot.receive.calls.get(0) is some(first) and not is_mark(first.result)
+    }
+  }
+}
+
+// The line is direct after a reset, so the inverse mark arrives as 03 with the wrong parity.
+spec fn is_mark(heard: Slot.receive?) -> Bool { heard == :byte(0x3b) or heard == :bad_parity(0x03) }
+
+// A greeting that was heard twice names this voltage or a higher one. If it names none, it was
+// given at one of those.
+pub spec fn is_granted(voltage: Voltage) -> Bool {
+  any try_voltage(voltage: present) returned :greeting(greeting) {
+    times_heard(greeting) >= 2
+      and reaches(greeting, voltage)
+      and (greeting.voltage_flags is not none or Int(voltage) <= Int(present))
+  }
 }
 
 pub spec fn times_heard(greeting: Greeting) -> Int {
