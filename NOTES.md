@@ -1,7 +1,7 @@
 # Notes
 
 ## Open questions
-- **Should a card that can't be understood get a higher voltage?** It may be a scratched new card, or an old one that's short of power. It gets eight tries at each voltage, and then the next one, unless even one sound greeting accepts the present voltage. So a simulated card whose most is 3 V gets 5 V in 4% of first searches when a tenth of its bytes are damaged, and in 62% when a fifth are. The alternative is to stop at the first voltage that brings any bytes, which turns away an old card that garbles them when it's short of power.
+None.
 
 ## Rules that must always hold
 1. My card gets the lowest voltage first, never a lower one after a higher, and is fully powered down between any two tries.
@@ -10,14 +10,20 @@
 4. The reply that I get is the one that my card gave, and my command never goes to the next person's card. This supposes that no damage passes for a sound block.
 5. The line only runs at a speed that both the card and the reader can use.
 6. Whatever a card sends, I get a reply or a precise failure. The driver doesn't crash or hang, and needs only one small block buffer in each direction.
+7. Once my card has shown that it's awake, it gets no more voltage unless its own greeting, heard twice, allows it, or the application says that it's an old card.
+8. Calling a card old never gives it more than it has named.
 
 ## Other rules
 - The card speaks what PROTOCOL.md describes: a subset of ISO/IEC 7816-3's block protocol (T=1), with two additions. It slows down on a break signal, so that it keeps its PIN and the command in progress. And it refuses blocks until a session is opened, so that a moment without power can't make it run a repeated block again.
 - A session only starts on a greeting that has been heard twice, so the card is powered at least twice.
+- A card is awake at a voltage once the first byte after a reset is the undamaged mark of either convention, whatever follows. Silence doesn't count, and nor does any other first byte.
+- Until a card is taken out, it gets nothing above the lowest voltage at which it has been awake. A search that stops at that limit fails as it would have if there were no higher voltage.
+- That limit only rises when the card gives the same sound greeting twice, at one voltage in one search, with no other sound one between. It's then the most that this greeting names, or the voltage at which it was given if it names none. Being awake at a lower voltage doesn't bring it down again.
+- A `connect` that calls the card old ignores that limit, but what it hears counts for later connects. The limits below hold for both kinds of connect.
 - A card whose greeting rules out a voltage isn't given it later in that search, even if that greeting was only heard once. The next two rules are the exceptions.
 - A card that asks for more voltage may be powered again at the one that's too low, to confirm its greeting, until it has asked twice or its tries are used.
 - Two sound greetings that agree outweigh one of an unsupported kind, which otherwise ends the search. An unsupported greeting's voltages aren't read, so they don't count as named.
-- Until a card is taken out, no later `connect` gives it more than the most that it has named. If it names none, that's the voltage at which it answered. So after a misheard greeting, a card may have to be put in again.
+- Until a card is taken out, no later `connect` gives it more than the most that it has named, even in one sound greeting. If it names none, that's the voltage at which it answered. So after a misheard greeting, a card may have to be put in again.
 - The speed is at least halved after three errors in a row, or when more than a fifth of the tries keep failing. It never goes below the opening speed for that, and doesn't rise again until the next `connect`. A card with a fixed speed keeps it.
 - If three tries at one speed offer go unanswered, the session carries on at the opening speed.
 - A failure counts as unknown from the moment that a command's last piece is about to go out, even if the card then says that it didn't get it.

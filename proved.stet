@@ -6,40 +6,52 @@ import ./smartcard { Reader }
 import ./src/power
 
 // While one card stays in the slot, it never gets more than the most that it has named, however
-// often it's connected.
-pub fn use_one_card(edit reader: Reader, sessions: Size, command: [u8], edit reply: [u8]) {
+// often it's connected. `called_old` says, for each connect, whether the card is called old.
+pub fn use_one_card(edit reader: Reader, called_old: [Bool], command: [u8], edit reply: [u8]) {
   claim before Slot.set_supply(supply) {
     if supply is some(voltage) and power.has_same_card() { power.is_harmless(voltage) }
   }
 
   // From when it's put in, it gets nothing above a voltage at which it has been awake, unless its
-  // own greeting, heard twice, allows it.
+  // own greeting, heard twice, allows it, or this very connect calls it old. Each session makes
+  // one `transmit`, so their count says which connect this is.
   claim before Slot.set_supply(supply) {
     every card: u64 {
-      if supply is some(voltage) and power.has_only_seen(card) and not (old reader).has_met(card) {
-        power.has_slept_below(voltage) or power.is_granted(voltage)
+      if supply is some(voltage)
+          and power.has_only_seen(card)
+          and not (old reader).awake_limit_for(card).is_confirmed {
+        power.has_slept_below(voltage)
+          or power.is_granted(voltage)
+          or called_old.get(Reader.transmit.calls.size) == true
       }
     }
   }
 
-  for _ in 0..sessions {
+  for done, is_old_card in called_old {
+    invariant Reader.transmit.calls.size == done
     invariant every card: u64 {
       if power.has_only_seen(card) { power.is_harmless(reader.ceiling_for(card)) }
     }
 
-    _ = reader.connect() catch _ {}
+    invariant every card: u64 {
+      if power.has_only_seen(card) {
+        power.has_kept_up((old reader).awake_limit_for(card), reader.awake_limit_for(card))
+      }
+    }
+
+    _ = reader.connect(is_old_card) catch _ {}
     _ = reader.transmit(command, edit reply) catch _ {}
     reader.disconnect()
   }
 }
 
 // Every call, from any state, and with any answers from the board.
-pub fn use_reader(edit reader: Reader, command: [u8], edit reply: [u8]) {
+pub fn use_reader(edit reader: Reader, is_old_card: Bool, command: [u8], edit reply: [u8]) {
   claim never panics
 
   _ = (reader.is_connected(), reader.voltage(), reader.divider())
   _ = reader.transmit(command, edit reply) catch _ {}
-  _ = reader.connect() catch _ {}
+  _ = reader.connect(is_old_card) catch _ {}
   reader.disconnect()
 }
 
@@ -60,9 +72,9 @@ BareBoard is Slot {
   fn wait(self, _cycles: Int) {}
 }
 
-pub fn use_bare_board(board: BareBoard, command: [u8], edit reply: [u8]) {
+pub fn use_bare_board(board: BareBoard, is_old_card: Bool, command: [u8], edit reply: [u8]) {
   claim never allocates
 
   var reader = Reader.new()
-  with Slot = board { use_reader(edit reader, command, edit reply) }
+  with Slot = board { use_reader(edit reader, is_old_card, command, edit reply) }
 }

@@ -10,7 +10,7 @@ import ./src/failures
 import ./src/greeting
 import ./src/link { Buffers, Link }
 import ./src/options as settings
-import ./src/power { Ceiling }
+import ./src/power { AwakeLimit, Ceiling }
 import ./src/protocol
 import ./src/speed
 import ./src/wire
@@ -47,16 +47,21 @@ pub unique type Reader {
 
 pub fn Reader.new(options: Options = Options {}) -> Reader { Reader { options } }
 
-// The most that `connect` would give this card.
+// The most that `connect` would give this card, even if it's called old.
 pub spec fn Reader.ceiling_for(self, insertion: u64) -> Voltage {
   if @ceiling.insertion == insertion { @ceiling.voltage } else { :v5 }
 }
 
-// Whether the Reader may remember something of this card.
-pub spec fn Reader.has_met(self, insertion: u64) -> Bool { @ceiling.insertion == insertion }
+// What the Reader remembers of this card being awake. A card that it hasn't met starts afresh.
+internal spec fn Reader.awake_limit_for(self, insertion: u64) -> AwakeLimit {
+  if @ceiling.insertion == insertion { @ceiling.awake_limit } else { AwakeLimit {} }
+}
 
-// Starts a session with the card in the slot, and ends any earlier one.
-pub fn Reader.connect(edit self) -> Greeting fails ConnectError uses Slot {
+// Starts a session with the card in the slot, and ends any earlier one. A card that has shown that
+// it's awake gets no more voltage until its greeting allows it. `is_old_card` lifts that limit for
+// this call, and can burn a scratched card that isn't old.
+pub fn Reader.connect(edit self, is_old_card: Bool = false) -> Greeting fails ConnectError
+    uses Slot {
   claim terminates
   claim before Slot.set_supply(supply) {
     if supply is some(voltage) { power.may_follow(voltage) }
@@ -86,6 +91,21 @@ pub fn Reader.connect(edit self) -> Greeting fails ConnectError uses Slot {
   claim every card: u64 {
     if power.has_only_seen(card) {
       power.has_lowered((old self).ceiling_for(card), @ceiling_for(card))
+    }
+  }
+
+  // The card gets nothing above a voltage at which it has been awake, in this search or an earlier
+  // one, unless a greeting that was heard twice allows it, or it's called old.
+  claim before Slot.set_supply(supply) {
+    if supply is some(voltage) and not is_old_card {
+      last Slot.insertion returned some(card) and (old self).awake_limit_for(card).allows(voltage)
+    }
+  }
+
+  // What either kind of search hears counts for the later ones.
+  claim every card: u64 {
+    if power.has_only_seen(card) {
+      power.has_kept_up((old self).awake_limit_for(card), @awake_limit_for(card))
     }
   }
 
@@ -134,17 +154,26 @@ pub fn Reader.connect(edit self) -> Greeting fails ConnectError uses Slot {
     fail :no_card
   }
 
-  @start_session(insertion) catch error {
+  @start_session(insertion, is_old_card) catch error {
     @disconnect()
     fail if Slot.insertion() == insertion { error } else { ConnectError.card_removed }
   }
 }
 
-fn Reader.start_session(edit self, insertion: u64) -> Greeting fails ConnectError {
+fn Reader.start_session(edit self, insertion: u64, is_old_card: Bool) -> Greeting
+    fails ConnectError {
+  claim power.has_kept_up((old self).awake_limit_for(insertion), @awake_limit_for(insertion))
+
   @session = none
   if @ceiling.insertion != insertion { @ceiling = Ceiling { insertion } }
-  tries = @options.greeting_tries
-  powered = power.find_voltage(edit @buffers.incoming, insertion, tries, edit @ceiling.voltage)
+  powered = power.find_voltage(
+    edit @buffers.incoming,
+    insertion,
+    @options.greeting_tries,
+    is_old_card,
+    edit @ceiling.voltage,
+    edit @ceiling.awake_limit,
+  )
   divider = speed.start(powered.greeting) else fail :no_common_speed
   var session = Link.new(@options, insertion, powered, divider)
   prove power.was_last_heard(session.card)
@@ -252,6 +281,7 @@ pub fn Reader.is_connected(self) -> Bool uses Slot {
 // Ends the session, and powers the card down.
 pub fn Reader.disconnect(edit self) uses Slot {
   claim @session is none and power.is_fully_down()
+  claim every Slot.set_supply(supply) returned _ { supply is none }
 
   @session = none
   power.down()

@@ -16,8 +16,16 @@ const inverse_mark_as_direct: u8 = 0x03
 
 pub data Powered { voltage: Voltage, greeting: Greeting }
 
-// The most that one card may be given, by what its greetings have said so far.
-pub data Ceiling { insertion: u64, voltage: Voltage = :v5 }
+// The most that one card may be given. `voltage` is by what its sound greetings have said so far.
+pub data Ceiling { insertion: u64, voltage: Voltage = :v5, awake_limit: AwakeLimit = AwakeLimit {} }
+
+// The lowest voltage at which a card has been awake. Once it has confirmed a greeting by giving it
+// twice, it's the most that this greeting names.
+pub data AwakeLimit { voltage: Voltage = :v5, is_confirmed: Bool = false }
+
+fn AwakeLimit.note_awake(edit self, present: Voltage) {
+  if not @is_confirmed and Int(present) < Int(@voltage) { @voltage = present }
+}
 
 // Every contact is off, and the supply has been off for 10 ms.
 pub spec fn is_fully_down() -> Bool {
@@ -71,11 +79,16 @@ pub spec fn rules_out(greeting: Greeting, voltage: Voltage) -> Bool {
   greeting.voltage_flags is some(flags) and (flags & flag) == 0
 }
 
-// Each time that the card had less than this voltage, the first thing that the board handed over
-// wasn't a mark.
+// The card hasn't been awake at any voltage below this one.
 pub spec fn has_slept_below(voltage: Voltage) -> Bool {
+  (voltage == :v1_8 or has_slept_at(:v1_8)) and (voltage != :v5 or has_slept_at(:v3))
+}
+
+// Each time that the card got this voltage, the first thing that the board handed over wasn't a
+// mark.
+spec fn has_slept_at(voltage: Voltage) -> Bool {
   after Slot.set_supply(supply) returned _ {
-    if supply is some(earlier) and Int(earlier) < Int(voltage) {
+    if supply == voltage {
       Slot.receive.calls.get(0) is some(first) and not is_mark(first.result)
     }
   }
@@ -85,11 +98,10 @@ pub spec fn has_slept_below(voltage: Voltage) -> Bool {
 spec fn is_mark(heard: Slot.receive?) -> Bool { heard == :byte(0x3b) or heard == :bad_parity(0x03) }
 
 // A greeting that was heard twice names this voltage or a higher one. If it names none, it was
-// given at one of those.
+// given at one of those. `try_voltage` claims that it only returns a greeting that it heard twice.
 pub spec fn is_granted(voltage: Voltage) -> Bool {
   any try_voltage(voltage: present) returned :greeting(greeting) {
-    times_heard(greeting) >= 2
-      and reaches(greeting, voltage)
+    reaches(greeting, voltage)
       and (greeting.voltage_flags is not none or Int(voltage) <= Int(present))
   }
 }
@@ -137,6 +149,18 @@ pub spec fn has_lowered(was: Voltage, now: Voltage) -> Bool {
   Int(now) <= Int(was) and is_harmless(now)
 }
 
+// This limit, and what has been heard since it was set, allow the voltage.
+pub spec fn AwakeLimit.allows(self, voltage: Voltage) -> Bool {
+  is_granted(voltage)
+    or (Int(voltage) <= Int(@voltage) and (@is_confirmed or has_slept_below(voltage)))
+}
+
+// A limit has taken in every mark, and has only been raised or confirmed by a greeting that was
+// heard twice.
+pub spec fn has_kept_up(was: AwakeLimit, now: AwakeLimit) -> Bool {
+  is_granted(now.voltage) or (now.is_confirmed == was.is_confirmed and was.allows(now.voltage))
+}
+
 // For each voltage, whether the search may still move up to it.
 type Candidates = [Bool; 3]
 
@@ -144,16 +168,22 @@ spec fn are_allowed(candidates: Candidates) -> Bool {
   every voltage: Voltage { not candidates[Int(voltage)] or is_allowed(voltage) }
 }
 
-// Tries each voltage up to the ceiling, lowest first, and lowers the ceiling by what it hears. The
-// card may still be powered if this fails.
+// Tries each voltage up to the ceiling and the awake limit, lowest first, and moves both by what it
+// hears. An old card is taken past the awake limit. The card may still be powered if this fails.
 pub fn find_voltage(
   edit buffer: [u8],
   insertion: u64,
   tries: GreetingTries,
+  is_old_card: Bool,
   edit ceiling: Voltage,
+  edit limit: AwakeLimit,
 ) -> Powered fails ConnectError {
   require buffer.size >= 2
-  claim has_lowered(old ceiling, ceiling)
+  claim has_lowered(old ceiling, ceiling) and has_kept_up(old limit, limit)
+  claim before Slot.set_supply(supply) {
+    if supply is some(voltage) and not is_old_card { (old limit).allows(voltage) }
+  }
+
   claim before Slot.set_supply(supply) {
     if supply is some(voltage) { Int(voltage) <= Int(old ceiling) }
   }
@@ -179,19 +209,24 @@ pub fn find_voltage(
     }
 
     invariant are_allowed(candidates) and has_lowered(old ceiling, ceiling)
+    invariant has_kept_up(old limit, limit)
     invariant if candidates[2] and ceiling == :v5 and is_allowed(:v3) {
       if at <= 1 { candidates[1] } else { has_been_tried(:v3) }
     }
 
+    if Int(voltage) > Int(limit.voltage) and not is_old_card { break }
     if not candidates[Int(voltage)] or Int(voltage) > Int(ceiling) { continue }
-    match try_voltage(edit buffer, insertion, voltage, tries, edit candidates, edit ceiling) {
+    heard =
+      try_voltage(edit buffer, insertion, voltage, tries, edit candidates, edit ceiling, edit limit)
+    match heard {
       :greeting(greeting) => {
+        limit = AwakeLimit { voltage: most_for(greeting, voltage), is_confirmed: true }
         if greeting.accepts(voltage) { return Powered { voltage, greeting } }
         problem = :no_common_voltage
       }
       // This card is awake, and more voltage wouldn't change what it says.
       :bad(:unsupported) => fail :unsupported_card
-      :bad(:damaged) => problem = :damaged_greeting
+      :bad(:damaged) | :noise => problem = :damaged_greeting
       :silence => {}
     }
   }
@@ -210,9 +245,10 @@ fn try_voltage(
   tries: GreetingTries,
   edit candidates: Candidates,
   edit ceiling: Voltage,
+  edit limit: AwakeLimit,
 ) -> Heard fails ConnectError {
   require buffer.size >= 2
-  claim has_lowered(old ceiling, ceiling)
+  claim has_lowered(old ceiling, ceiling) and has_kept_up(old limit, limit)
   claim if succeeds { has_only_seen(insertion) and are_allowed(candidates) }
   claim if succeeds { has_been_tried(voltage) }
   claim if succeeds and candidates[2] and is_allowed(:v3) { candidates[1] == (old candidates)[1] }
@@ -232,7 +268,7 @@ fn try_voltage(
   var unconfirmed: Greeting? = none, problem = Heard.silence, unsupported_count = 0
   for done in 0..tries {
     invariant has_only_seen(insertion) and are_allowed(candidates) and is_harmless(voltage)
-    invariant has_lowered(old ceiling, ceiling)
+    invariant has_lowered(old ceiling, ceiling) and has_kept_up(old limit, limit)
     invariant if candidates[2] and is_allowed(:v3) { candidates[1] == (old candidates)[1] }
     invariant if unconfirmed is some(greeting) { times_heard(greeting) >= 1 }
     invariant if done == 0 { is_allowed(voltage) } else { has_been_tried(voltage) }
@@ -245,7 +281,11 @@ fn try_voltage(
     down()
     if Slot.insertion() != insertion { fail :card_removed }
     up(voltage)
-    match read_greeting(edit buffer) {
+    heard = read_greeting(edit buffer)
+
+    // A mark shows that the card is awake, whatever follows it.
+    if heard is :greeting(_) | :bad(_) { limit.note_awake(voltage) }
+    match heard {
       :greeting(greeting) => {
         most = most_for(greeting, voltage)
         if Int(most) < Int(ceiling) { ceiling = most }
@@ -255,7 +295,7 @@ fn try_voltage(
         unconfirmed = greeting
       }
       :bad(:unsupported) => unsupported_count += 1
-      :bad(:damaged) => {}
+      :bad(:damaged) | :noise => {}
       :silence => continue
     }
 
@@ -304,7 +344,8 @@ fn up(voltage: Voltage) {
   Slot.set_reset(true)
 }
 
-type Heard = greeting(Greeting) | bad(GreetingError) | silence
+// `read_greeting` gives `noise` if the first byte isn't a mark, and `bad` for a fault after one.
+type Heard = greeting(Greeting) | bad(GreetingError) | noise | silence
 
 fn read_greeting(edit buffer: [u8]) -> Heard {
   require buffer.size >= 2
@@ -318,7 +359,7 @@ fn read_greeting(edit buffer: [u8]) -> Heard {
       buffer[0] = inverse_mark
       Slot.configure(Line { convention: :inverse })
     }
-    else => return :bad(:damaged)
+    else => return :noise
   }
 
   var size = 1, needed = 2

@@ -81,14 +81,14 @@ test "one sound greeting among damaged ones is enough to rule a voltage out" {
   faults[8] = :intact
   Slot.insert(Model { voltages: [:v1_8] }, faults)
   var reader = Reader.new()
-  expect reader.connect() fails :no_common_voltage
+  expect reader.connect(is_old_card: true) fails :no_common_voltage
   expect Slot.voltages == List.filled(8, Voltage.v1_8) + [:v3] and Slot.supply is none
 }
 
 test "a voltage that one greeting has ruled out is skipped" {
   Slot.insert(Model { voltages: [:v5] }, [:intact, :bad_parity(1)])
   var reader = Reader.new(two_tries)
-  _ = reader.connect()
+  _ = reader.connect(is_old_card: true)
   expect Slot.voltages == [:v1_8, :v1_8, :v5, :v5]
 }
 
@@ -227,12 +227,12 @@ test "a scratched card isn't said to be of an unsupported kind" {
   expect reader.connect() fails :damaged_greeting
 }
 
-test "an old card that garbles its greeting when it's short of power still gets its voltage" {
+test "a card that garbles its greeting when it's short of power gets its voltage if it's called old" {
   card = Model { ..first_generation, wakes_at: :v3 }
   fault = each(with_wrong_topic(card), Fault.dropped(1))
   Slot.insert(card, [fault, :lost])
   var reader = Reader.new(two_tries)
-  _ = reader.connect()
+  _ = reader.connect(is_old_card: true)
   expect reader.voltage() == :v5
 }
 
