@@ -58,21 +58,21 @@ test "a greeting that has lost a byte isn't believed, though its checksum fits" 
 test "a card that has greeted once gets no more voltage" {
   Slot.insert(Model {}, [:intact, :bad_parity(1)])
   var reader = Reader.new(two_tries)
-  expect reader.connect() fails :damaged_greeting
+  expect reader.connect(is_old_card: each(false, true)) fails :damaged_greeting
   expect Slot.voltages == [:v1_8, :v1_8]
 }
 
 test "a card that asks for 5 V gets it next" {
   Slot.insert(Model { voltages: [:v5] })
   var reader = Reader.new(two_tries)
-  _ = reader.connect()
+  _ = reader.connect(is_old_card: each(false, true))
   expect Slot.voltages == [:v1_8, :v1_8, :v5, :v5]
 }
 
 test "a card never gets a voltage that it has ruled out" {
   Slot.insert(Model { voltages: [:v1_8] }, [:lost, :lost])
   var reader = Reader.new(two_tries)
-  expect reader.connect() fails :no_common_voltage
+  expect reader.connect(is_old_card: each(false, true)) fails :no_common_voltage
   expect Slot.voltages == [:v1_8, :v1_8, :v3] and Slot.supply is none
 }
 
@@ -111,14 +111,14 @@ test "a later greeting doesn't undo an earlier one" {
   (faults, voltages) = each(cases)
   Slot.insert(Model {}, faults)
   var reader = Reader.new(two_tries)
-  expect reader.connect() fails _
+  expect reader.connect(is_old_card: each(false, true)) fails _
   expect Slot.voltages == voltages
 }
 
 test "one misheard greeting that asks for 5 V doesn't get it" {
   Slot.insert(third_generation, [naming([:v5])])
   var reader = Reader.new()
-  expect reader.connect().label() == "ID 3".bytes
+  expect reader.connect(is_old_card: each(false, true)).label() == "ID 3".bytes
   expect Slot.voltages == [:v1_8, :v1_8, :v1_8]
 }
 
@@ -127,11 +127,12 @@ test "a card that has been heard once never gets more than the most that it name
   card = Model { voltages: each(choices), wakes_at: each(Voltage.all) }
   most = card.voltages.map(voltage => Int(voltage)).max() else panic("it names one")
   silent_tries = 2 * Int(card.wakes_at)
+  is_old_card = each(false, true)
   for pattern in 0..64 {
     faults = List.filled_by(6, at => if (pattern >> at) % 2 == 1 { Fault.intact } else { :lost })
     Slot.insert(card, faults)
     var reader = Reader.new(two_tries)
-    _ = reader.connect() catch _ {}
+    _ = reader.connect(is_old_card) catch _ {}
     first_heard = silent_tries + (faults.find(:intact) else 6)
     for at, voltage in Slot.voltages { expect at <= first_heard or Int(voltage) <= most }
   }
@@ -158,7 +159,7 @@ test "a greeting that never ends is unreadable" {
 test "a card with another protocol gets no more voltage" {
   Slot.insert(Model {}, List.filled(2, Fault.replaced([0x3b, 0x02, 0x14, 0x50])))
   var reader = Reader.new(two_tries)
-  expect reader.connect() fails :unsupported_card
+  expect reader.connect(is_old_card: each(false, true)) fails :unsupported_card
   expect Slot.voltages == [:v1_8, :v1_8] and Slot.supply is none
 }
 
@@ -166,7 +167,7 @@ test "nor does one whose unsupported greeting is only heard once" {
   card = Model { voltages: [:v1_8], wait_code: 0xa0 }
   Slot.insert(card, [Fault.intact] + List.filled(5, Fault.bad_parity(1)))
   var reader = Reader.new(two_tries)
-  expect reader.connect() fails :damaged_greeting
+  expect reader.connect(is_old_card: each(false, true)) fails :damaged_greeting
   expect Slot.voltages == [:v1_8, :v1_8] and Slot.supply is none
 }
 
@@ -175,7 +176,7 @@ test "two sound greetings that agree outweigh one of an unsupported kind" {
   faults.insert(each(0, 1), :replaced([0x3b, 0x02, 0x14, 0x50]))
   Slot.insert(Model { voltages: [:v3] }, faults)
   var reader = Reader.new()
-  _ = reader.connect()
+  _ = reader.connect(is_old_card: each(false, true))
   expect Slot.voltages == [:v1_8, :v1_8, :v1_8, :v3, :v3]
 }
 
@@ -284,7 +285,7 @@ test "a card that has named its voltages doesn't get more when it's connected ag
   // Its contacts fail, which ends the session and makes its next greetings unreadable.
   Slot.faults = List.filled(1000, Fault.bad_parity(1))
   expect ask(edit reader, "pay") fails :unknown(:poor_contact)
-  expect reader.connect() fails :damaged_greeting
+  expect reader.connect(is_old_card: each(false, true)) fails :damaged_greeting
   expect Slot.voltages == [:v1_8, :v1_8, :v1_8, :v1_8, :v3, :v3]
 }
 
@@ -293,7 +294,7 @@ test "a card that names no voltages isn't taken above the one at which it has an
   var reader = Reader.new(two_tries)
   _ = reader.connect()
   Slot.faults = List.filled(4, Fault.lost)
-  expect reader.connect() fails :no_greeting
+  expect reader.connect(is_old_card: each(false, true)) fails :no_greeting
   expect not Slot.voltages.has(:v5)
 }
 
@@ -312,7 +313,7 @@ test "a misheard limit lasts until the card is put in again" {
   Slot.insert(card, [naming([:v3])])
   var reader = Reader.new(two_tries)
   expect reader.connect() fails :no_common_voltage
-  expect reader.connect() fails :no_greeting
+  expect reader.connect(is_old_card: each(false, true)) fails :no_greeting
 
   Slot.insert(card)
   _ = reader.connect()
