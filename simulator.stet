@@ -197,7 +197,12 @@ pub SimulatedSlot is Slot {
     }
 
     if @line.divider != @pending_divider { return :bad_parity(0) }
-    if @line.convention != @model.convention { return :bad_parity(~symbol.value.reverse_bits()) }
+    if @line.convention != @model.convention {
+      // Swapping the levels turns the parity over too, so it's a damaged byte that looks good.
+      value = ~symbol.value.reverse_bits()
+      return if symbol.has_good_parity { :bad_parity(value) } else { :byte(value) }
+    }
+
     if symbol.has_good_parity { :byte(symbol.value) } else { :bad_parity(symbol.value) }
   }
 

@@ -41,7 +41,7 @@ test "the limit outlasts a disconnect, and doesn't hold back the next card" {
 
 test "a first byte that isn't a mark doesn't show that a card is awake" {
   noise = each(Fault.replaced([0x55]), :bad_parity(0), :changed(0), :dropped(0))
-  Slot.insert(Model {}, List.filled(16, noise))
+  Slot.insert(Model { convention: each(:direct, :inverse) }, List.filled(16, noise))
   var reader = Reader.new()
   _ = reader.connect()
   expect reader.voltage() == :v5
