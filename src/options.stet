@@ -5,7 +5,7 @@ pub type Tries = Int where it >= 1
 pub type GreetingTries = Int where it >= 2
 
 pub data Options {
-  // How often a card is powered at one voltage before it gets the next. Two sound greetings
+  // How often a card is powered at one voltage before it may get the next. Two sound greetings
   // have to agree, with no other sound one between them.
   greeting_tries: GreetingTries = 8,
 
