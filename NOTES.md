@@ -12,6 +12,10 @@ None.
 6. Whatever a card sends, I get a reply or a precise failure. The driver doesn't crash or hang, and needs only one small block buffer in each direction.
 7. Once my card has shown that it's awake, it gets no more voltage unless its own greeting, heard twice, allows it, or the application says that it's an old card.
 8. Calling a card old never gives it more than it has named.
+9. Whatever the card does, a call that's out of time or cancelled comes back within 400,000 cycles, power-down included. Only a frame that's already going out, and the watcher's own time, come on top.
+10. If I'm told `sending` and say stop, my command hasn't run.
+
+All of them suppose that a watcher returns, and leaves the slot alone.
 
 ## Other rules
 - The card speaks what PROTOCOL.md describes: a subset of ISO/IEC 7816-3's block protocol (T=1), with two additions. It slows down on a break signal, so that it keeps its PIN and the command in progress. And it refuses blocks until a session is opened, so that a moment without power can't make it run a repeated block again.
@@ -28,6 +32,13 @@ None.
 - If three tries at one speed offer go unanswered, the session carries on at the opening speed.
 - A failure counts as unknown from the moment that a command's last piece is about to go out, even if the card then says that it didn't get it.
 - If the card leaves halfway through its answer, the outcome is unknown. So it is if the card leaves during the silence that has to follow its reply, since that looks just like a reply that was cut off.
-- A repeated request for time counts as a new one, against `max_time_requests`. So if only the grants are damaged, the speed doesn't drop and the failure is `too_slow`. That limit is a count and not a time, so a stuck card that asks for the largest factor can hold the reader for weeks, until it's pulled.
+- A repeated request for time counts as a new one, against `max_time_requests`. So if only the grants are damaged, the speed doesn't drop and the failure is `too_slow`. That limit is a count and not a time, so a stuck card that asks for the largest factor can hold the reader for weeks, unless it's pulled, or the call has a time limit or is cancelled.
 - Cards with only the XOR checksum are served, though damage to two bytes of a block can cancel out, and four zero bytes pass for an empty reply. It's for the application to refuse such a card a payment.
 - With a card that uses the XOR checksum, a reply that ends in a short block takes one byte wait longer, to be sure that it wasn't cut off. That's about 0.8 s at 4 MHz if the card announces no wait of its own.
+- A time limit counts every cycle from the start of its own call, including the watcher's, and a request for time doesn't extend it. The call stops with `timed_out` once it's reached, and never sooner.
+- A watcher is asked before each power-up and each block, and at least every 400,000 cycles, not counting a frame that's going out. Once it says stop, the call stops with `cancelled`, and doesn't ask again.
+- A stopped call starts no frame or power-up. A speed offer and a break count as frames.
+- A stopped command is `not_run` if its last piece never went out, and otherwise `unknown`. The session only stays if nothing at all went out for it. A stopped connect never leaves one.
+- `no_card`, `not_connected` and `card_removed` come before `cancelled`, and that comes before `timed_out`. A call that runs out of tries and of time together is `timed_out`.
+- A wait that's cut short isn't silence, so it doesn't end a greeting or a reply. What a stopped connect has heard, even just a mark, counts toward later voltage limits.
+- A call whose work and checks are done succeeds, even if it's late. The driver listens for up to 100,000 cycles at a time, so a wait that ends within that long after the limit may still be finished. The wait for a mark, and the 22 bits of silence after a frame, always are.
