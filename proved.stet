@@ -56,10 +56,11 @@ pub fn use_reader(edit reader: Reader, is_old_card: Bool, command: [u8], edit re
 }
 
 // A board that doesn't allocate.
-pub data BareBoard { card: u64?, is_supported: Bool, heard: Slot.receive }
+pub data BareBoard { card: u64?, clock: u64, is_supported: Bool, heard: Slot.receive }
 
 BareBoard is Slot {
   fn insertion(self) -> u64? { @card }
+  fn now(self) -> u64 { @clock }
   fn set_supply(self, _voltage: Voltage?) {}
   fn set_reset(self, _is_on: Bool) {}
   fn set_clock(self, _is_on: Bool) {}

@@ -1,6 +1,6 @@
-// A simulated slot, for trying the driver and its applications without hardware. Its card always
-// answers at the last moment that the protocol allows. It panics if the driver breaks an electrical
-// or a timing rule.
+// A simulated slot, for trying the driver and its applications without hardware. Its card answers
+// at the last moment that the protocol allows, unless its model says otherwise. It panics if the
+// driver breaks an electrical or a timing rule.
 
 pub module
 
@@ -38,6 +38,9 @@ pub type Fault =
 // applies when a bit takes fewer than `safe_cycles_per_bit`.
 pub data Wear { error_rate: F64 = 0.0, safe_cycles_per_bit: Int = 0, fast_error_rate: F64 = 0.1 }
 
+// A start bit, eight of data and the parity.
+const received_byte_bits = 10
+
 data Symbol { value: u8, has_good_parity: Bool = true }
 
 pub type SimulatedSlot {
@@ -55,6 +58,9 @@ pub type SimulatedSlot {
 
   // The board's own speed limit.
   pub least_cycles_per_bit: Int = 1,
+
+  // The cycles that have passed in this slot's waits, frames and breaks.
+  pub readonly clock: u64 = 0,
 
   // Each voltage that the latest card has been given, in order.
   pub readonly voltages: List<Voltage> = [],
@@ -75,6 +81,7 @@ pub type SimulatedSlot {
   steady_for: Int = 0,
 
   // What the card has yet to send, its speed, and the cycles until and between its bytes.
+  // The delay is negative if the next byte started while nobody was listening.
   pending: Deque<Symbol> = Deque(),
   pending_divider: Divider = opening_divider,
   delay: Int = 0,
@@ -117,6 +124,8 @@ pub SimulatedSlot is Slot {
     if @is_occupied { @insertions } else { none }
   }
 
+  fn now(self) -> u64 { @clock }
+
   fn set_supply(edit self, voltage: Voltage?) {
     if @is_reset_on or @is_clock_on or @is_data_on { panic("the supply changed under a contact") }
     if voltage is some(level) {
@@ -158,8 +167,9 @@ pub SimulatedSlot is Slot {
 
   fn send(edit self, bytes: [u8]) {
     @unread.clear()
+    if @is_awake() and @turnaround > 0 { panic("the reader answered too soon") }
+    @pass(bytes.size * @line.byte_bits * @line.divider.cycles / @line.divider.bits)
     if not @is_awake() { return }
-    if @turnaround > 0 { panic("the reader answered too soon") }
     if @line.byte_bits < @model.byte_bits() { panic("the bytes are too close together") }
     if @is_busy() { return }
 
@@ -174,9 +184,9 @@ pub SimulatedSlot is Slot {
   }
 
   fn send_break(edit self, cycles: Int) {
+    @pass(2 * cycles)
     if not @is_awake() { return }
     if cycles < 24 * 372 { panic("the break was too short") }
-    @pass(2 * cycles)
     if not @is_busy() { @forget_pending() }
     if @carry([0]) == [Symbol { value: 0 }] { @card.hear_break() }
   }
@@ -185,12 +195,14 @@ pub SimulatedSlot is Slot {
     if not @unread.is_empty() { return :byte(@unread.remove(0)) }
     if replace(edit @has_stray_byte, false) { return :bad_parity(0xff) }
     if @pending.is_empty() or @delay > cycles {
-      @pass(cycles)
+      if @is_occupied { @pass(cycles) }
       return :silence
     }
 
     symbol = @pending.pop_front() else panic("a byte is pending")
-    @delay = @gap
+    byte_cycles = received_byte_bits * @pending_divider.cycles / @pending_divider.bits
+    @pass(max(@delay + byte_cycles, 0))
+    @delay += byte_cycles + @gap
     @turnaround = 22 * @pending_divider.cycles / @pending_divider.bits
     if @pull_after is some(count) {
       if count > 1 { @pull_after = count - 1 } else { @pull() }
@@ -225,8 +237,9 @@ fn SimulatedSlot.forget_pending(edit self) {
 }
 
 fn SimulatedSlot.pass(edit self, cycles: Int) {
+  @clock += u64(cycles)
   @steady_for += cycles
-  @delay = max(@delay - cycles, 0)
+  @delay -= cycles
   @turnaround = max(@turnaround - cycles, 0)
 }
 

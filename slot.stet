@@ -9,6 +9,10 @@ pub port Slot {
   // how the driver notices a card that was swapped while it wasn't looking.
   insertion() readonly -> u64?
 
+  // The cycles that have passed since any fixed moment. It counts all the time, whatever the driver
+  // or the card is doing, and only wraps around at 2^64.
+  now() readonly -> u64
+
   // None turns the supply off. The board must also turn off the supply and the contacts by itself
   // when a card leaves, since the driver may not run again before the next card arrives.
   set_supply(voltage: Voltage?)
@@ -30,6 +34,7 @@ pub port Slot {
   send_break(cycles: Int)
 
   // Waits this long for a byte to start. It returns `silence` as soon as the card leaves.
+  // A byte that starts between two calls is kept for the next, even if that waits for 0 cycles.
   receive(cycles: Int) -> byte(u8) | bad_parity(u8) | silence
 
   wait(cycles: Int)

@@ -86,7 +86,7 @@ fn Card.unwrap(self, frame: [u8]) -> (u8, List<u8>)? {
 fn Card.timed(self, take frame: List<u8>) -> Answer {
   block_wait = 2.pow(@model.wait_code / 16) * 960 * 372 + 11 * @divider.cycles / @divider.bits
   gap = (11 + 2.pow(@model.wait_code % 16)) * @divider.cycles / @divider.bits
-  Answer { frame, divider: @divider, delay: block_wait, gap }
+  Answer { frame, divider: @divider, delay: @model.answer_delay else block_wait, gap }
 }
 
 fn Card.hear_block(

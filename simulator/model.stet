@@ -18,6 +18,7 @@ pub data Model {
   time_requests: Size = 0,       // How often it asks for more time in each command.
   step_time_requests: Size = 0,  // And how often before it opens, or takes or gives any piece.
   time_factor: u8 = 1,
+  answer_delay: Size? = none,  // The cycles that it takes to start a block, in place of its wait.
   application: fn([u8]) -> List<u8> = echo,  // This turns a command into its reply.
 }
 
