@@ -7,7 +7,13 @@ import ./src/power
 
 // While one card stays in the slot, it never gets more than the most that it has named, however
 // often it's connected. `called_old` says, for each connect, whether the card is called old.
-pub fn use_one_card(edit reader: Reader, called_old: [Bool], command: [u8], edit reply: [u8]) {
+pub fn use_one_card(
+  edit reader: Reader,
+  called_old: [Bool],
+  command: [u8],
+  edit reply: [u8],
+  time_limit: u64?,
+) {
   claim before Slot.set_supply(supply) {
     if supply is some(voltage) and power.has_same_card() { power.is_harmless(voltage) }
   }
@@ -39,19 +45,25 @@ pub fn use_one_card(edit reader: Reader, called_old: [Bool], command: [u8], edit
       }
     }
 
-    _ = reader.connect(is_old_card) catch _ {}
-    _ = reader.transmit(command, edit reply) catch _ {}
+    _ = reader.connect(is_old_card, time_limit) catch _ {}
+    _ = reader.transmit(command, edit reply, time_limit) catch _ {}
     reader.disconnect()
   }
 }
 
 // Every call, from any state, and with any answers from the board.
-pub fn use_reader(edit reader: Reader, is_old_card: Bool, command: [u8], edit reply: [u8]) {
+pub fn use_reader(
+  edit reader: Reader,
+  is_old_card: Bool,
+  command: [u8],
+  edit reply: [u8],
+  time_limit: u64?,
+) {
   claim never panics
 
   _ = (reader.is_connected(), reader.voltage(), reader.divider())
-  _ = reader.transmit(command, edit reply) catch _ {}
-  _ = reader.connect(is_old_card) catch _ {}
+  _ = reader.transmit(command, edit reply, time_limit) catch _ {}
+  _ = reader.connect(is_old_card, time_limit) catch _ {}
   reader.disconnect()
 }
 
@@ -73,9 +85,17 @@ BareBoard is Slot {
   fn wait(self, _cycles: Int) {}
 }
 
-pub fn use_bare_board(board: BareBoard, is_old_card: Bool, command: [u8], edit reply: [u8]) {
+pub fn use_bare_board(
+  board: BareBoard,
+  is_old_card: Bool,
+  command: [u8],
+  edit reply: [u8],
+  time_limit: u64?,
+) {
   claim never allocates
 
   var reader = Reader.new()
-  with Slot = board { use_reader(edit reader, is_old_card, command, edit reply) }
+  with Slot = board {
+    use_reader(edit reader, is_old_card, command, edit reply, time_limit)
+  }
 }

@@ -13,6 +13,7 @@ import ./src/options as settings
 import ./src/power { AwakeLimit, Ceiling }
 import ./src/protocol
 import ./src/speed
+import ./src/watch { Watch }
 import ./src/wire
 
 pub type Options = settings.Options
@@ -59,9 +60,9 @@ internal spec fn Reader.awake_limit_for(self, insertion: u64) -> AwakeLimit {
 
 // Starts a session with the card in the slot, and ends any earlier one. A card that has shown that
 // it's awake gets no more voltage until its greeting allows it. `is_old_card` lifts that limit for
-// this call, and can burn a scratched card that isn't old.
-pub fn Reader.connect(edit self, is_old_card: Bool = false) -> Greeting fails ConnectError
-    uses Slot {
+// this call, and can burn a scratched card that isn't old. `time_limit` is in the card's cycles.
+pub fn Reader.connect(edit self, is_old_card: Bool = false, time_limit: u64? = none) -> Greeting
+    fails ConnectError uses Slot {
   claim terminates
   claim before Slot.set_supply(supply) {
     if supply is some(voltage) { power.may_follow(voltage) }
@@ -154,38 +155,54 @@ pub fn Reader.connect(edit self, is_old_card: Bool = false) -> Greeting fails Co
     fail :no_card
   }
 
-  @start_session(insertion, is_old_card) catch error {
+  watch = Watch.start(insertion, time_limit)
+  @start_session(is_old_card, watch) catch failure {
     @disconnect()
-    fail if Slot.insertion() == insertion { error } else { ConnectError.card_removed }
+    if Slot.insertion() != insertion { fail :card_removed }
+    match failure {
+      ConnectError(error) => fail error
+      Cause(cause) => fail connect_error_for(cause)
+    }
   }
 }
 
-fn Reader.start_session(edit self, insertion: u64, is_old_card: Bool) -> Greeting
-    fails ConnectError {
-  claim power.has_kept_up((old self).awake_limit_for(insertion), @awake_limit_for(insertion))
+table connect_error_for(cause: Cause) -> ConnectError {
+  :card_removed => :card_removed
+  :timed_out    => :timed_out
+  else          => :no_session
+}
 
+fn Reader.start_session(edit self, is_old_card: Bool, watch: Watch) -> Greeting
+    fails ConnectError | Cause {
+  claim power.has_kept_up(
+    (old self).awake_limit_for(watch.insertion),
+    @awake_limit_for(watch.insertion),
+  )
+
+  insertion = watch.insertion
   @session = none
   if @ceiling.insertion != insertion { @ceiling = Ceiling { insertion } }
   powered = power.find_voltage(
     edit @buffers.incoming,
-    insertion,
     @options.greeting_tries,
     is_old_card,
     edit @ceiling.voltage,
     edit @ceiling.awake_limit,
+    watch,
   )
-  divider = speed.start(powered.greeting) else fail :no_common_speed
+  divider = speed.start(powered.greeting, watch) else fail :no_common_speed
   var session = Link.new(@options, insertion, powered, divider)
   prove power.was_last_heard(session.card)
-  session.open(edit @buffers) catch _ { fail :no_session }
+  session.open(edit @buffers, watch)
   @session = session
   powered.greeting
 }
 
 // Has the card run a command, puts its reply at the start of `reply`, and returns the reply's size.
-// Any failure but `reply_too_long` ends the session.
-pub fn Reader.transmit(edit self, command: [u8], edit reply: [u8]) -> Size fails CommandError
-    uses Slot {
+// Any failure but `reply_too_long` ends the session, unless the call is stopped before anything has
+// gone out. `time_limit` is in the card's cycles.
+pub fn Reader.transmit(edit self, command: [u8], edit reply: [u8], time_limit: u64? = none) -> Size
+    fails CommandError uses Slot {
   claim terminates
 
   // "Not run" means that the command's last piece never went out, and any other result but
@@ -250,7 +267,12 @@ pub fn Reader.transmit(edit self, command: [u8], edit reply: [u8]) -> Size fails
   // The card gets nothing that `frames` leaves out, except for offers of a speed.
   claim never uses Slot.send except [Link.send, speed.lower]
 
-  claim if fails :not_run(_) or fails :unknown(_) { @session is none }
+  // A failure only leaves a session if the call was stopped before anything went out.
+  claim if fails :not_run(_) or fails :unknown(_) {
+    (@session is not none) == (fails :not_run(:timed_out) and Slot.send never called)
+  }
+
+  claim if @session is not none { Slot.set_supply never called and Slot.set_reset never called }
   claim if old @session is not none and @session is none { power.is_fully_down() }
   claim if @session is some(now) {
     old @session is some(was)
@@ -262,7 +284,13 @@ pub fn Reader.transmit(edit self, command: [u8], edit reply: [u8]) -> Size fails
   claim if succeeds { result <= reply.size and @session is not none }
 
   edit session = @session else fail :not_run(:not_connected)
-  session.transmit(edit @buffers, command, edit reply) catch error {
+  watch = Watch.start(session.insertion, time_limit)
+  watch.check() catch cause {
+    if cause is :card_removed { @disconnect() }
+    fail :not_run(cause)
+  }
+
+  session.transmit(edit @buffers, command, edit reply, watch) catch error {
     // The link may be out of step, so it's dropped before any method sees the Reader.
     if error is not :reply_too_long(_) {
       @session = none

@@ -1,9 +1,10 @@
 // Powers a card up and down, and finds the voltage at which it greets.
 
 import ../slot { Line, Slot, Voltage, opening_divider }
-import ./failures { ConnectError }
+import ./failures { Cause, ConnectError }
 import ./greeting { Greeting, GreetingError, direct_mark, inverse_mark, parse, size_needed }
 import ./options { GreetingTries }
+import ./watch { Watch }
 import ./wire
 
 // This is 10 ms at the fastest clock, which lets the card's supply drain away.
@@ -172,12 +173,13 @@ spec fn are_allowed(candidates: Candidates) -> Bool {
 // hears. An old card is taken past the awake limit. The card may still be powered if this fails.
 pub fn find_voltage(
   edit buffer: [u8],
-  insertion: u64,
   tries: GreetingTries,
   is_old_card: Bool,
   edit ceiling: Voltage,
   edit limit: AwakeLimit,
-) -> Powered fails ConnectError {
+  watch: Watch,
+) -> Powered fails ConnectError | Cause {
+  spec insertion = watch.insertion
   require buffer.size >= 2
   claim has_lowered(old ceiling, ceiling) and has_kept_up(old limit, limit)
   claim before Slot.set_supply(supply) {
@@ -217,7 +219,7 @@ pub fn find_voltage(
     if Int(voltage) > Int(limit.voltage) and not is_old_card { break }
     if not candidates[Int(voltage)] or Int(voltage) > Int(ceiling) { continue }
     heard =
-      try_voltage(edit buffer, insertion, voltage, tries, edit candidates, edit ceiling, edit limit)
+      try_voltage(edit buffer, voltage, tries, edit candidates, edit ceiling, edit limit, watch)
     match heard {
       :greeting(greeting) => {
         limit = AwakeLimit { voltage: most_for(greeting, voltage), is_confirmed: true }
@@ -240,13 +242,14 @@ pub fn find_voltage(
 // though, since that mistake only costs putting the card in again.
 fn try_voltage(
   edit buffer: [u8],
-  insertion: u64,
   voltage: Voltage,
   tries: GreetingTries,
   edit candidates: Candidates,
   edit ceiling: Voltage,
   edit limit: AwakeLimit,
-) -> Heard fails ConnectError {
+  watch: Watch,
+) -> Heard fails ConnectError | Cause {
+  spec insertion = watch.insertion
   require buffer.size >= 2
   claim has_lowered(old ceiling, ceiling) and has_kept_up(old limit, limit)
   claim if succeeds { has_only_seen(insertion) and are_allowed(candidates) }
@@ -279,9 +282,12 @@ fn try_voltage(
     invariant every Slot.set_supply(supply) returned _ { supply is none or supply == voltage }
 
     down()
-    if Slot.insertion() != insertion { fail :card_removed }
+    watch.check()
     up(voltage)
-    heard = read_greeting(edit buffer)
+    heard = read_greeting(edit buffer, watch) catch cause {
+      limit.note_awake(voltage)
+      fail cause
+    }
 
     // A mark shows that the card is awake, whatever follows it.
     if heard is :greeting(_) | :bad(_) { limit.note_awake(voltage) }
@@ -301,6 +307,8 @@ fn try_voltage(
 
     problem = :bad(:damaged)
   }
+
+  if watch.is_due() { watch.check() }
 
   // Damage can look like another protocol, so that's only believed once every try is used.
   if unsupported_count >= 2 { return :bad(:unsupported) }
@@ -347,10 +355,13 @@ fn up(voltage: Voltage) {
 // `read_greeting` gives `noise` if the first byte isn't a mark, and `bad` for a fault after one.
 type Heard = greeting(Greeting) | bad(GreetingError) | noise | silence
 
-fn read_greeting(edit buffer: [u8]) -> Heard {
+// The wait for the mark is never cut short, so this only fails if the card is awake.
+fn read_greeting(edit buffer: [u8], watch: Watch) -> Heard fails Cause {
   require buffer.size >= 2
-  claim every parse(_) returned greeting { result == :greeting(greeting) }
-  claim if result is :greeting(greeting) { times_heard(greeting) >= 1 and was_last_heard(greeting) }
+  claim every parse(_) returned greeting { succeeds and result == :greeting(greeting) }
+  claim if succeeds and result is :greeting(greeting) {
+    times_heard(greeting) >= 1 and was_last_heard(greeting)
+  }
 
   match Slot.receive(greeting_wait) {
     :silence => return :silence
@@ -367,15 +378,15 @@ fn read_greeting(edit buffer: [u8]) -> Heard {
     decreases buffer.size - size
 
     if needed > buffer.size { return :bad(:damaged) }
-    if not wire.read(edit buffer[size..needed], wire.opening_wait) { return :bad(:damaged) }
+    if not wire.read(edit buffer[size..needed], wire.opening_wait, watch) { return :bad(:damaged) }
     size = needed
     needed = size_needed(buffer[..size])
   }
 
-  if not wire.stays_quiet(opening_divider) { return :bad(:damaged) }
+  if not wire.stays_quiet(opening_divider, watch) { return :bad(:damaged) }
   greeting = parse(buffer[..size]) catch error {
     // Another kind of greeting may have no checksum, so only a full wait shows that it has ended.
-    is_cut = error is :unsupported and Slot.receive(wire.opening_wait) is not :silence
+    is_cut = error is :unsupported and wire.receive(wire.opening_wait, watch) is not :silence
     return :bad(if is_cut { :damaged } else { error })
   }
 

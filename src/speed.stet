@@ -1,8 +1,10 @@
 // Agrees on a clock divider with the card.
 
 import ../slot { Divider, Line, Slot, opening_divider }
+import ./failures { Cause }
 import ./greeting { Greeting, divider_of }
 import ./protocol
+import ./watch { Watch }
 import ./wire
 
 const offer_tries = 3
@@ -31,9 +33,9 @@ fn all_offers() -> List<Offer> {
 
 // Sets the line to the fastest divider that both sides can use, just after the greeting. Returns
 // none if the card's speed is fixed at one that the board doesn't support.
-pub fn start(card: Greeting) -> Divider? {
+pub fn start(card: Greeting, watch: Watch) -> Divider? fails Cause {
   claim before Slot.configure(line) { may_run_at(card, line.divider) }
-  claim if result is some(divider) { is_set_to(divider) }
+  claim if succeeds and result is some(divider) { is_set_to(divider) }
 
   if card.is_speed_fixed {
     if card.fastest != opening_divider and not Slot.supports(card.fastest) { return none }
@@ -42,28 +44,28 @@ pub fn start(card: Greeting) -> Divider? {
   }
 
   configure(card, opening_divider)
-  negotiate(card, none)
+  negotiate(card, none, watch)
 }
 
 // Moves both sides to at most half of the current speed, or else to the opening speed. The break is
 // sent even if the reader is already there, since the card may have missed the last one.
-pub fn lower(card: Greeting, current: Divider) -> Divider {
+pub fn lower(card: Greeting, current: Divider, watch: Watch) -> Divider fails Cause {
   claim before Slot.configure(line) { may_run_at(card, line.divider) }
   claim if card.is_speed_fixed {
-    result == current and Slot.configure never called
+    succeeds and result == current and Slot.configure never called
   } else {
-    is_set_to(result)
+    if succeeds { is_set_to(result) }
   }
 
   claim only_sent_offers()
   claim before Slot.send(bytes) { protocol.is_offer(bytes) }
-  claim result == current or rank(result) < rank(current)
+  claim if succeeds { result == current or rank(result) < rank(current) }
 
   if card.is_speed_fixed { return current }
 
-  Slot.send_break(break_cycles)
+  send_break(watch)
   configure(card, opening_divider)
-  if current == opening_divider { current } else { negotiate(card, current) }
+  if current == opening_divider { current } else { negotiate(card, current, watch) }
 }
 
 pub spec fn may_run_at(card: Greeting, divider: Divider) -> Bool {
@@ -77,7 +79,7 @@ spec fn has_accepted(divider: Divider) -> Bool {
   last Slot.send(offer) returned _
     and protocol.is_offer_of(offer, divider)
     and wire.has_just_received(offer)
-    and (after Slot.send(_) returned _ { Slot.receive.calls.size > 4 })
+    and (after Slot.send(_) returned _ { wire.listen.calls.size > 4 })
     and after Slot.send_break(_) returned _ { Slot.send called }
 }
 
@@ -130,12 +132,12 @@ proof fn halving(slow: Divider, fast: Divider) {
 }
 
 // Both sides have to be at the opening speed, and they stay there if nothing better is agreed.
-fn negotiate(card: Greeting, too_fast: Divider?) -> Divider {
+fn negotiate(card: Greeting, too_fast: Divider?, watch: Watch) -> Divider fails Cause {
   for offer in offers {
     divider = offer.divider
     if too_fast is some(limit) and not is_at_most_half(divider, limit) { continue }
     if not card.allows(divider) or not Slot.supports(divider) { continue }
-    match propose(offer.code) {
+    match propose(offer.code, watch) {
       :accepted => {
         configure(card, divider)
         return divider
@@ -151,34 +153,44 @@ fn negotiate(card: Greeting, too_fast: Divider?) -> Divider {
 type Answer = accepted | refused | unanswered
 
 // Leaves the card at the opening speed, unless it accepts.
-fn propose(code: u8) -> Answer {
+fn propose(code: u8, watch: Watch) -> Answer fails Cause {
   claim only_sent_offers()
   claim every divider: Divider {
-    if result is :accepted and protocol.is_code_of(code, divider) { has_accepted(divider) }
+    if succeeds and result is :accepted and protocol.is_code_of(code, divider) {
+      has_accepted(divider)
+    }
   }
 
   request: [u8; 4] = [0xff, 0x11, code, 0xff ^ 0x11 ^ code]
   for _ in 0..offer_tries {
+    watch.check()
     Slot.send(request)
-    answer = read_answer(request)
-    if answer is not :unanswered and wire.stays_quiet(opening_divider) { return answer }
+    answer = read_answer(request, watch)
+    if answer is not :unanswered and wire.stays_quiet(opening_divider, watch) { return answer }
 
     // The card may have changed speed, though its answer was lost.
-    wire.skip_rest(wire.opening_wait)
-    Slot.send_break(break_cycles)
+    wire.skip_rest(wire.opening_wait, watch)
+    send_break(watch)
   }
 
   :unanswered
 }
 
-fn read_answer(request: [u8; 4]) -> Answer {
-  claim if result is :accepted { Slot.receive.calls.size == 4 and wire.has_received(request) }
+fn read_answer(request: [u8; 4], watch: Watch) -> Answer fails Cause {
+  claim if succeeds and result is :accepted {
+    wire.listen.calls.size == 4 and wire.has_received(request)
+  }
 
   var answer = [u8(0); 4]
-  if not wire.read(edit answer[..3], wire.opening_wait) { return :unanswered }
+  if not wire.read(edit answer[..3], wire.opening_wait, watch) { return :unanswered }
   if answer[..3] == refusal { return :refused }
-  if not wire.read(edit answer[3..], wire.opening_wait) { return :unanswered }
+  if not wire.read(edit answer[3..], wire.opening_wait, watch) { return :unanswered }
   if answer == request { :accepted } else { :unanswered }
+}
+
+fn send_break(watch: Watch) fails Cause {
+  watch.check()
+  Slot.send_break(break_cycles)
 }
 
 fn configure(card: Greeting, divider: Divider) {

@@ -1,10 +1,16 @@
 // Reads frames from the line. A frame is whatever the card sends in one turn.
 
 import ../slot { Divider, Slot, opening_divider }
+import ./failures { Cause }
 import ./greeting { turnaround_bits }
+import ./watch { Watch }
 
 // The longest pause in a greeting or a speed exchange.
-pub const opening_wait: Int = opening_divider.cycles_for(9600)
+pub const opening_wait: Size = opening_divider.cycles_for(9600)
+
+// The longest that a call which can be stopped listens at a time. A byte, the silence after a frame
+// and a power-down may follow, and all of them have to fit in 400,000 cycles.
+const slice_cycles = 100_000
 
 // The largest frame that a block's length byte could describe.
 const longest_frame = 3 + 255 + 2
@@ -26,35 +32,66 @@ pub spec fn has_just_discarded() -> Bool {
 
 // These are the first bytes that the board handed over, and each had a good parity.
 pub spec fn has_received(bytes: [u8]) -> Bool {
-  bytes.size <= Slot.receive.calls.size
-    and every at in 0..bytes.size { Slot.receive.calls[at].result == :byte(bytes[at]) }
+  bytes.size <= listen.calls.size
+    and every at in 0..bytes.size { listen.calls[at].result == :byte(bytes[at]) }
 }
 
 // The board handed over just these bytes, and then the line was silent for 22 bits.
 pub spec fn has_received_frame(bytes: [u8], divider: Divider) -> Bool {
   has_received(bytes)
-    and Slot.receive.calls.get(bytes.size) is some(next)
+    and listen.calls.get(bytes.size) is some(next)
     and next.result == :silence
-    and next.args.cycles * divider.bits >= 22 * divider.cycles
+    and every listen(cycles: wait) returned heard {
+      if heard is :silence { wait * divider.bits >= 22 * divider.cycles }
+    }
 }
 
 // The latest that the board handed over was these bytes, and then silence.
 pub spec fn has_just_received(bytes: [u8]) -> Bool {
-  calls = Slot.receive.calls
+  calls = listen.calls
   start = calls.size - 1 - bytes.size
   start >= 0
     and calls[calls.size - 1].result == :silence
     and every at in 0..bytes.size { calls[start + at].result == :byte(bytes[at]) }
 }
 
-// Fills `bytes`, and returns false if one is missing or has the wrong parity.
-pub fn read(edit bytes: [u8], byte_wait: Int) -> Bool {
-  claim if result {
-    Slot.receive.calls.size == bytes.size and has_received(bytes)
+// Waits this long for a byte to start, unless the call has to stop.
+pub fn receive(cycles: Size, watch: Watch) -> Slot.receive fails Cause {
+  if watch.is_due() { watch.check() }
+  listen(cycles, watch)
+}
+
+// If the call can be stopped, a long wait is taken in slices, with a check between them. One that's
+// cut short fails, so it can't be taken for silence.
+fn listen(cycles: Size, watch: Watch) -> Slot.receive fails Cause {
+  // It returns the first thing that the board hands over, and silence only after the whole wait.
+  claim before Slot.receive(_) { has_heard_nothing() }
+  claim if succeeds { last Slot.receive returned heard and heard == result }
+  claim if succeeds and result is :silence { cycles_waited() >= cycles }
+
+  var left = cycles
+  while left > slice_cycles and watch.can_stop() {
+    heard = Slot.receive(slice_cycles)
+    if heard is not :silence { return heard }
+    watch.check()
+    left -= slice_cycles
   }
 
+  Slot.receive(left)
+}
+
+spec fn has_heard_nothing() -> Bool {
+  every Slot.receive(_) returned heard { heard is :silence }
+}
+
+spec fn cycles_waited() -> Int { Slot.receive.calls.sum(call => call.args.cycles) }
+
+// Fills `bytes`, and returns false if one is missing or has the wrong parity.
+pub fn read(edit bytes: [u8], byte_wait: Size, watch: Watch) -> Bool fails Cause {
+  claim if succeeds and result { listen.calls.size == bytes.size and has_received(bytes) }
+
   for edit byte in bytes {
-    :byte(value) = Slot.receive(byte_wait) else return false
+    :byte(value) = receive(byte_wait, watch) else return false
     byte = value
   }
 
@@ -62,18 +99,19 @@ pub fn read(edit bytes: [u8], byte_wait: Int) -> Bool {
 }
 
 // Waits out the silence that has to follow a frame. A byte in that time shows that the frame's size
-// was misread, even if its checksum happens to fit.
-pub fn stays_quiet(divider: Divider) -> Bool {
-  Slot.receive(divider.cycles_for(turnaround_bits)) is :silence
+// was misread, even if its checksum happens to fit. It's less than a slice, so it's never cut
+// short.
+pub fn stays_quiet(divider: Divider, watch: Watch) -> Bool fails Cause {
+  listen(divider.cycles_for(turnaround_bits), watch) is :silence
 }
 
 // Lets the card finish a damaged frame, so that the reader doesn't talk over it. A line that never
 // goes quiet is only noise, so it isn't waited for.
-pub fn skip_rest(byte_wait: Int) {
+pub fn skip_rest(byte_wait: Size, watch: Watch) fails Cause {
   // The frame may look damaged because the card has fallen back to the opening speed.
-  turnaround: Int = opening_divider.cycles_for(turnaround_bits)
+  turnaround: Size = opening_divider.cycles_for(turnaround_bits)
   for _ in 0..longest_frame {
-    if Slot.receive(max(byte_wait, turnaround)) is :silence { return }
+    if receive(max(byte_wait, turnaround), watch) is :silence { return }
   }
 
   Slot.wait(turnaround)
