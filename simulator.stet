@@ -52,6 +52,9 @@ pub type SimulatedSlot {
   // The card is pulled once this many more of its bytes have been read, whatever their faults.
   pub pull_after: Size? = none,
 
+  // The card is pulled once the clock reaches this.
+  pub pull_at: u64? = none,
+
   // Bytes that the board has received and nobody has read, such as the noise of a card going in.
   // They come before anything that the card sends, and only `send` discards them.
   pub unread: List<u8> = [],
@@ -111,7 +114,7 @@ pub fn SimulatedSlot.insert(edit self, model: Model, take faults: List<Fault> = 
 
 pub fn SimulatedSlot.pull(edit self) {
   @is_occupied = false
-  @pull_after = none
+  (@pull_after, @pull_at) = (none, none)
   @supply = none
   (@is_reset_on, @is_clock_on, @is_data_on) = (false, false, false)
   @pending.clear()
@@ -140,7 +143,7 @@ pub SimulatedSlot is Slot {
   fn set_reset(edit self, is_on: Bool) {
     @is_reset_on = is_on
     @forget_pending()
-    if not is_on { return }
+    if not is_on or not @is_occupied { return }
     if not @is_clock_on or @steady_for < 400 { panic("the reset was too short") }
     @card = Card.new(@model)
     if @is_awake() { @emit(Answer { frame: @model.greeting(), delay: 40_000 }) }
@@ -194,8 +197,14 @@ pub SimulatedSlot is Slot {
   fn receive(edit self, cycles: Int) -> Slot.receive {
     if not @unread.is_empty() { return :byte(@unread.remove(0)) }
     if replace(edit @has_stray_byte, false) { return :bad_parity(0xff) }
-    if @pending.is_empty() or @delay > cycles {
-      if @is_occupied { @pass(cycles) }
+    wait = if @pull_at is some(moment) {
+      (Int(moment) - Int(@clock)).clamp(0, cycles)
+    } else {
+      cycles
+    }
+
+    if @pending.is_empty() or @delay > wait {
+      if @is_occupied { @pass(wait) }
       return :silence
     }
 
@@ -241,6 +250,7 @@ fn SimulatedSlot.pass(edit self, cycles: Int) {
   @steady_for += cycles
   @delay -= cycles
   @turnaround = max(@turnaround - cycles, 0)
+  if @pull_at is some(moment) and @clock >= moment { @pull() }
 }
 
 fn SimulatedSlot.emit(edit self, answer: Answer) {

@@ -13,7 +13,7 @@ import ./src/options as settings
 import ./src/power { AwakeLimit, Ceiling }
 import ./src/protocol
 import ./src/speed
-import ./src/watch { Watch }
+import ./src/watch as watching { Watch }
 import ./src/wire
 
 pub type Options = settings.Options
@@ -24,6 +24,10 @@ pub type ConnectError = failures.ConnectError
 pub type CommandError = failures.CommandError
 pub type Cause = failures.Cause
 
+pub type Progress = watching.Progress
+pub type Stage = watching.Stage
+pub type Decision = watching.Decision
+
 pub type Greeting = greeting.Greeting
 pub type BlockSize = greeting.BlockSize
 pub type BlockWaitExponent = greeting.BlockWaitExponent
@@ -32,6 +36,9 @@ pub type Checksum = checksum.Checksum
 
 // A buffer of this size holds any reply.
 pub const max_reply_size: Int = link.max_reply_size
+
+// This stands for no watcher, so that a plain call doesn't have to break up its waits.
+pub fn unwatched(_progress: Progress) -> Decision { :go_on_unwatched }
 
 // It can't be copied, since a copy would go on with stale block numbers.
 pub unique type Reader {
@@ -61,8 +68,13 @@ internal spec fn Reader.awake_limit_for(self, insertion: u64) -> AwakeLimit {
 // Starts a session with the card in the slot, and ends any earlier one. A card that has shown that
 // it's awake gets no more voltage until its greeting allows it. `is_old_card` lifts that limit for
 // this call, and can burn a scratched card that isn't old. `time_limit` is in the card's cycles.
-pub fn Reader.connect(edit self, is_old_card: Bool = false, time_limit: u64? = none) -> Greeting
-    fails ConnectError uses Slot {
+// `watcher` is often asked whether to go on. It has to answer quickly, and leave the slot alone.
+pub fn Reader.connect(
+  edit self,
+  is_old_card: Bool = false,
+  time_limit: u64? = none,
+  watcher: fn(Progress) -> Decision = unwatched,
+) -> Greeting fails ConnectError uses Slot {
   claim terminates
   claim before Slot.set_supply(supply) {
     if supply is some(voltage) { power.may_follow(voltage) }
@@ -155,8 +167,8 @@ pub fn Reader.connect(edit self, is_old_card: Bool = false, time_limit: u64? = n
     fail :no_card
   }
 
-  watch = Watch.start(insertion, time_limit)
-  @start_session(is_old_card, watch) catch failure {
+  var watch = Watch.start(insertion, :connecting, time_limit)
+  @start_session(is_old_card, edit watch, watcher) catch failure {
     @disconnect()
     if Slot.insertion() != insertion { fail :card_removed }
     match failure {
@@ -168,12 +180,17 @@ pub fn Reader.connect(edit self, is_old_card: Bool = false, time_limit: u64? = n
 
 table connect_error_for(cause: Cause) -> ConnectError {
   :card_removed => :card_removed
+  :cancelled    => :cancelled
   :timed_out    => :timed_out
   else          => :no_session
 }
 
-fn Reader.start_session(edit self, is_old_card: Bool, watch: Watch) -> Greeting
-    fails ConnectError | Cause {
+fn Reader.start_session(
+  edit self,
+  is_old_card: Bool,
+  edit watch: Watch,
+  watcher: fn(Progress) -> Decision,
+) -> Greeting fails ConnectError | Cause {
   claim power.has_kept_up(
     (old self).awake_limit_for(watch.insertion),
     @awake_limit_for(watch.insertion),
@@ -188,21 +205,27 @@ fn Reader.start_session(edit self, is_old_card: Bool, watch: Watch) -> Greeting
     is_old_card,
     edit @ceiling.voltage,
     edit @ceiling.awake_limit,
-    watch,
+    edit watch,
+    watcher,
   )
-  divider = speed.start(powered.greeting, watch) else fail :no_common_speed
+  divider = speed.start(powered.greeting, edit watch, watcher) else fail :no_common_speed
   var session = Link.new(@options, insertion, powered, divider)
   prove power.was_last_heard(session.card)
-  session.open(edit @buffers, watch)
+  session.open(edit @buffers, edit watch, watcher)
   @session = session
   powered.greeting
 }
 
 // Has the card run a command, puts its reply at the start of `reply`, and returns the reply's size.
 // Any failure but `reply_too_long` ends the session, unless the call is stopped before anything has
-// gone out. `time_limit` is in the card's cycles.
-pub fn Reader.transmit(edit self, command: [u8], edit reply: [u8], time_limit: u64? = none) -> Size
-    fails CommandError uses Slot {
+// gone out. `time_limit` and `watcher` are as for `connect`.
+pub fn Reader.transmit(
+  edit self,
+  command: [u8],
+  edit reply: [u8],
+  time_limit: u64? = none,
+  watcher: fn(Progress) -> Decision = unwatched,
+) -> Size fails CommandError uses Slot {
   claim terminates
 
   // "Not run" means that the command's last piece never went out, and any other result but
@@ -269,7 +292,8 @@ pub fn Reader.transmit(edit self, command: [u8], edit reply: [u8], time_limit: u
 
   // A failure only leaves a session if the call was stopped before anything went out.
   claim if fails :not_run(_) or fails :unknown(_) {
-    (@session is not none) == (fails :not_run(:timed_out) and Slot.send never called)
+    (@session is not none)
+      == ((fails :not_run(:cancelled) or fails :not_run(:timed_out)) and Slot.send never called)
   }
 
   claim if @session is not none { Slot.set_supply never called and Slot.set_reset never called }
@@ -284,13 +308,13 @@ pub fn Reader.transmit(edit self, command: [u8], edit reply: [u8], time_limit: u
   claim if succeeds { result <= reply.size and @session is not none }
 
   edit session = @session else fail :not_run(:not_connected)
-  watch = Watch.start(session.insertion, time_limit)
-  watch.check() catch cause {
+  var watch = Watch.start(session.insertion, :sending(0), time_limit)
+  watch.check(watcher) catch cause {
     if cause is :card_removed { @disconnect() }
     fail :not_run(cause)
   }
 
-  session.transmit(edit @buffers, command, edit reply, watch) catch error {
+  session.transmit(edit @buffers, command, edit reply, edit watch, watcher) catch error {
     // The link may be out of step, so it's dropped before any method sees the Reader.
     if error is not :reply_too_long(_) {
       @session = none

@@ -9,6 +9,7 @@ pub table ConnectError | message: Str {
   no_common_voltage    | "the card doesn't answer at a voltage that it accepts"
   no_common_speed      | "the card's speed is fixed at one that the reader doesn't support"
   no_session           | "the card greeted, but didn't open a session"
+  cancelled            | "the application cancelled it"
   timed_out            | "the time limit was reached"
 }
 
@@ -25,6 +26,7 @@ pub table Cause  | message: Str {
   too_slow       | "the card asked for more time more often than max_time_requests allows"
   poor_contact   | "the contacts are too poor"
   protocol_error | "the card broke the protocol"
+  cancelled      | "the application cancelled it"
   timed_out      | "the time limit was reached"
 }
 

@@ -10,7 +10,7 @@ import ./options { Options }
 import ./power { Powered }
 import ./protocol { Meaning, is_sound, meaning, meaning_of }
 import ./speed
-import ./watch { Watch }
+import ./watch { Decision, Progress, Watch }
 import ./wire
 
 // The most that a card may send: 65,536 bytes of data and two of status.
@@ -65,15 +65,20 @@ pub fn Link.has_card(self) -> Bool { Slot.insertion() == @insertion }
 
 // The card refuses commands until this is done, and again if it restarts. Opening it a second time
 // would hide a restart, and could have a command run twice.
-pub fn Link.open(edit self, edit buffers: Buffers, watch: Watch) fails Cause {
+pub fn Link.open(
+  edit self,
+  edit buffers: Buffers,
+  edit watch: Watch,
+  watcher: fn(Progress) -> Decision,
+) fails Cause {
   proved require @send_number == 0 and @receive_number == 0
   claim if succeeds { @is_in_step(buffers.frames, []) and has_heard_opened() }
   claim before Slot.configure(line) { speed.may_run_at(old @card, line.divider) }
 
   buffers.frames = proof_only([])
   @time_requests_left = @options.max_time_requests
-  watch.check()
-  _ = @exchange(edit buffers, :open, [u8(max_payload)], watch)
+  watch.check(watcher)
+  _ = @exchange(edit buffers, :open, [u8(max_payload)], edit watch, watcher)
   proof delivery.opening_leaves_a_fresh_card(buffers.frames)
 }
 
@@ -110,7 +115,8 @@ pub fn Link.transmit(
   edit buffers: Buffers,
   command: [u8],
   edit reply: [u8],
-  watch: Watch,
+  edit watch: Watch,
+  watcher: fn(Progress) -> Decision,
 ) -> Size fails CommandError {
   proved require @is_in_step(buffers.frames, [])
   claim if succeeds or fails :reply_too_long(_) { @is_in_step(buffers.frames, []) }
@@ -147,14 +153,21 @@ pub fn Link.transmit(
   @time_requests_left = @options.max_time_requests
 
   // The card runs nothing until it has the last piece.
-  last_piece = @send_leading_pieces(edit buffers, command, watch) catch cause {
+  last_piece = @send_leading_pieces(edit buffers, command, edit watch, watcher) catch cause {
     fail :not_run(cause)
   }
 
   if not @has_card() { fail :not_run(:card_removed) }
 
   leading: ProofOnly<List<u8>> = proof_only(command[..command.size - last_piece.size])
-  size = @finish_command(edit buffers, leading, last_piece, edit reply, watch) catch cause {
+  size = @finish_command(
+    edit buffers,
+    leading,
+    last_piece,
+    edit reply,
+    edit watch,
+    watcher,
+  ) catch cause {
     fail :unknown(cause)
   }
 
@@ -164,8 +177,13 @@ pub fn Link.transmit(
 
 // Sends all of a command but its last piece, which it returns. The check before that piece is made
 // here, since the command can still be called off.
-fn Link.send_leading_pieces(edit self, edit buffers: Buffers, command: [u8], watch: Watch) -> [u8]
-    fails Cause {
+fn Link.send_leading_pieces(
+  edit self,
+  edit buffers: Buffers,
+  command: [u8],
+  edit watch: Watch,
+  watcher: fn(Progress) -> Decision,
+) -> [u8] fails Cause {
   proved require @is_in_step(buffers.frames, [])
   claim if succeeds { result.size <= max_payload }
   claim if succeeds {
@@ -188,10 +206,11 @@ fn Link.send_leading_pieces(edit self, edit buffers: Buffers, command: [u8], wat
     invariant @is_in_step(buffers.frames, command[..command.size - rest.size])
     invariant has_run_nothing(old buffers.frames, buffers.frames)
 
-    _ = @exchange(edit buffers, :leading_piece, rest[..size], watch)
+    _ = @exchange(edit buffers, :leading_piece, rest[..size], edit watch, watcher)
     @send_number = 1 - @send_number
     rest = rest[size..]
-    watch.check()
+    watch.stage = :sending(command.size - rest.size)
+    watch.check(watcher)
   }
 
   rest
@@ -205,7 +224,8 @@ fn Link.finish_command(
   leading: ProofOnly<List<u8>>,
   last_piece: [u8],
   edit reply: [u8],
-  watch: Watch,
+  edit watch: Watch,
+  watcher: fn(Progress) -> Decision,
 ) -> Size fails Cause {
   spec command = leading + last_piece
   proved require last_piece.size <= max_payload
@@ -225,7 +245,8 @@ fn Link.finish_command(
   claim if succeeds { wire.has_just_seen(@insertion) }
   claim (fails :card_removed) == not power.has_only_seen(@insertion)
 
-  var piece = @exchange(edit buffers, :last_piece, last_piece, watch), size = 0
+  watch.stage = :waiting
+  var piece = @exchange(edit buffers, :last_piece, last_piece, edit watch, watcher), size = 0
   @send_number = 1 - @send_number
   loop {
     invariant 0 <= size <= max_reply_size and (piece.size > 0 or not piece.has_more)
@@ -260,8 +281,9 @@ fn Link.finish_command(
     size += piece.size
     if size > max_reply_size { fail :protocol_error }
     if not piece.has_more { break }
-    watch.check()
-    piece = @exchange(edit buffers, :next_reply_piece, [], watch)
+    watch.stage = :receiving(size)
+    watch.check(watcher)
+    piece = @exchange(edit buffers, :next_reply_piece, [], edit watch, watcher)
   }
 
   // If the card has left, the silence after its last block doesn't show that the block was whole.
@@ -288,8 +310,14 @@ spec fn Link.turn(self, step: Step, payload: [u8], was: [Frame], now: [Frame]) -
 
 // Takes one step, and returns the piece of the reply that it brought into the incoming buffer. The
 // caller checks the watch before the step's first block.
-fn Link.exchange(edit self, edit buffers: Buffers, step: Step, payload: [u8], watch: Watch) -> Piece
-    fails Cause {
+fn Link.exchange(
+  edit self,
+  edit buffers: Buffers,
+  step: Step,
+  payload: [u8],
+  edit watch: Watch,
+  watcher: fn(Progress) -> Decision,
+) -> Piece fails Cause {
   proved require payload.size <= max_payload
   claim only_sent_data_as((old self).control_for(step))
   claim before Slot.configure(line) { speed.may_run_at(old @card, line.divider) }
@@ -336,7 +364,8 @@ fn Link.exchange(edit self, edit buffers: Buffers, step: Step, payload: [u8], wa
       :grant(factor) => @send(edit buffers, block.grant_control, [factor])
     }
 
-    heard = @receive(edit buffers, Int(@card.block_wait(@divider)) * time_factor, watch)
+    heard =
+      @receive(edit buffers, Int(@card.block_wait(@divider)) * time_factor, edit watch, watcher)
 
     // Noise may interrupt the wait for a card that's still working, so it keeps its extra time.
     if heard != :damaged { time_factor = 1 }
@@ -355,7 +384,7 @@ fn Link.exchange(edit self, edit buffers: Buffers, step: Step, payload: [u8], wa
       }
       :retry(next, reason) => {
         request = next
-        has_slowed = @note_error(watch)
+        has_slowed = @note_error(edit watch, watcher)
         failures = if has_slowed { 0 } else { failures + 1 }
 
         // The card only counts as silent if nothing at all was heard.
@@ -363,7 +392,7 @@ fn Link.exchange(edit self, edit buffers: Buffers, step: Step, payload: [u8], wa
       }
     }
 
-    watch.check()
+    watch.check(watcher)
   }
 
   fail :card_removed
@@ -372,7 +401,8 @@ fn Link.exchange(edit self, edit buffers: Buffers, step: Step, payload: [u8], wa
 fn Link.note_success(edit self) { @strain = max(@strain - 1, 0) }
 
 // Returns whether the speed has dropped.
-fn Link.note_error(edit self, watch: Watch) -> Bool fails Cause {
+fn Link.note_error(edit self, edit watch: Watch, watcher: fn(Progress) -> Decision) -> Bool
+    fails Cause {
   claim every Slot.send(bytes) returned _ { not is_data(bytes) }
 
   if @strain + error_strain < strain_limit {
@@ -382,7 +412,7 @@ fn Link.note_error(edit self, watch: Watch) -> Bool fails Cause {
 
   @strain = 0
   previous = @divider
-  @divider = speed.lower(@card, previous, watch)
+  @divider = speed.lower(@card, previous, edit watch, watcher)
   @divider != previous
 }
 
@@ -436,7 +466,13 @@ fn Link.send(self, edit buffers: Buffers, control: u8, payload: [u8]) {
 }
 
 // Returns none if the card stays silent for `wait` cycles.
-fn Link.receive(self, edit buffers: Buffers, wait: Size, watch: Watch) -> Block? fails Cause {
+fn Link.receive(
+  self,
+  edit buffers: Buffers,
+  wait: Size,
+  edit watch: Watch,
+  watcher: fn(Progress) -> Decision,
+) -> Block? fails Cause {
   // Anything but `damaged` is a sound block that came in whole, with silence after it. `frames`
   // records just those.
   claim if succeeds and result is some(heard) and heard is not :damaged {
@@ -449,17 +485,17 @@ fn Link.receive(self, edit buffers: Buffers, wait: Size, watch: Watch) -> Block?
   }
 
   byte_wait = @card.byte_wait(@divider)
-  heard: Block = match wire.receive(wait, watch) {
+  heard: Block = match wire.receive(wait, edit watch, watcher) {
     :silence => return none
     :bad_parity(_) => :damaged
     :byte(first) => {
       buffers.incoming[0] = first
-      @read_block(edit buffers.incoming, byte_wait, watch)
+      @read_block(edit buffers.incoming, byte_wait, edit watch, watcher)
     }
   }
 
   if heard is :damaged {
-    wire.skip_rest(byte_wait, watch)
+    wire.skip_rest(byte_wait, edit watch, watcher)
   } else {
     buffers.frames = proof_only(buffers.frames + [:heard(meaning_of(@frame_in(buffers.incoming)))])
   }
@@ -472,17 +508,26 @@ spec fn Link.frame_in(self, buffer: Buffer) -> [u8] {
 }
 
 // Reads a block whose first byte is already in the buffer.
-fn Link.read_block(self, edit buffer: Buffer, byte_wait: Size, watch: Watch) -> Block fails Cause {
-  if not wire.read(edit buffer[1..header_size], byte_wait, watch) { return :damaged }
+fn Link.read_block(
+  self,
+  edit buffer: Buffer,
+  byte_wait: Size,
+  edit watch: Watch,
+  watcher: fn(Progress) -> Decision,
+) -> Block fails Cause {
+  if not wire.read(edit buffer[1..header_size], byte_wait, edit watch, watcher) { return :damaged }
   size = header_size + Int(buffer[2]) + @card.checksum.size
   if size > buffer.size { return :damaged }
-  if not wire.read(edit buffer[header_size..size], byte_wait, watch) { return :damaged }
-  if not wire.stays_quiet(@divider, watch) { return :damaged }
+  if not wire.read(edit buffer[header_size..size], byte_wait, edit watch, watcher) {
+    return :damaged
+  }
+
+  if not wire.stays_quiet(@divider, edit watch, watcher) { return :damaged }
   heard = block.parse(buffer[..size], @card.checksum)
 
   // If a data block's size is misread as a smaller one, an XOR still fits one time in 256. Only a
   // full byte wait shows that a slow card had no more to send.
   may_be_cut = @card.checksum is :xor and heard is :piece(piece) and piece.size < max_payload
-  if may_be_cut and wire.receive(byte_wait, watch) is not :silence { return :damaged }
+  if may_be_cut and wire.receive(byte_wait, edit watch, watcher) is not :silence { return :damaged }
   heard
 }

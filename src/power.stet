@@ -4,7 +4,7 @@ import ../slot { Line, Slot, Voltage, opening_divider }
 import ./failures { Cause, ConnectError }
 import ./greeting { Greeting, GreetingError, direct_mark, inverse_mark, parse, size_needed }
 import ./options { GreetingTries }
-import ./watch { Watch }
+import ./watch { Decision, Progress, Watch }
 import ./wire
 
 // This is 10 ms at the fastest clock, which lets the card's supply drain away.
@@ -177,9 +177,10 @@ pub fn find_voltage(
   is_old_card: Bool,
   edit ceiling: Voltage,
   edit limit: AwakeLimit,
-  watch: Watch,
+  edit watch: Watch,
+  watcher: fn(Progress) -> Decision,
 ) -> Powered fails ConnectError | Cause {
-  spec insertion = watch.insertion
+  spec insertion = (old watch).insertion
   require buffer.size >= 2
   claim has_lowered(old ceiling, ceiling) and has_kept_up(old limit, limit)
   claim before Slot.set_supply(supply) {
@@ -218,8 +219,16 @@ pub fn find_voltage(
 
     if Int(voltage) > Int(limit.voltage) and not is_old_card { break }
     if not candidates[Int(voltage)] or Int(voltage) > Int(ceiling) { continue }
-    heard =
-      try_voltage(edit buffer, voltage, tries, edit candidates, edit ceiling, edit limit, watch)
+    heard = try_voltage(
+      edit buffer,
+      voltage,
+      tries,
+      edit candidates,
+      edit ceiling,
+      edit limit,
+      edit watch,
+      watcher,
+    )
     match heard {
       :greeting(greeting) => {
         limit = AwakeLimit { voltage: most_for(greeting, voltage), is_confirmed: true }
@@ -247,9 +256,10 @@ fn try_voltage(
   edit candidates: Candidates,
   edit ceiling: Voltage,
   edit limit: AwakeLimit,
-  watch: Watch,
+  edit watch: Watch,
+  watcher: fn(Progress) -> Decision,
 ) -> Heard fails ConnectError | Cause {
-  spec insertion = watch.insertion
+  spec insertion = (old watch).insertion
   require buffer.size >= 2
   claim has_lowered(old ceiling, ceiling) and has_kept_up(old limit, limit)
   claim if succeeds { has_only_seen(insertion) and are_allowed(candidates) }
@@ -282,9 +292,9 @@ fn try_voltage(
     invariant every Slot.set_supply(supply) returned _ { supply is none or supply == voltage }
 
     down()
-    watch.check()
+    watch.check(watcher)
     up(voltage)
-    heard = read_greeting(edit buffer, watch) catch cause {
+    heard = read_greeting(edit buffer, edit watch, watcher) catch cause {
       limit.note_awake(voltage)
       fail cause
     }
@@ -308,7 +318,7 @@ fn try_voltage(
     problem = :bad(:damaged)
   }
 
-  if watch.is_due() { watch.check() }
+  if watch.is_due() { watch.check(watcher) }
 
   // Damage can look like another protocol, so that's only believed once every try is used.
   if unsupported_count >= 2 { return :bad(:unsupported) }
@@ -356,7 +366,8 @@ fn up(voltage: Voltage) {
 type Heard = greeting(Greeting) | bad(GreetingError) | noise | silence
 
 // The wait for the mark is never cut short, so this only fails if the card is awake.
-fn read_greeting(edit buffer: [u8], watch: Watch) -> Heard fails Cause {
+fn read_greeting(edit buffer: [u8], edit watch: Watch, watcher: fn(Progress) -> Decision) -> Heard
+    fails Cause {
   require buffer.size >= 2
   claim every parse(_) returned greeting { succeeds and result == :greeting(greeting) }
   claim if succeeds and result is :greeting(greeting) {
@@ -378,15 +389,19 @@ fn read_greeting(edit buffer: [u8], watch: Watch) -> Heard fails Cause {
     decreases buffer.size - size
 
     if needed > buffer.size { return :bad(:damaged) }
-    if not wire.read(edit buffer[size..needed], wire.opening_wait, watch) { return :bad(:damaged) }
+    if not wire.read(edit buffer[size..needed], wire.opening_wait, edit watch, watcher) {
+      return :bad(:damaged)
+    }
+
     size = needed
     needed = size_needed(buffer[..size])
   }
 
-  if not wire.stays_quiet(opening_divider, watch) { return :bad(:damaged) }
+  if not wire.stays_quiet(opening_divider, edit watch, watcher) { return :bad(:damaged) }
   greeting = parse(buffer[..size]) catch error {
     // Another kind of greeting may have no checksum, so only a full wait shows that it has ended.
-    is_cut = error is :unsupported and wire.receive(wire.opening_wait, watch) is not :silence
+    is_cut =
+      error is :unsupported and wire.receive(wire.opening_wait, edit watch, watcher) is not :silence
     return :bad(if is_cut { :damaged } else { error })
   }
 

@@ -1,4 +1,5 @@
-import ./helpers { endless }
+import ../smartcard { unwatched }
+import ./watch { endless }
 
 fn hear(bytes: [u8]) {
   for byte in bytes { Slot.receive.answer_next(:byte(byte)) }
@@ -6,19 +7,19 @@ fn hear(bytes: [u8]) {
 
 test "a greeting only counts if silence follows it" {
   var buffer = [u8(0); 33]
-  watch = endless()
+  var watch = endless()
   hear([0x3b, 0x80, 0x01, 0x81])
   Slot.receive.answer_next(:silence)
-  expect read_greeting(edit buffer, watch) == :greeting(Greeting {})
+  expect read_greeting(edit buffer, edit watch, unwatched) == :greeting(Greeting {})
 
   hear([0x3b, 0x80, 0x01, 0x81])
   Slot.receive.answer_next(each(:byte(0), :bad_parity(0)))
-  expect read_greeting(edit buffer, watch) == :bad(:damaged)
+  expect read_greeting(edit buffer, edit watch, unwatched) == :bad(:damaged)
 }
 
 test "of all first bytes, only the two undamaged marks show that a card is awake" {
   var buffer = [u8(0); 33]
-  watch = endless()
+  var watch = endless()
   value = u8(each(0..256))
   is_parity_good = each(true, false)
   Slot.receive.answer_next(if is_parity_good { :byte(value) } else { :bad_parity(value) })
@@ -26,5 +27,6 @@ test "of all first bytes, only the two undamaged marks show that a card is awake
 
   // The inverse mark has its bits reversed and its levels swapped, and so has the wrong parity.
   is_awake = if is_parity_good { value == 0x3b } else { ~value.reverse_bits() == 0x3f }
-  expect read_greeting(edit buffer, watch) == if is_awake { Heard.bad(:damaged) } else { :noise }
+  expect read_greeting(edit buffer, edit watch, unwatched)
+    == if is_awake { Heard.bad(:damaged) } else { :noise }
 }

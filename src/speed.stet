@@ -4,7 +4,7 @@ import ../slot { Divider, Line, Slot, opening_divider }
 import ./failures { Cause }
 import ./greeting { Greeting, divider_of }
 import ./protocol
-import ./watch { Watch }
+import ./watch { Decision, Progress, Watch }
 import ./wire
 
 const offer_tries = 3
@@ -33,7 +33,8 @@ fn all_offers() -> List<Offer> {
 
 // Sets the line to the fastest divider that both sides can use, just after the greeting. Returns
 // none if the card's speed is fixed at one that the board doesn't support.
-pub fn start(card: Greeting, watch: Watch) -> Divider? fails Cause {
+pub fn start(card: Greeting, edit watch: Watch, watcher: fn(Progress) -> Decision) -> Divider?
+    fails Cause {
   claim before Slot.configure(line) { may_run_at(card, line.divider) }
   claim if succeeds and result is some(divider) { is_set_to(divider) }
 
@@ -44,12 +45,17 @@ pub fn start(card: Greeting, watch: Watch) -> Divider? fails Cause {
   }
 
   configure(card, opening_divider)
-  negotiate(card, none, watch)
+  negotiate(card, none, edit watch, watcher)
 }
 
 // Moves both sides to at most half of the current speed, or else to the opening speed. The break is
 // sent even if the reader is already there, since the card may have missed the last one.
-pub fn lower(card: Greeting, current: Divider, watch: Watch) -> Divider fails Cause {
+pub fn lower(
+  card: Greeting,
+  current: Divider,
+  edit watch: Watch,
+  watcher: fn(Progress) -> Decision,
+) -> Divider fails Cause {
   claim before Slot.configure(line) { may_run_at(card, line.divider) }
   claim if card.is_speed_fixed {
     succeeds and result == current and Slot.configure never called
@@ -63,9 +69,9 @@ pub fn lower(card: Greeting, current: Divider, watch: Watch) -> Divider fails Ca
 
   if card.is_speed_fixed { return current }
 
-  send_break(watch)
+  send_break(edit watch, watcher)
   configure(card, opening_divider)
-  if current == opening_divider { current } else { negotiate(card, current, watch) }
+  if current == opening_divider { current } else { negotiate(card, current, edit watch, watcher) }
 }
 
 pub spec fn may_run_at(card: Greeting, divider: Divider) -> Bool {
@@ -132,12 +138,17 @@ proof fn halving(slow: Divider, fast: Divider) {
 }
 
 // Both sides have to be at the opening speed, and they stay there if nothing better is agreed.
-fn negotiate(card: Greeting, too_fast: Divider?, watch: Watch) -> Divider fails Cause {
+fn negotiate(
+  card: Greeting,
+  too_fast: Divider?,
+  edit watch: Watch,
+  watcher: fn(Progress) -> Decision,
+) -> Divider fails Cause {
   for offer in offers {
     divider = offer.divider
     if too_fast is some(limit) and not is_at_most_half(divider, limit) { continue }
     if not card.allows(divider) or not Slot.supports(divider) { continue }
-    match propose(offer.code, watch) {
+    match propose(offer.code, edit watch, watcher) {
       :accepted => {
         configure(card, divider)
         return divider
@@ -153,7 +164,7 @@ fn negotiate(card: Greeting, too_fast: Divider?, watch: Watch) -> Divider fails 
 type Answer = accepted | refused | unanswered
 
 // Leaves the card at the opening speed, unless it accepts.
-fn propose(code: u8, watch: Watch) -> Answer fails Cause {
+fn propose(code: u8, edit watch: Watch, watcher: fn(Progress) -> Decision) -> Answer fails Cause {
   claim only_sent_offers()
   claim every divider: Divider {
     if succeeds and result is :accepted and protocol.is_code_of(code, divider) {
@@ -163,33 +174,36 @@ fn propose(code: u8, watch: Watch) -> Answer fails Cause {
 
   request: [u8; 4] = [0xff, 0x11, code, 0xff ^ 0x11 ^ code]
   for _ in 0..offer_tries {
-    watch.check()
+    watch.check(watcher)
     Slot.send(request)
-    answer = read_answer(request, watch)
-    if answer is not :unanswered and wire.stays_quiet(opening_divider, watch) { return answer }
+    answer = read_answer(request, edit watch, watcher)
+    if answer is not :unanswered and wire.stays_quiet(opening_divider, edit watch, watcher) {
+      return answer
+    }
 
     // The card may have changed speed, though its answer was lost.
-    wire.skip_rest(wire.opening_wait, watch)
-    send_break(watch)
+    wire.skip_rest(wire.opening_wait, edit watch, watcher)
+    send_break(edit watch, watcher)
   }
 
   :unanswered
 }
 
-fn read_answer(request: [u8; 4], watch: Watch) -> Answer fails Cause {
+fn read_answer(request: [u8; 4], edit watch: Watch, watcher: fn(Progress) -> Decision) -> Answer
+    fails Cause {
   claim if succeeds and result is :accepted {
     wire.listen.calls.size == 4 and wire.has_received(request)
   }
 
   var answer = [u8(0); 4]
-  if not wire.read(edit answer[..3], wire.opening_wait, watch) { return :unanswered }
+  if not wire.read(edit answer[..3], wire.opening_wait, edit watch, watcher) { return :unanswered }
   if answer[..3] == refusal { return :refused }
-  if not wire.read(edit answer[3..], wire.opening_wait, watch) { return :unanswered }
+  if not wire.read(edit answer[3..], wire.opening_wait, edit watch, watcher) { return :unanswered }
   if answer == request { :accepted } else { :unanswered }
 }
 
-fn send_break(watch: Watch) fails Cause {
-  watch.check()
+fn send_break(edit watch: Watch, watcher: fn(Progress) -> Decision) fails Cause {
+  watch.check(watcher)
   Slot.send_break(break_cycles)
 }
 

@@ -1,25 +1,64 @@
-// Keeps the time of one connect or command, and decides when it has to stop.
+// Keeps the time of one connect or command, asks its watcher, and decides when it has to stop.
 
 import ../slot { Slot }
 import ./failures { Cause }
 
-pub type Watch { pub readonly insertion: u64, time_limit: u64?, started_at: u64 }
+pub type Stage =
+  | connecting
+  | sending(Size)    // The card has acknowledged this many bytes. The last piece hasn't gone out.
+  | waiting          // The last piece has gone out, so the command may have run.
+  | receiving(Size)  // This many bytes of the reply have been accepted.
 
-pub fn Watch.start(insertion: u64, time_limit: u64?) -> Watch {
-  Watch { insertion, time_limit, started_at: Slot.now() }
+pub data Progress { cycles_used: u64, stage: Stage }
+
+// After `go_on_unwatched`, the watcher isn't asked again in this call.
+pub type Decision = go_on | stop | go_on_unwatched
+
+// A closure can't be stored, so the watcher is passed beside this.
+pub type Watch {
+  pub readonly insertion: u64,
+  pub stage: Stage,
+  time_limit: u64?,
+  started_at: u64,
+  is_watched: Bool = true,
+  asked_at: u64 = 0,  // This counts from the start.
 }
 
-pub fn Watch.can_stop(self) -> Bool { @time_limit is not none }
+// A watcher isn't asked between two bytes until this long after it was last asked.
+const ask_interval = 100_000
 
-// Fails if the call mustn't go on, with the first of the reasons that apply.
-pub fn Watch.check(self) fails Cause {
+pub fn Watch.start(insertion: u64, stage: Stage, time_limit: u64?) -> Watch {
+  Watch { insertion, stage, time_limit, started_at: Slot.now() }
+}
+
+pub fn Watch.can_stop(self) -> Bool { @is_watched or @time_limit is not none }
+
+// Fails if the call mustn't go on, with the first of the reasons that apply. Otherwise it returns
+// the cycles that it took. The watcher may be slow, so the slot and the time are looked at after
+// it.
+pub fn Watch.check(edit self, watcher: fn(Progress) -> Decision) -> ignorable u64 fails Cause {
+  @asked_at = @cycles_used()
+  progress = Progress { cycles_used: @asked_at, stage: @stage }
+  decision: Decision = if @is_watched { ask(progress, watcher) } else { :go_on_unwatched }
+  @is_watched = decision is :go_on
+
   if Slot.insertion() != @insertion { fail :card_removed }
-  if @is_out_of_time(@cycles_used()) { fail :timed_out }
+  if decision is :stop { fail :cancelled }
+  used = @cycles_used()
+  if @is_out_of_time(used) { fail :timed_out }
+  used -% @asked_at
 }
 
 // Whether a check can't be put off until the next block.
-pub fn Watch.is_due(self) -> Bool { @can_stop() and @is_out_of_time(@cycles_used()) }
+pub fn Watch.is_due(self) -> Bool {
+  if not @can_stop() { return false }
+  used = @cycles_used()
+  @is_out_of_time(used) or (@is_watched and used -% @asked_at >= ask_interval)
+}
 
 fn Watch.is_out_of_time(self, used: u64) -> Bool { @time_limit is some(limit) and used >= limit }
 
 fn Watch.cycles_used(self) -> u64 { Slot.now() -% @started_at }
+
+// A claim can't name a closure's calls, but it can name these.
+fn ask(progress: Progress, watcher: fn(Progress) -> Decision) -> Decision { watcher(progress) }

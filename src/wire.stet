@@ -3,7 +3,7 @@
 import ../slot { Divider, Slot, opening_divider }
 import ./failures { Cause }
 import ./greeting { turnaround_bits }
-import ./watch { Watch }
+import ./watch { Decision, Progress, Watch }
 
 // The longest pause in a greeting or a speed exchange.
 pub const opening_wait: Size = opening_divider.cycles_for(9600)
@@ -56,14 +56,16 @@ pub spec fn has_just_received(bytes: [u8]) -> Bool {
 }
 
 // Waits this long for a byte to start, unless the call has to stop.
-pub fn receive(cycles: Size, watch: Watch) -> Slot.receive fails Cause {
-  if watch.is_due() { watch.check() }
-  listen(cycles, watch)
+pub fn receive(cycles: Size, edit watch: Watch, watcher: fn(Progress) -> Decision) -> Slot.receive
+    fails Cause {
+  if watch.is_due() { watch.check(watcher) }
+  listen(cycles, edit watch, watcher)
 }
 
 // If the call can be stopped, a long wait is taken in slices, with a check between them. One that's
 // cut short fails, so it can't be taken for silence.
-fn listen(cycles: Size, watch: Watch) -> Slot.receive fails Cause {
+fn listen(cycles: Size, edit watch: Watch, watcher: fn(Progress) -> Decision) -> Slot.receive
+    fails Cause {
   // It returns the first thing that the board hands over, and silence only after the whole wait.
   claim before Slot.receive(_) { has_heard_nothing() }
   claim if succeeds { last Slot.receive returned heard and heard == result }
@@ -73,7 +75,7 @@ fn listen(cycles: Size, watch: Watch) -> Slot.receive fails Cause {
   while left > slice_cycles and watch.can_stop() {
     heard = Slot.receive(slice_cycles)
     if heard is not :silence { return heard }
-    watch.check()
+    watch.check(watcher)
     left -= slice_cycles
   }
 
@@ -87,11 +89,16 @@ spec fn has_heard_nothing() -> Bool {
 spec fn cycles_waited() -> Int { Slot.receive.calls.sum(call => call.args.cycles) }
 
 // Fills `bytes`, and returns false if one is missing or has the wrong parity.
-pub fn read(edit bytes: [u8], byte_wait: Size, watch: Watch) -> Bool fails Cause {
+pub fn read(
+  edit bytes: [u8],
+  byte_wait: Size,
+  edit watch: Watch,
+  watcher: fn(Progress) -> Decision,
+) -> Bool fails Cause {
   claim if succeeds and result { listen.calls.size == bytes.size and has_received(bytes) }
 
   for edit byte in bytes {
-    :byte(value) = receive(byte_wait, watch) else return false
+    :byte(value) = receive(byte_wait, edit watch, watcher) else return false
     byte = value
   }
 
@@ -101,17 +108,19 @@ pub fn read(edit bytes: [u8], byte_wait: Size, watch: Watch) -> Bool fails Cause
 // Waits out the silence that has to follow a frame. A byte in that time shows that the frame's size
 // was misread, even if its checksum happens to fit. It's less than a slice, so it's never cut
 // short.
-pub fn stays_quiet(divider: Divider, watch: Watch) -> Bool fails Cause {
-  listen(divider.cycles_for(turnaround_bits), watch) is :silence
+pub fn stays_quiet(divider: Divider, edit watch: Watch, watcher: fn(Progress) -> Decision) -> Bool
+    fails Cause {
+  listen(divider.cycles_for(turnaround_bits), edit watch, watcher) is :silence
 }
 
 // Lets the card finish a damaged frame, so that the reader doesn't talk over it. A line that never
 // goes quiet is only noise, so it isn't waited for.
-pub fn skip_rest(byte_wait: Size, watch: Watch) fails Cause {
+pub fn skip_rest(byte_wait: Size, edit watch: Watch, watcher: fn(Progress) -> Decision)
+    fails Cause {
   // The frame may look damaged because the card has fallen back to the opening speed.
   turnaround: Size = opening_divider.cycles_for(turnaround_bits)
   for _ in 0..longest_frame {
-    if receive(max(byte_wait, turnaround), watch) is :silence { return }
+    if receive(max(byte_wait, turnaround), edit watch, watcher) is :silence { return }
   }
 
   Slot.wait(turnaround)
