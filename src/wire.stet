@@ -12,6 +12,10 @@ pub const opening_wait: Size = opening_divider.cycles_for(9600)
 // and a power-down may follow, and all of them have to fit in 400,000 cycles.
 const slice_cycles = 100_000
 
+// This much of a wait is left at each check between slices, so that a watcher which takes no longer
+// doesn't let a late byte through.
+const watcher_cycles = 50_000
+
 // The largest frame that a block's length byte could describe.
 const longest_frame = 3 + 255 + 2
 
@@ -39,11 +43,8 @@ pub spec fn has_received(bytes: [u8]) -> Bool {
 // The board handed over just these bytes, and then the line was silent for 22 bits.
 pub spec fn has_received_frame(bytes: [u8], divider: Divider) -> Bool {
   has_received(bytes)
-    and listen.calls.get(bytes.size) is some(next)
-    and next.result == :silence
-    and every listen(cycles: wait) returned heard {
-      if heard is :silence { wait * divider.bits >= 22 * divider.cycles }
-    }
+    and (every at in bytes.size..listen.calls.size { listen.calls[at].result == :silence })
+    and any listen(cycles: wait) returned :silence { wait * divider.bits >= 22 * divider.cycles }
 }
 
 // The latest that the board handed over was these bytes, and then silence.
@@ -58,8 +59,13 @@ pub spec fn has_just_received(bytes: [u8]) -> Bool {
 // Waits this long for a byte to start, unless the call has to stop.
 pub fn receive(cycles: Size, edit watch: Watch, watcher: fn(Progress) -> Decision) -> Slot.receive
     fails Cause {
-  if watch.is_due() { watch.check(watcher) }
-  listen(cycles, edit watch, watcher)
+  taken = if watch.is_due() { watch.check(watcher) } else { 0 }
+  listen(rest_of(cycles, taken), edit watch, watcher)
+}
+
+// The board keeps listening while the watcher runs, so that time is part of the card's wait.
+fn rest_of(wait: Size, taken: u64) -> Size {
+  if taken < u64(wait) { wait - Int(taken) } else { 0 }
 }
 
 // If the call can be stopped, a long wait is taken in slices, with a check between them. One that's
@@ -73,10 +79,10 @@ fn listen(cycles: Size, edit watch: Watch, watcher: fn(Progress) -> Decision) ->
 
   var left = cycles
   while left > slice_cycles and watch.can_stop() {
-    heard = Slot.receive(slice_cycles)
+    slice = min(slice_cycles, left - watcher_cycles)
+    heard = Slot.receive(slice)
     if heard is not :silence { return heard }
-    watch.check(watcher)
-    left -= slice_cycles
+    left = rest_of(left - slice, watch.check(watcher))
   }
 
   Slot.receive(left)
@@ -86,7 +92,10 @@ spec fn has_heard_nothing() -> Bool {
   every Slot.receive(_) returned heard { heard is :silence }
 }
 
-spec fn cycles_waited() -> Int { Slot.receive.calls.sum(call => call.args.cycles) }
+spec fn cycles_waited() -> Int {
+  Slot.receive.calls.sum(call => call.args.cycles)
+    + Watch.check.calls.sum(call => call.result else 0)
+}
 
 // Fills `bytes`, and returns false if one is missing or has the wrong parity.
 pub fn read(

@@ -1,3 +1,5 @@
+import random
+import ../simulator { Fault, Model, generations }
 import ../smartcard { Decision, Progress, Reader, unwatched }
 
 pub fn command_of(size: Size) -> List<u8> { List.filled_by(size, at => u8((at * 7 + size) % 251)) }
@@ -19,4 +21,32 @@ pub fn connected() -> Reader {
   var reader = Reader.new()
   _ = reader.connect()
   reader
+}
+
+pub fn random_model(edit rng: random.Rng) -> Model {
+  Model {
+    ..generations[rng.below(generations.size)],
+    speed_code: u8(rng.below(256)),
+    is_speed_fixed: rng.chance(0.1),
+    extra_guard_bits: u8(rng.below(256)),
+    block_size: u8(1 + rng.below(40)),
+    wait_code: u8(rng.below(0xa0)),
+    time_requests: rng.below(3),
+    step_time_requests: if rng.chance(0.2) { 1 } else { 0 },
+    time_factor: u8(rng.below(4)),
+  }
+}
+
+pub fn random_fault(edit rng: random.Rng) -> Fault {
+  at = u8(rng.below(256))
+  match rng.below(50) {
+    0 => :pulled(at)
+    1 => :restart
+    2..=9 => :lost
+    10..=17 => :late
+    18..=25 => :crackle
+    26..=33 => :bad_parity(at)
+    34..=41 => :changed(at)
+    else => :dropped(at)
+  }
 }

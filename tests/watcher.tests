@@ -19,8 +19,8 @@ fn stop_after(progress: Progress, cycles: u64) -> Decision {
   if progress.cycles_used < cycles { :go_on } else { :stop }
 }
 
-fn dawdle(_progress: Progress) -> Decision {
-  Slot.wait(5_000)
+fn dawdle(_progress: Progress, cycles: Int = 5_000) -> Decision {
+  Slot.wait(cycles)
   :go_on
 }
 
@@ -126,6 +126,18 @@ test "the watcher's own time counts toward the limit" {
   var reader = connected()
   expect ask(edit reader, "pay", 5_000, dawdle) fails :not_run(:timed_out)
   expect reader.is_connected()
+}
+
+test "a watcher's own time doesn't change how long a card may take" {
+  block_wait = (11 + 16 * 960) * 372
+  pause = each(0, 1, 777, 31_000, 50_000)
+  var reader = Reader.new()
+  Slot.insert(Model { answer_delay: block_wait })
+  _ = reader.connect(watcher: told => dawdle(told, pause))
+
+  Slot.insert(Model { answer_delay: block_wait + 1 })
+  expect reader.connect() fails :no_session
+  expect reader.connect(watcher: told => dawdle(told, pause)) fails :no_session
 }
 
 test "a mark that a cancelled connect has heard limits the next one" {
