@@ -2,8 +2,14 @@
 // on the driver's own functions would refuse a program whose board may panic or allocate.
 
 import ./slot { Divider, Line, Slot, Voltage }
-import ./smartcard { Reader }
+import ./smartcard { Decision, Progress, Reader }
 import ./src/power
+
+// A watcher that may say anything at any time. The driver's claims are only proved for the watchers
+// that this package passes it, so this one stands for all others.
+pub port AnyWatcher {
+  decide(progress: Progress) -> Decision
+}
 
 // While one card stays in the slot, it never gets more than the most that it has named, however
 // often it's connected. `called_old` says, for each connect, whether the card is called old.
@@ -45,8 +51,8 @@ pub fn use_one_card(
       }
     }
 
-    _ = reader.connect(is_old_card, time_limit) catch _ {}
-    _ = reader.transmit(command, edit reply, time_limit) catch _ {}
+    _ = reader.connect(is_old_card, time_limit, AnyWatcher.decide) catch _ {}
+    _ = reader.transmit(command, edit reply, time_limit, AnyWatcher.decide) catch _ {}
     reader.disconnect()
   }
 }
@@ -62,13 +68,19 @@ pub fn use_reader(
   claim never panics
 
   _ = (reader.is_connected(), reader.voltage(), reader.divider())
-  _ = reader.transmit(command, edit reply, time_limit) catch _ {}
-  _ = reader.connect(is_old_card, time_limit) catch _ {}
+  _ = reader.transmit(command, edit reply, time_limit, AnyWatcher.decide) catch _ {}
+  _ = reader.connect(is_old_card, time_limit, AnyWatcher.decide) catch _ {}
   reader.disconnect()
 }
 
-// A board that doesn't allocate.
-pub data BareBoard { card: u64?, clock: u64, is_supported: Bool, heard: Slot.receive }
+// A board and a watcher that don't allocate.
+pub data BareBoard {
+  card: u64?,
+  clock: u64,
+  is_supported: Bool,
+  heard: Slot.receive,
+  decision: Decision,
+}
 
 BareBoard is Slot {
   fn insertion(self) -> u64? { @card }
@@ -85,6 +97,10 @@ BareBoard is Slot {
   fn wait(self, _cycles: Int) {}
 }
 
+BareBoard is AnyWatcher {
+  fn decide(self, _progress: Progress) -> Decision { @decision }
+}
+
 pub fn use_bare_board(
   board: BareBoard,
   is_old_card: Bool,
@@ -95,7 +111,7 @@ pub fn use_bare_board(
   claim never allocates
 
   var reader = Reader.new()
-  with Slot = board {
+  with Slot, AnyWatcher = board {
     use_reader(edit reader, is_old_card, command, edit reply, time_limit)
   }
 }

@@ -71,6 +71,7 @@ pub fn Link.open(
   edit watch: Watch,
   watcher: fn(Progress) -> Decision,
 ) fails Cause {
+  proved require watch.insertion == @insertion
   proved require @send_number == 0 and @receive_number == 0
   claim if succeeds { @is_in_step(buffers.frames, []) and has_heard_opened() }
   claim before Slot.configure(line) { speed.may_run_at(old @card, line.divider) }
@@ -119,6 +120,7 @@ pub fn Link.transmit(
   watcher: fn(Progress) -> Decision,
 ) -> Size fails CommandError {
   proved require @is_in_step(buffers.frames, [])
+  proved require watch.insertion == @insertion
   claim if succeeds or fails :reply_too_long(_) { @is_in_step(buffers.frames, []) }
   claim has_run_no_more_than(
     if fails :not_run(_) { 0 } else { 1 },
@@ -140,8 +142,9 @@ pub fn Link.transmit(
 
   claim before Slot.send(bytes) { cannot_start_again(bytes) }
   claim before Slot.configure(line) { speed.may_run_at(old @card, line.divider) }
-  claim speed.has_kept_up(old @divider, @divider)
+  claim if succeeds or fails :reply_too_long(_) { speed.has_kept_up(old @divider, @divider) }
   claim if fails :not_run(_) { not has_sent_last_piece() }
+  claim if fails :not_run(:cancelled) or fails :not_run(:timed_out) { Slot.send called }
   claim if succeeds or fails :reply_too_long(_) { has_sent_last_piece() }
   claim if succeeds or fails :reply_too_long(_) { wire.has_just_seen(@insertion) }
   claim (fails :not_run(:card_removed) or fails :unknown(:card_removed))
@@ -185,6 +188,7 @@ fn Link.send_leading_pieces(
   watcher: fn(Progress) -> Decision,
 ) -> [u8] fails Cause {
   proved require @is_in_step(buffers.frames, [])
+  proved require watch.insertion == @insertion
   claim if succeeds { result.size <= max_payload }
   claim if succeeds {
     result.size <= command.size
@@ -192,8 +196,10 @@ fn Link.send_leading_pieces(
       and @is_in_step(buffers.frames, command[..command.size - result.size])
   }
 
+  claim if fails :cancelled or fails :timed_out { Slot.send called }
   claim has_run_nothing(old buffers.frames, buffers.frames) and not has_sent_last_piece()
-  claim buffers.frames.size >= old buffers.frames.size and speed.has_kept_up(old @divider, @divider)
+  claim buffers.frames.size >= old buffers.frames.size
+  claim if succeeds { speed.has_kept_up(old @divider, @divider) }
   claim (fails :card_removed) == not power.has_only_seen(@insertion)
 
   size = min(@card.block_size, max_payload)
@@ -228,6 +234,7 @@ fn Link.finish_command(
   watcher: fn(Progress) -> Decision,
 ) -> Size fails Cause {
   spec command = leading + last_piece
+  proved require watch.insertion == @insertion
   proved require last_piece.size <= max_payload
   proved require @is_in_step(buffers.frames, leading)
   claim has_run_at_most(command, old buffers.frames, buffers.frames)
@@ -237,7 +244,7 @@ fn Link.finish_command(
   }
 
   claim has_run_no_more_than(1, old buffers.frames, buffers.frames)
-  claim speed.has_kept_up(old @divider, @divider)
+  claim if succeeds { speed.has_kept_up(old @divider, @divider) }
   claim if succeeds {
     has_sent_last_piece() and delivery.has_heard_last_piece(old buffers.frames, buffers.frames)
   }
@@ -319,9 +326,11 @@ fn Link.exchange(
   watcher: fn(Progress) -> Decision,
 ) -> Piece fails Cause {
   proved require payload.size <= max_payload
+  proved require watch.insertion == @insertion
   claim only_sent_data_as((old self).control_for(step))
   claim before Slot.configure(line) { speed.may_run_at(old @card, line.divider) }
-  claim speed.has_kept_up(old @divider, @divider)
+  claim if succeeds { speed.has_kept_up(old @divider, @divider) }
+  claim if not fails :card_removed { Slot.send called }
   claim if succeeds and step is :open { has_heard_opened() }
   claim if succeeds and step is :last_piece { has_sent_last_piece() }
   claim if succeeds and result.has_more { result.size > 0 }
@@ -483,6 +492,8 @@ fn Link.receive(
   } else {
     buffers.frames == old buffers.frames
   }
+
+  claim never uses Slot.receive except [wire.listen]
 
   byte_wait = @card.byte_wait(@divider)
   heard: Block = match wire.receive(wait, edit watch, watcher) {

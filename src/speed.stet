@@ -3,6 +3,7 @@
 import ../slot { Divider, Line, Slot, opening_divider }
 import ./failures { Cause }
 import ./greeting { Greeting, divider_of }
+import ./power { has_only_seen }
 import ./protocol
 import ./watch { Decision, Progress, Watch }
 import ./wire
@@ -37,6 +38,7 @@ pub fn start(card: Greeting, edit watch: Watch, watcher: fn(Progress) -> Decisio
     fails Cause {
   claim before Slot.configure(line) { may_run_at(card, line.divider) }
   claim if succeeds and result is some(divider) { is_set_to(divider) }
+  claim (fails :card_removed) == not has_only_seen(watch.insertion)
 
   if card.is_speed_fixed {
     if card.fastest != opening_divider and not Slot.supports(card.fastest) { return none }
@@ -63,6 +65,7 @@ pub fn lower(
     if succeeds { is_set_to(result) }
   }
 
+  claim (fails :card_removed) == not has_only_seen(watch.insertion)
   claim only_sent_offers()
   claim before Slot.send(bytes) { protocol.is_offer(bytes) }
   claim if succeeds { result == current or rank(result) < rank(current) }
@@ -80,12 +83,12 @@ pub spec fn may_run_at(card: Greeting, divider: Divider) -> Bool {
 }
 
 // The latest frame that went out offered this divider. The card repeated it, with nothing after it,
-// and no break has undone that.
+// and no break has undone that. `read_answer` claims what it heard.
 spec fn has_accepted(divider: Divider) -> Bool {
   last Slot.send(offer) returned _
     and protocol.is_offer_of(offer, divider)
-    and wire.has_just_received(offer)
-    and (after Slot.send(_) returned _ { wire.listen.calls.size > 4 })
+    and (last read_answer(request) returned :accepted and request[..] == offer)
+    and (after Slot.send(_) returned _ { read_answer called })
     and after Slot.send_break(_) returned _ { Slot.send called }
 }
 
@@ -145,6 +148,8 @@ fn negotiate(
   watcher: fn(Progress) -> Decision,
 ) -> Divider fails Cause {
   for offer in offers {
+    invariant has_only_seen(watch.insertion)
+
     divider = offer.divider
     if too_fast is some(limit) and not is_at_most_half(divider, limit) { continue }
     if not card.allows(divider) or not Slot.supports(divider) { continue }
@@ -165,6 +170,7 @@ type Answer = accepted | refused | unanswered
 
 // Leaves the card at the opening speed, unless it accepts.
 fn propose(code: u8, edit watch: Watch, watcher: fn(Progress) -> Decision) -> Answer fails Cause {
+  claim (fails :card_removed) == not has_only_seen(watch.insertion)
   claim only_sent_offers()
   claim every divider: Divider {
     if succeeds and result is :accepted and protocol.is_code_of(code, divider) {
@@ -174,12 +180,12 @@ fn propose(code: u8, edit watch: Watch, watcher: fn(Progress) -> Decision) -> An
 
   request: [u8; 4] = [0xff, 0x11, code, 0xff ^ 0x11 ^ code]
   for _ in 0..offer_tries {
+    invariant has_only_seen(watch.insertion)
+
     watch.check(watcher)
     Slot.send(request)
     answer = read_answer(request, edit watch, watcher)
-    if answer is not :unanswered and wire.stays_quiet(opening_divider, edit watch, watcher) {
-      return answer
-    }
+    if answer is not :unanswered { return answer }
 
     // The card may have changed speed, though its answer was lost.
     wire.skip_rest(wire.opening_wait, edit watch, watcher)
@@ -191,15 +197,19 @@ fn propose(code: u8, edit watch: Watch, watcher: fn(Progress) -> Decision) -> An
 
 fn read_answer(request: [u8; 4], edit watch: Watch, watcher: fn(Progress) -> Decision) -> Answer
     fails Cause {
-  claim if succeeds and result is :accepted {
-    wire.listen.calls.size == 4 and wire.has_received(request)
+  claim if succeeds and result is :accepted { wire.has_received_frame(request, opening_divider) }
+  claim never uses Slot.receive except [wire.listen]
+
+  var bytes = [u8(0); 4]
+  if not wire.read(edit bytes[..3], wire.opening_wait, edit watch, watcher) { return :unanswered }
+  is_refused = bytes[..3] == refusal
+  if not is_refused {
+    if not wire.read(edit bytes[3..], wire.opening_wait, edit watch, watcher) { return :unanswered }
+    if bytes != request { return :unanswered }
   }
 
-  var answer = [u8(0); 4]
-  if not wire.read(edit answer[..3], wire.opening_wait, edit watch, watcher) { return :unanswered }
-  if answer[..3] == refusal { return :refused }
-  if not wire.read(edit answer[3..], wire.opening_wait, edit watch, watcher) { return :unanswered }
-  if answer == request { :accepted } else { :unanswered }
+  if not wire.stays_quiet(opening_divider, edit watch, watcher) { return :unanswered }
+  if is_refused { :refused } else { :accepted }
 }
 
 fn send_break(edit watch: Watch, watcher: fn(Progress) -> Decision) fails Cause {

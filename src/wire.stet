@@ -3,6 +3,7 @@
 import ../slot { Divider, Slot, opening_divider }
 import ./failures { Cause }
 import ./greeting { turnaround_bits }
+import ./power { has_only_seen }
 import ./watch { Decision, Progress, Watch }
 
 // The longest pause in a greeting or a speed exchange.
@@ -47,15 +48,6 @@ pub spec fn has_received_frame(bytes: [u8], divider: Divider) -> Bool {
     and any listen(cycles: wait) returned :silence { wait * divider.bits >= 22 * divider.cycles }
 }
 
-// The latest that the board handed over was these bytes, and then silence.
-pub spec fn has_just_received(bytes: [u8]) -> Bool {
-  calls = listen.calls
-  start = calls.size - 1 - bytes.size
-  start >= 0
-    and calls[calls.size - 1].result == :silence
-    and every at in 0..bytes.size { calls[start + at].result == :byte(bytes[at]) }
-}
-
 // Waits this long for a byte to start, unless the call has to stop.
 pub fn receive(cycles: Size, edit watch: Watch, watcher: fn(Progress) -> Decision) -> Slot.receive
     fails Cause {
@@ -76,9 +68,12 @@ fn listen(cycles: Size, edit watch: Watch, watcher: fn(Progress) -> Decision) ->
   claim before Slot.receive(_) { has_heard_nothing() }
   claim if succeeds { last Slot.receive returned heard and heard == result }
   claim if succeeds and result is :silence { cycles_waited() >= cycles }
+  claim (fails :card_removed) == not has_only_seen(watch.insertion)
 
   var left = cycles
   while left > slice_cycles and watch.can_stop() {
+    invariant has_only_seen(watch.insertion)
+
     slice = min(slice_cycles, left - watcher_cycles)
     heard = Slot.receive(slice)
     if heard is not :silence { return heard }
@@ -104,9 +99,12 @@ pub fn read(
   edit watch: Watch,
   watcher: fn(Progress) -> Decision,
 ) -> Bool fails Cause {
+  claim (fails :card_removed) == not has_only_seen(watch.insertion)
   claim if succeeds and result { listen.calls.size == bytes.size and has_received(bytes) }
 
   for edit byte in bytes {
+    invariant has_only_seen(watch.insertion)
+
     :byte(value) = receive(byte_wait, edit watch, watcher) else return false
     byte = value
   }
@@ -126,9 +124,13 @@ pub fn stays_quiet(divider: Divider, edit watch: Watch, watcher: fn(Progress) ->
 // goes quiet is only noise, so it isn't waited for.
 pub fn skip_rest(byte_wait: Size, edit watch: Watch, watcher: fn(Progress) -> Decision)
     fails Cause {
+  claim (fails :card_removed) == not has_only_seen(watch.insertion)
+
   // The frame may look damaged because the card has fallen back to the opening speed.
   turnaround: Size = opening_divider.cycles_for(turnaround_bits)
   for _ in 0..longest_frame {
+    invariant has_only_seen(watch.insertion)
+
     if receive(max(byte_wait, turnaround), edit watch, watcher) is :silence { return }
   }
 
