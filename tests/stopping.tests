@@ -3,6 +3,7 @@
 
 import random
 import ../simulator { Fault, SimulatedSlot, echo }
+import ../simulator/model { decode_divider }
 import ../slot { Slot, Voltage }
 import ../smartcard { Cause, CommandError, ConnectError, Decision, Progress, Reader, unwatched }
 import ./helpers { ask, command_of, connected, random_fault, random_model }
@@ -59,7 +60,8 @@ data Run {
 
 fn random_call(edit rng: random.Rng) -> Call {
   var slot = SimulatedSlot.new(), card = random_model(edit rng)
-  card.is_speed_fixed = card.is_speed_fixed and card.fastest().cycles > 372
+
+  // The longest block waits would only add thousands more slices of the same wait.
   card.wait_code %= 0x50
   if rng.chance(0.5) { card.answer_delay = rng.below(300_000) }
   slot.insert(card)
@@ -70,7 +72,10 @@ fn random_call(edit rng: random.Rng) -> Call {
     if rng.chance(0.05) { :replaced(List.filled(300, u8(7))) } else { random_fault(edit rng) }
   })
 
-  command: List<u8>? = if rng.chance(0.7) { command_of(rng.below(80)) } else { none }
+  // A speed that's fixed at a reserved code is unsupported, so that card can't be given a command.
+  is_supported = not card.is_speed_fixed or decode_divider(card.speed_code) is not none
+  has_command = is_supported and rng.chance(0.7)
+  command: List<u8>? = if has_command { command_of(rng.below(80)) } else { none }
   Call { slot, faults, command, pause: if rng.chance(0.5) { 0 } else { u64(rng.below(100_001)) } }
 }
 
