@@ -13,7 +13,7 @@ import ./src/options as settings
 import ./src/power { AwakeLimit, Ceiling }
 import ./src/protocol
 import ./src/speed
-import ./src/watch as watching { Watch }
+import ./src/watch as watching { Watch, is_stopped, may_start }
 import ./src/wire
 
 pub type Options = settings.Options
@@ -158,6 +158,15 @@ pub fn Reader.connect(
       and power.was_last_heard(result)
   }
 
+  // Once it's cancelled or out of time, it doesn't send or listen again. With a limit, it never
+  // listens for long at a time.
+  claim before Slot.send(bytes) { bytes.is_empty() or may_start(time_limit) }
+
+  claim before Slot.send_break(_) { may_start(time_limit) }
+  claim before Slot.receive(_) { not is_stopped(time_limit) }
+  claim before Slot.receive(cycles) { time_limit is none or cycles <= 100_000 }
+  claim before watching.ask(_) { not watching.has_said_stop() }
+
   // The card has said that its session is open.
   claim if succeeds { link.has_heard_opened() }
   claim if fails { power.is_fully_down() and @session is none }
@@ -268,6 +277,7 @@ pub fn Reader.transmit(
   claim before Slot.send(bytes) { link.cannot_start_again(bytes) }
   claim before Slot.set_reset(is_on) { not is_on }
   claim before Slot.set_supply(supply) { supply is none }
+  claim every Slot.set_supply(supply) returned _ { supply is none }
 
   // Whichever blocks are lost, even if the card restarts, and whatever the reader hears, the card
   // runs at most one command. If the outcome is "not run", it runs none.
@@ -289,6 +299,19 @@ pub fn Reader.transmit(
 
   // The card gets nothing that `frames` leaves out, except for offers of a speed.
   claim never uses Slot.send except [Link.send, speed.lower]
+
+  // Once it's cancelled or out of time, it doesn't send or listen again. With a limit, it never
+  // listens for long at a time.
+  claim before Slot.send(_) { may_start(time_limit) }
+  claim before Slot.send_break(_) { may_start(time_limit) }
+  claim before Slot.receive(_) { not is_stopped(time_limit) }
+  claim before Slot.receive(cycles) { time_limit is none or cycles <= 100_000 }
+  claim before watching.ask(_) { not watching.has_said_stop() }
+
+  // If the watcher is told `sending` and says stop, the card runs nothing.
+  claim if watching.has_said_stop_while_sending() {
+    fails :not_run(_) and has_run_no_more_than(0, old @buffers.frames, @buffers.frames)
+  }
 
   // A failure only leaves a session if the call was stopped before anything went out.
   claim if fails :not_run(_) or fails :unknown(_) {

@@ -10,7 +10,7 @@ import ./options { Options }
 import ./power { Powered }
 import ./protocol { Meaning, is_sound, meaning, meaning_of }
 import ./speed
-import ./watch { Decision, Progress, Watch }
+import ./watch { Decision, Progress, Watch, has_said_stop_while_sending, may_still_start }
 import ./wire
 
 // The most that a card may send: 65,536 bytes of data and two of status.
@@ -140,10 +140,12 @@ pub fn Link.transmit(
     protocol.is_offer(bytes) or wire.has_just_seen(old @insertion)
   }
 
+  claim before Slot.send(_) { may_still_start(old watch.time_limit) }
   claim before Slot.send(bytes) { cannot_start_again(bytes) }
   claim before Slot.configure(line) { speed.may_run_at(old @card, line.divider) }
   claim if succeeds or fails :reply_too_long(_) { speed.has_kept_up(old @divider, @divider) }
   claim if fails :not_run(_) { not has_sent_last_piece() }
+  claim if has_said_stop_while_sending() { fails :not_run(_) }
   claim if fails :not_run(:cancelled) or fails :not_run(:timed_out) { Slot.send called }
   claim if succeeds or fails :reply_too_long(_) { has_sent_last_piece() }
   claim if succeeds or fails :reply_too_long(_) { wire.has_just_seen(@insertion) }
@@ -197,6 +199,7 @@ fn Link.send_leading_pieces(
   }
 
   claim if fails :cancelled or fails :timed_out { Slot.send called }
+  claim if succeeds { watch.is_clear() }
   claim has_run_nothing(old buffers.frames, buffers.frames) and not has_sent_last_piece()
   claim buffers.frames.size >= old buffers.frames.size
   claim if succeeds { speed.has_kept_up(old @divider, @divider) }
@@ -205,11 +208,12 @@ fn Link.send_leading_pieces(
   size = min(@card.block_size, max_payload)
   var rest = command
   while rest.size > size {
-    invariant not has_sent_last_piece() and power.has_only_seen(@insertion)
+    invariant not has_sent_last_piece() and watch.is_clear()
     invariant buffers.frames.size >= old buffers.frames.size
       and speed.has_kept_up(old @divider, @divider)
     invariant rest.size <= command.size and rest == command[command.size - rest.size..]
     invariant @is_in_step(buffers.frames, command[..command.size - rest.size])
+    invariant may_still_start(watch.time_limit)
     invariant has_run_nothing(old buffers.frames, buffers.frames)
 
     _ = @exchange(edit buffers, :leading_piece, rest[..size], edit watch, watcher)
@@ -243,6 +247,7 @@ fn Link.finish_command(
       and @is_in_step(buffers.frames, [])
   }
 
+  claim not has_said_stop_while_sending()
   claim has_run_no_more_than(1, old buffers.frames, buffers.frames)
   claim if succeeds { speed.has_kept_up(old @divider, @divider) }
   claim if succeeds {
@@ -257,7 +262,7 @@ fn Link.finish_command(
   @send_number = 1 - @send_number
   loop {
     invariant 0 <= size <= max_reply_size and (piece.size > 0 or not piece.has_more)
-    invariant power.has_only_seen(@insertion) and buffers.frames.size > old buffers.frames.size
+    invariant watch.is_clear() and buffers.frames.size > old buffers.frames.size
     invariant buffers.frames.last() is some(:heard(:data(_, heard)))
       and heard.has_more == piece.has_more
     invariant speed.has_kept_up(old @divider, @divider)
@@ -335,7 +340,8 @@ fn Link.exchange(
   claim if succeeds and step is :last_piece { has_sent_last_piece() }
   claim if succeeds and result.has_more { result.size > 0 }
   claim if succeeds { buffers.frames.size > old buffers.frames.size }
-  claim (fails :card_removed) == not power.has_only_seen(@insertion)
+  claim before Slot.send(_) { may_still_start(old watch.time_limit) }
+  claim watch.is_obeyed(succeeds, fails :card_removed)
   claim before Slot.send(bytes) {
     protocol.is_offer(bytes) or wire.has_just_seen(old @insertion)
   }
@@ -362,7 +368,8 @@ fn Link.exchange(
   while @has_card() {
     invariant only_sent_data_as((old self).control_for(step))
     invariant @turn(step, payload, old buffers.frames, buffers.frames).only_repeats()
-    invariant power.has_only_seen(@insertion) and speed.has_kept_up(old @divider, @divider)
+    invariant watch.is_clear() and speed.has_kept_up(old @divider, @divider)
+    invariant may_still_start(watch.time_limit)
     invariant request is :step or step is not :last_piece or has_sent_last_piece()
     decreases (@time_requests_left, speed.rank(@divider), @options.block_tries - failures)
 

@@ -192,7 +192,7 @@ pub fn find_voltage(
   }
 
   claim before Slot.configure(line) { line.divider == opening_divider }
-  claim if succeeds { has_only_seen(insertion) and is_supplied(result.voltage) }
+  claim if succeeds { watch.is_clear() and is_supplied(result.voltage) }
   claim if succeeds {
     times_heard(result.greeting) >= 2
       and not rules_out(result.greeting, result.voltage)
@@ -205,7 +205,7 @@ pub fn find_voltage(
 
   var problem = ConnectError.no_greeting, candidates: Candidates = [true; 3]
   for at, voltage in Voltage.all {
-    invariant has_only_seen(insertion)
+    invariant watch.is_clear()
     invariant if at == 0 { candidates[0] } else { has_been_tried(:v1_8) }
     invariant every Slot.set_supply(supply) returned _ {
       if supply is some(earlier) { Int(earlier) < at }
@@ -262,7 +262,7 @@ fn try_voltage(
   spec insertion = (old watch).insertion
   require buffer.size >= 2
   claim has_lowered(old ceiling, ceiling) and has_kept_up(old limit, limit)
-  claim if succeeds { has_only_seen(insertion) and are_allowed(candidates) }
+  claim if succeeds { watch.is_clear() and are_allowed(candidates) }
   claim if succeeds { has_been_tried(voltage) }
   claim if succeeds and candidates[2] and is_allowed(:v3) { candidates[1] == (old candidates)[1] }
   claim every at in 0..3 {
@@ -280,7 +280,7 @@ fn try_voltage(
 
   var unconfirmed: Greeting? = none, problem = Heard.silence, unsupported_count = 0
   for done in 0..tries {
-    invariant has_only_seen(insertion) and are_allowed(candidates) and is_harmless(voltage)
+    invariant watch.is_clear() and are_allowed(candidates) and is_harmless(voltage)
     invariant has_lowered(old ceiling, ceiling) and has_kept_up(old limit, limit)
     invariant if candidates[2] and is_allowed(:v3) { candidates[1] == (old candidates)[1] }
     invariant if unconfirmed is some(greeting) { times_heard(greeting) >= 1 }
@@ -369,6 +369,7 @@ type Heard = greeting(Greeting) | bad(GreetingError) | noise | silence
 fn read_greeting(edit buffer: [u8], edit watch: Watch, watcher: fn(Progress) -> Decision) -> Heard
     fails Cause {
   require buffer.size >= 2
+  claim if succeeds { watch.is_clear() }
   claim every parse(_) returned greeting { succeeds and result == :greeting(greeting) }
   claim if succeeds and result is :greeting(greeting) {
     times_heard(greeting) >= 1 and was_last_heard(greeting)
@@ -386,6 +387,7 @@ fn read_greeting(edit buffer: [u8], edit watch: Watch, watcher: fn(Progress) -> 
 
   var size = 1, needed = 2
   while size < needed {
+    invariant watch.is_clear()
     decreases buffer.size - size
 
     if needed > buffer.size { return :bad(:damaged) }

@@ -3,9 +3,8 @@
 import ../slot { Divider, Line, Slot, opening_divider }
 import ./failures { Cause }
 import ./greeting { Greeting, divider_of }
-import ./power { has_only_seen }
 import ./protocol
-import ./watch { Decision, Progress, Watch }
+import ./watch { Decision, Progress, Watch, may_start }
 import ./wire
 
 const offer_tries = 3
@@ -38,7 +37,7 @@ pub fn start(card: Greeting, edit watch: Watch, watcher: fn(Progress) -> Decisio
     fails Cause {
   claim before Slot.configure(line) { may_run_at(card, line.divider) }
   claim if succeeds and result is some(divider) { is_set_to(divider) }
-  claim (fails :card_removed) == not has_only_seen(watch.insertion)
+  claim watch.is_obeyed(succeeds, fails :card_removed)
 
   if card.is_speed_fixed {
     if card.fastest != opening_divider and not Slot.supports(card.fastest) { return none }
@@ -65,9 +64,10 @@ pub fn lower(
     if succeeds { is_set_to(result) }
   }
 
-  claim (fails :card_removed) == not has_only_seen(watch.insertion)
+  claim watch.is_obeyed(succeeds, fails :card_removed)
   claim only_sent_offers()
   claim before Slot.send(bytes) { protocol.is_offer(bytes) }
+  claim before Slot.send(_) { may_start(old watch.time_limit) }
   claim if succeeds { result == current or rank(result) < rank(current) }
 
   if card.is_speed_fixed { return current }
@@ -148,7 +148,7 @@ fn negotiate(
   watcher: fn(Progress) -> Decision,
 ) -> Divider fails Cause {
   for offer in offers {
-    invariant has_only_seen(watch.insertion)
+    invariant watch.is_clear()
 
     divider = offer.divider
     if too_fast is some(limit) and not is_at_most_half(divider, limit) { continue }
@@ -170,7 +170,7 @@ type Answer = accepted | refused | unanswered
 
 // Leaves the card at the opening speed, unless it accepts.
 fn propose(code: u8, edit watch: Watch, watcher: fn(Progress) -> Decision) -> Answer fails Cause {
-  claim (fails :card_removed) == not has_only_seen(watch.insertion)
+  claim watch.is_obeyed(succeeds, fails :card_removed)
   claim only_sent_offers()
   claim every divider: Divider {
     if succeeds and result is :accepted and protocol.is_code_of(code, divider) {
@@ -180,7 +180,7 @@ fn propose(code: u8, edit watch: Watch, watcher: fn(Progress) -> Decision) -> An
 
   request: [u8; 4] = [0xff, 0x11, code, 0xff ^ 0x11 ^ code]
   for _ in 0..offer_tries {
-    invariant has_only_seen(watch.insertion)
+    invariant watch.is_clear()
 
     watch.check(watcher)
     Slot.send(request)

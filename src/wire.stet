@@ -3,8 +3,7 @@
 import ../slot { Divider, Slot, opening_divider }
 import ./failures { Cause }
 import ./greeting { turnaround_bits }
-import ./power { has_only_seen }
-import ./watch { Decision, Progress, Watch }
+import ./watch as watching { Decision, Progress, Watch }
 
 // The longest pause in a greeting or a speed exchange.
 pub const opening_wait: Size = opening_divider.cycles_for(9600)
@@ -20,10 +19,12 @@ const watcher_cycles = 50_000
 // The largest frame that a block's length byte could describe.
 const longest_frame = 3 + 255 + 2
 
-// The latest look at the slot found this insertion, and the driver hasn't waited or listened since.
+// The latest look at the slot found this insertion, and the driver hasn't waited, listened or asked
+// the watcher since.
 pub spec fn has_just_seen(insertion: u64) -> Bool {
   (last Slot.insertion returned seen and seen == insertion)
     and (after Slot.wait(_) returned _ { Slot.insertion called })
+    and (after watching.ask(_) returned _ { Slot.insertion called })
     and after Slot.receive(_) returned _ { Slot.insertion called }
 }
 
@@ -68,11 +69,13 @@ fn listen(cycles: Size, edit watch: Watch, watcher: fn(Progress) -> Decision) ->
   claim before Slot.receive(_) { has_heard_nothing() }
   claim if succeeds { last Slot.receive returned heard and heard == result }
   claim if succeeds and result is :silence { cycles_waited() >= cycles }
-  claim (fails :card_removed) == not has_only_seen(watch.insertion)
+  claim watch.is_obeyed(succeeds, fails :card_removed)
+  claim before Slot.receive(_) { not watching.is_stopped(old watch.time_limit) }
+  claim before Slot.receive(wait) { wait <= 100_000 or old watch.time_limit is none }
 
   var left = cycles
   while left > slice_cycles and watch.can_stop() {
-    invariant has_only_seen(watch.insertion)
+    invariant watch.is_clear()
 
     slice = min(slice_cycles, left - watcher_cycles)
     heard = Slot.receive(slice)
@@ -99,11 +102,11 @@ pub fn read(
   edit watch: Watch,
   watcher: fn(Progress) -> Decision,
 ) -> Bool fails Cause {
-  claim (fails :card_removed) == not has_only_seen(watch.insertion)
+  claim watch.is_obeyed(succeeds, fails :card_removed)
   claim if succeeds and result { listen.calls.size == bytes.size and has_received(bytes) }
 
   for edit byte in bytes {
-    invariant has_only_seen(watch.insertion)
+    invariant watch.is_clear()
 
     :byte(value) = receive(byte_wait, edit watch, watcher) else return false
     byte = value
@@ -124,12 +127,12 @@ pub fn stays_quiet(divider: Divider, edit watch: Watch, watcher: fn(Progress) ->
 // goes quiet is only noise, so it isn't waited for.
 pub fn skip_rest(byte_wait: Size, edit watch: Watch, watcher: fn(Progress) -> Decision)
     fails Cause {
-  claim (fails :card_removed) == not has_only_seen(watch.insertion)
+  claim watch.is_obeyed(succeeds, fails :card_removed)
 
   // The frame may look damaged because the card has fallen back to the opening speed.
   turnaround: Size = opening_divider.cycles_for(turnaround_bits)
   for _ in 0..longest_frame {
-    invariant has_only_seen(watch.insertion)
+    invariant watch.is_clear()
 
     if receive(max(byte_wait, turnaround), edit watch, watcher) is :silence { return }
   }
