@@ -1,7 +1,7 @@
 # Notes
 
 ## Open questions
-None.
+- Should a command that's told to reconnect take a card that has been taken out and put back? For now it doesn't, since the board can't tell that card from the next person's (rule 4). The application has to `connect`.
 
 ## Rules that must always hold
 1. My card gets the lowest voltage first, never a lower one after a higher, and is fully powered down between any two tries.
@@ -12,8 +12,9 @@ None.
 6. Whatever a card sends, I get a reply or a precise failure. The driver doesn't crash or hang, and needs only one small block buffer in each direction.
 7. Once my card has shown that it's awake, it gets no more voltage unless its own greeting, heard twice, allows it, or the application says that it's an old card.
 8. Calling a card old never gives it more than it has named.
-9. Whatever the card does, a call that's out of time or cancelled comes back within 400,000 cycles, power-down included. Only a frame that's already going out, and the watcher's own time, come on top.
+9. Whatever the card does, a call that's out of time or cancelled comes back within 400,000 cycles, power-down included, even if it's a command that reconnects. Only a frame that's already going out, and the watcher's own time, come on top.
 10. If I'm told `sending` and say stop, my command hasn't run.
+11. A command only powers my card up if it's told to reconnect and has no session. It then reconnects at most once, before any of it goes out.
 
 All of them suppose that a watcher returns, and leaves the slot alone.
 
@@ -38,7 +39,11 @@ All of them suppose that a watcher returns, and leaves the slot alone.
 - A time limit counts every cycle from the start of its own call, including the watcher's, and a request for time doesn't extend it. The call stops with `timed_out` once it's reached, and never sooner.
 - A watcher is asked before each power-up and each block, and at least every 400,000 cycles, not counting a frame that's going out. Once it says stop, the call stops with `cancelled`, and doesn't ask again.
 - A stopped call starts no frame or power-up. A speed offer and a break count as frames.
-- A stopped command is `not_run` if its last piece never went out, and otherwise `unknown`. The session only stays if nothing at all went out for it. A stopped connect never leaves one.
+- A stopped command is `not_run` if its last piece never went out, and otherwise `unknown`. The session only stays if nothing at all went out for it, not counting a reconnect that succeeded. A stopped connect or reconnect never leaves one.
 - `no_card`, `not_connected` and `card_removed` come before `cancelled`, and that comes before `timed_out`. A call that runs out of tries and of time together is `timed_out`.
 - A wait that's cut short isn't silence, so it doesn't end a greeting or a reply. What a stopped connect has heard, even just a mark, counts toward later voltage limits.
 - A call whose work and checks are done succeeds, even if it's late. The driver listens for up to 100,000 cycles at a time, so a wait that ends within that long after the limit may still be finished. The wait for a mark, and the 22 bits of silence after a frame, always are.
+- A command can only get back a session that a command lost, by failing or being stopped. If the Reader has never connected, if the application's last `connect` failed, or if it has disconnected since, the command is `not_run` with `not_connected`. A reconnect that fails can be tried again.
+- A reconnect is only for the card that the application connected, while it stays in the slot. Otherwise the command is `not_run` and powers nothing up, with `no_card` if the slot is empty and `card_removed` if there's a card in it.
+- A reconnect counts as a plain `connect` in every rule on voltages, greetings and speed, even if the card was called old before. It goes by the greeting that it hears, without comparing it with the last session's.
+- A command's time limit and watcher cover its reconnect too. The reconnect and the command each have `max_time_requests` to themselves.
