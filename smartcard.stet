@@ -177,9 +177,19 @@ pub fn Reader.connect(
   }
 
   var watch = Watch.start(insertion, :connecting, time_limit)
+  @connect_card(is_old_card, edit watch, watcher)
+}
+
+// Starts a session with the watch's own card, or else powers the slot down.
+fn Reader.connect_card(
+  edit self,
+  is_old_card: Bool,
+  edit watch: Watch,
+  watcher: fn(Progress) -> Decision,
+) -> Greeting fails ConnectError {
   @start_session(is_old_card, edit watch, watcher) catch failure {
-    @disconnect()
-    if Slot.insertion() != insertion { fail :card_removed }
+    @end_session()
+    if Slot.insertion() != watch.insertion { fail :card_removed }
     match failure {
       ConnectError(error) => fail error
       Cause(cause) => fail connect_error_for(cause)
@@ -333,7 +343,7 @@ pub fn Reader.transmit(
   edit session = @session else fail :not_run(:not_connected)
   var watch = Watch.start(session.insertion, :sending(0), time_limit)
   watch.check(watcher) catch cause {
-    if cause is :card_removed { @disconnect() }
+    if cause is :card_removed { @end_session() }
     fail :not_run(cause)
   }
 
@@ -358,6 +368,10 @@ pub fn Reader.disconnect(edit self) uses Slot {
   claim @session is none and power.is_fully_down()
   claim every Slot.set_supply(supply) returned _ { supply is none }
 
+  @end_session()
+}
+
+fn Reader.end_session(edit self) {
   @session = none
   power.down()
 }
