@@ -46,6 +46,10 @@ pub unique type Reader {
   buffers: Buffers = Buffers {},
   session: Link? = none,
 
+  // The insertion that the application has connected, until it disconnects or connects again. It
+  // outlives a session that a command loses, and is the only card that a command may reconnect.
+  connected_card: u64? = none,
+
   // This is for the latest card, and outlives its sessions.
   ceiling: Ceiling = Ceiling { insertion: 0 },
 }
@@ -177,7 +181,13 @@ pub fn Reader.connect(
   }
 
   var watch = Watch.start(insertion, :connecting, time_limit)
-  @connect_card(is_old_card, edit watch, watcher)
+  card = @connect_card(is_old_card, edit watch, watcher) catch error {
+    @connected_card = none
+    fail error
+  }
+
+  @connected_card = insertion
+  card
 }
 
 // Starts a session with the watch's own card, or else powers the slot down.
@@ -227,7 +237,8 @@ fn Reader.start_session(
     edit watch,
     watcher,
   )
-  divider = speed.start(powered.greeting, edit watch, watcher) else fail :no_common_speed
+  divider =
+    speed.start(powered.greeting, edit watch, watcher) else fail ConnectError.no_common_speed
   var session = Link.new(@options, insertion, powered, divider)
   prove power.was_last_heard(session.card)
   session.open(edit @buffers, edit watch, watcher)
@@ -237,14 +248,17 @@ fn Reader.start_session(
 
 // Has the card run a command, puts its reply at the start of `reply`, and returns the reply's size.
 // Any failure but `reply_too_long` ends the session, unless the call is stopped before anything has
-// gone out. `time_limit` and `watcher` are as for `connect`.
+// gone out. `time_limit` and `watcher` are as for `connect`. With `reconnect`, it first gets back a
+// session that an earlier command lost, though the card will have forgotten its PIN.
 pub fn Reader.transmit(
   edit self,
   command: [u8],
   edit reply: [u8],
   time_limit: u64? = none,
   watcher: fn(Progress) -> Decision = unwatched,
+  reconnect: Bool = false,
 ) -> Size fails CommandError uses Slot {
+  spec is_reconnecting = reconnect and old @session is none and old @connected_card is not none
   claim terminates
 
   // "Not run" means that the command's last piece never went out, and any other result but
@@ -307,8 +321,10 @@ pub fn Reader.transmit(
     size > reply.size and has_answered(command, reply, size, old @buffers.frames, @buffers.frames)
   }
 
-  // The card gets nothing that `frames` leaves out, except for offers of a speed.
-  claim never uses Slot.send except [Link.send, speed.lower]
+  // The card gets nothing that `frames` leaves out, except for offers of a speed. A reconnect also
+  // sends no bytes at each power-up, to discard what the board has received.
+  claim never uses Slot.send except [Link.send, speed.lower, speed.start, power.up]
+  claim if not is_reconnecting { speed.start never called and power.up never called }
 
   // Once it's cancelled or out of time, it doesn't send or listen again. With a limit, it never
   // listens for long at a time.
@@ -340,8 +356,15 @@ pub fn Reader.transmit(
 
   claim if succeeds { result <= reply.size and @session is not none }
 
+  insertion = @connected_card else fail :not_run(:not_connected)
+  var watch = Watch.start(insertion, :connecting, time_limit)
+  if reconnect and @session is none {
+    if Slot.insertion() is none { fail :not_run(:no_card) }
+    _ = @connect_card(false, edit watch, watcher) catch error { fail :not_run(cause_for(error)) }
+  }
+
   edit session = @session else fail :not_run(:not_connected)
-  var watch = Watch.start(session.insertion, :sending(0), time_limit)
+  watch.stage = :sending(0)
   watch.check(watcher) catch cause {
     if cause is :card_removed { @end_session() }
     fail :not_run(cause)
@@ -358,17 +381,33 @@ pub fn Reader.transmit(
   }
 }
 
+table cause_for(error: ConnectError) -> Cause {
+  :no_card           => :no_card
+  :card_removed      => :card_removed
+  :no_greeting       => :no_greeting
+  :damaged_greeting  => :damaged_greeting
+  :unsupported_card  => :unsupported_card
+  :no_common_voltage => :no_common_voltage
+  :no_common_speed   => :no_common_speed
+  :no_session        => :no_session
+  :cancelled         => :cancelled
+  :timed_out         => :timed_out
+}
+
+expect ConnectError.all.all(error => cause_for(error).name == error.name)
+
 // Whether there's a session, and its card is still in the slot.
 pub fn Reader.is_connected(self) -> Bool uses Slot {
   @session is some(session) and session.has_card()
 }
 
-// Ends the session, and powers the card down.
+// Ends the session, and powers the card down. No command can get that session back.
 pub fn Reader.disconnect(edit self) uses Slot {
   claim @session is none and power.is_fully_down()
   claim every Slot.set_supply(supply) returned _ { supply is none }
 
   @end_session()
+  @connected_card = none
 }
 
 fn Reader.end_session(edit self) {

@@ -18,16 +18,25 @@ ConnectError is Shown {
 }
 
 // Why a command got no reply.
-pub table Cause  | message: Str {
-  not_connected  | "there's no session"
-  card_removed   | "the card was removed"
-  card_silent    | "the card stopped answering"
-  card_restarted | "the card restarted, and has forgotten the session"
-  too_slow       | "the card asked for more time more often than max_time_requests allows"
-  poor_contact   | "the contacts are too poor"
-  protocol_error | "the card broke the protocol"
-  cancelled      | "the application cancelled it"
-  timed_out      | "the time limit was reached"
+pub table Cause     | message: Str {
+  not_connected     | "there's no session"
+  card_removed      | "the card was removed"
+  card_silent       | "the card stopped answering"
+  card_restarted    | "the card restarted, and has forgotten the session"
+  too_slow          | "the card asked for more time more often than max_time_requests allows"
+  poor_contact      | "the contacts are too poor"
+  protocol_error    | "the card broke the protocol"
+  cancelled         | "the application cancelled it"
+  timed_out         | "the time limit was reached"
+
+  // These are only for a command that couldn't get its session back.
+  no_card           | ConnectError.no_card.message
+  no_greeting       | ConnectError.no_greeting.message
+  damaged_greeting  | ConnectError.damaged_greeting.message
+  unsupported_card  | ConnectError.unsupported_card.message
+  no_common_voltage | ConnectError.no_common_voltage.message
+  no_common_speed   | ConnectError.no_common_speed.message
+  no_session        | ConnectError.no_session.message
 }
 
 // Says first what became of the command, since that decides whether it's safe to send it again.
@@ -51,3 +60,5 @@ expect "{CommandError.not_run(:card_removed)}" == "the command didn't run: the c
 
 expect "{CommandError.unknown(:card_removed)}"
   == "the command's outcome is unknown: the card was removed"
+
+expect "{CommandError.not_run(:no_card)}" == "the command didn't run: there's no card in the slot"

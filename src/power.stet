@@ -236,7 +236,7 @@ pub fn find_voltage(
         problem = :no_common_voltage
       }
       // This card is awake, and more voltage wouldn't change what it says.
-      :bad(:unsupported) => fail :unsupported_card
+      :bad(:unsupported) => fail ConnectError.unsupported_card
       :bad(:damaged) | :noise => problem = :damaged_greeting
       :silence => {}
     }
@@ -305,7 +305,7 @@ fn try_voltage(
       :greeting(greeting) => {
         most = most_for(greeting, voltage)
         if Int(most) < Int(ceiling) { ceiling = most }
-        if Int(most) < Int(voltage) { fail :no_common_voltage }
+        if Int(most) < Int(voltage) { fail ConnectError.no_common_voltage }
         narrow(edit candidates, greeting, voltage)
         if greeting == unconfirmed { return :greeting(greeting) }
         unconfirmed = greeting
@@ -324,7 +324,7 @@ fn try_voltage(
   if unsupported_count >= 2 { return :bad(:unsupported) }
 
   // A greeting that couldn't be parsed may have ruled out the next voltage.
-  if unsupported_count == 1 { fail :damaged_greeting }
+  if unsupported_count == 1 { fail ConnectError.damaged_greeting }
   problem
 }
 

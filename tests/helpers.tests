@@ -10,9 +10,10 @@ pub fn ask(
   command: [u8],
   time_limit: u64? = none,
   watcher: fn(Progress) -> Decision = unwatched,
+  reconnect: Bool = false,
 ) -> List<u8> {
   var reply = List.filled(command.size + 2, u8(0))
-  size = reader.transmit(command, edit reply, time_limit, watcher)
+  size = reader.transmit(command, edit reply, time_limit, watcher, reconnect)
   reply.truncate(size)
   reply
 }
