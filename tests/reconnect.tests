@@ -2,7 +2,7 @@
 
 import ../simulator { Fault, Model, SimulatedSlot, echo, generations }
 import ../slot { Slot, Voltage }
-import ../smartcard { Cause, Reader }
+import ../smartcard { Cause, Progress, Reader, Stage }
 import ./helpers { ask, command_of, connected }
 
 with Slot = SimulatedSlot.new()
@@ -196,4 +196,95 @@ test "an old card that garbles its greeting when it's short of power gets its vo
   Slot.faults = garbled
   expect ask(edit reader, "read", reconnect: true) == echo("read")
   expect reader.voltage() == :v5
+}
+
+test "one watcher follows the reconnect and the command" {
+  Slot.insert(Model { wakes_at: :v5 })
+  var reader = connected(), reports = List<Progress>()
+  expect ask(edit reader, command_of(100), watcher: told => if told.stage == :sending(32) {
+    :stop
+  } else {
+    :go_on
+  }) fails :not_run(:cancelled)
+
+  power_ups = Slot.voltages.size
+  reply = ask(edit reader, "read", reconnect: true, watcher: told => {
+    reports.push(told)
+    :go_on
+  })
+
+  expect reply == echo("read") and Slot.commands_run == [copy "read".bytes]
+  expect Slot.voltages[power_ups..]
+    == List.filled(8, Voltage.v1_8) + List.filled(8, Voltage.v3) + [:v5, :v5]
+
+  var stages = reports.map(told => told.stage)
+  stages.dedup()
+  expect stages == [:connecting, :sending(0), :waiting]
+  expect reports.map(told => told.cycles_used).is_sorted()
+}
+
+test "one time limit covers both" {
+  // The simulator's own greetings take too long, so this card gives the shortest one. Its delay
+  // makes a connect take 30,000,000 cycles, and a command nearly 20,000,000.
+  greetings = List.filled(2, Fault.replaced([0x3b, 0x80, 0x01, 0x81]))
+  card = Model { wait_code: 0x40, answer_delay: 4_115_976, step_time_requests: 1, time_requests: 2 }
+  Slot.insert(card, greetings)
+  var start = Slot.clock, reader = connected()
+  expect Slot.clock - start == 30_000_000
+  start = Slot.clock
+  _ = ask(edit reader, "read")
+  expect 19_500_000 <= Slot.clock - start <= 20_000_000
+  lose_session(edit reader)
+
+  Slot.faults = greetings
+  expect ask(edit reader, "read", 10_000_000, reconnect: true) fails :not_run(:timed_out)
+  expect not reader.is_connected() and Slot.supply is none
+
+  (Slot.faults, start) = (greetings, Slot.clock)
+  expect ask(edit reader, "read", 40_000_000, reconnect: true) fails :unknown(:timed_out)
+  expect 40_000_000 <= Slot.clock - start <= 40_400_000
+
+  Slot.faults = greetings
+  expect ask(edit reader, "read", 60_000_000, reconnect: true) == echo("read")
+}
+
+test "a reconnect that's stopped at once powers nothing up" {
+  Slot.insert(low_voltage_card)
+  var reader = connected(), stages = List<Stage>()
+  lose_session(edit reader)
+  power_ups = Slot.voltages.size
+  expect ask(edit reader, "read", 0, reconnect: true) fails :not_run(:timed_out)
+  expect ask(edit reader, "read", reconnect: true, watcher: told => {
+    stages.push(told.stage)
+    :stop
+  }) fails :not_run(:cancelled)
+
+  expect stages == [:connecting] and Slot.voltages.size == power_ups
+  expect ask(edit reader, "read", reconnect: true) == echo("read")
+}
+
+test "a command that's stopped before it goes out keeps the session that it got back" {
+  Slot.insert(low_voltage_card)
+  var reader = connected()
+  lose_session(edit reader)
+  expect ask(
+    edit reader,
+    "pay",
+    watcher: told => if told.stage is :connecting { :go_on } else { :stop },
+    reconnect: true,
+  ) fails :not_run(:cancelled)
+  expect ask(edit reader, "next") == echo("next")
+  expect Slot.commands_run == [copy "next".bytes]
+}
+
+test "a watcher that has seen enough of the reconnect isn't asked about the command" {
+  Slot.insert(low_voltage_card)
+  var reader = connected(), times_asked = 0
+  lose_session(edit reader)
+  _ = ask(edit reader, "read", reconnect: true, watcher: _ => {
+    times_asked += 1
+    :go_on_unwatched
+  })
+
+  expect times_asked == 1
 }
