@@ -14,12 +14,13 @@ fn is_reported_truly(
   edit slot: SimulatedSlot,
   edit reader: Reader,
   command: [u8],
+  reconnect: Bool,
   edit tally: Tally,
 ) -> Bool {
   earlier = slot.commands_run.size
   var failure: CommandError? = none
   reply = with Slot = edit slot {
-    ask(edit reader, command) catch error {
+    ask(edit reader, command, reconnect: reconnect) catch error {
       failure = error
       List<u8>()
     }
@@ -45,6 +46,7 @@ fn is_reported_truly(
 }
 
 test "every report is true, and no command runs twice" (seed: u64) {
+  reconnect = each(false, true)
   var rng = random.new(seed)
   var slot = SimulatedSlot.new(seed)
   var reader = Reader.new()
@@ -65,7 +67,7 @@ test "every report is true, and no command runs twice" (seed: u64) {
       // Small bytes are the ones that could be mistaken for a header.
       size = rng.below(80)
       command = List.filled_by(size, _ => u8(rng.below(34)))
-      expect is_reported_truly(edit slot, edit reader, command, edit tally)
+      expect is_reported_truly(edit slot, edit reader, command, reconnect, edit tally)
     }
   }
 

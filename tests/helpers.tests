@@ -24,6 +24,12 @@ pub fn connected() -> Reader {
   reader
 }
 
+// Stops a command after its first piece, so the card doesn't run it.
+pub fn lose_session(edit reader: Reader) {
+  expect ask(edit reader, command_of(100), time_limit: 1) fails :not_run(:timed_out)
+  expect not reader.is_connected()
+}
+
 pub fn random_model(edit rng: random.Rng) -> Model {
   Model {
     ..generations[rng.below(generations.size)],

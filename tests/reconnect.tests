@@ -3,18 +3,12 @@
 import ../simulator { Fault, Model, SimulatedSlot, echo, generations }
 import ../slot { Slot, Voltage }
 import ../smartcard { Cause, Progress, Reader, Stage }
-import ./helpers { ask, command_of, connected }
+import ./helpers { ask, command_of, connected, lose_session }
 
 with Slot = SimulatedSlot.new()
 
 const silence: List<Fault> = List.filled(100, Fault.lost)
 const low_voltage_card = Model { voltages: [:v1_8] }
-
-// Stops a command after its first piece, so the card doesn't run it.
-fn lose_session(edit reader: Reader) {
-  expect ask(edit reader, command_of(100), time_limit: 1) fails :not_run(:timed_out)
-  expect not reader.is_connected()
-}
 
 fn frames_since(count: Size) -> List<List<u8>> {
   Slot.send.calls[count..].map(call => call.args.bytes)

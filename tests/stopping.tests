@@ -6,7 +6,7 @@ import ../simulator { Fault, SimulatedSlot, echo }
 import ../simulator/model { decode_divider }
 import ../slot { Slot, Voltage }
 import ../smartcard { Cause, CommandError, ConnectError, Decision, Progress, Reader, unwatched }
-import ./helpers { ask, command_of, connected, random_fault, random_model }
+import ./helpers { ask, command_of, connected, lose_session, random_fault, random_model }
 
 type Action = frame(List<u8>) | break_signal | power_up(Voltage)
 data Event { action: Action, start: u64, end: u64 }
@@ -42,7 +42,16 @@ fn Recorder.note(edit self, take action: Action, start: u64) {
 }
 
 // A connect if it has no command. `pause` is how long its watcher takes.
-data Call { slot: SimulatedSlot, faults: List<Fault>, command: List<u8>?, pause: u64 }
+data Call {
+  slot: SimulatedSlot,
+  faults: List<Fault>,
+  command: List<u8>?,
+  pause: u64,
+  recovery: Recovery = :not_needed,
+}
+
+// How a command that finds its session lost gets it back.
+type Recovery = not_needed | reconnect | connect_first
 
 type Outcome = done | connect_failed(ConnectError) | command_failed(CommandError)
 data Question { at: u64, told: Progress }
@@ -84,12 +93,15 @@ fn Call.run(self, time_limit: u64?, stop_at: u64?) -> Run {
   var slot = copy @slot, reader = Reader.new(), recorder = Recorder {}
   if @command is not none {
     reader = with Slot = edit slot { connected() }
+    if @recovery is not :not_needed {
+      with Slot = edit slot { lose_session(edit reader) }
+    }
   }
 
   slot.faults = @faults
   var run = Run { start: slot.clock }
   with Slot = edit slot, Slot = edit recorder {
-    run.outcome = attempt(edit reader, @command, time_limit, told => {
+    run.outcome = attempt(edit reader, @command, @recovery, time_limit, told => {
       cycles = stop_at else return unwatched(told)
       run.questions.push(Question { at: Slot.now(), told })
       Slot.wait(Int(@pause))
@@ -105,11 +117,16 @@ fn Call.run(self, time_limit: u64?, stop_at: u64?) -> Run {
 fn attempt(
   edit reader: Reader,
   command: List<u8>?,
+  recovery: Recovery,
   time_limit: u64?,
   watcher: fn(Progress) -> Decision,
 ) -> Outcome {
   if command is some(bytes) {
-    reply = ask(edit reader, bytes, time_limit, watcher) catch error {
+    reply = (if recovery is :connect_first {
+      connect_and_ask(edit reader, bytes, time_limit, watcher)
+    } else {
+      ask(edit reader, bytes, time_limit, watcher, reconnect: recovery is :reconnect)
+    }) catch error {
       return :command_failed(error)
     }
 
@@ -119,6 +136,26 @@ fn attempt(
   }
 
   :done
+}
+
+// A plain model of a command that reconnects: two calls, with the time split between them by hand.
+fn connect_and_ask(
+  edit reader: Reader,
+  command: [u8],
+  time_limit: u64?,
+  watcher: fn(Progress) -> Decision,
+) -> List<u8> {
+  start = Slot.now()
+  _ = reader.connect(false, time_limit, watcher) catch error {
+    fail CommandError.not_run(Cause.from_name(error.name) else panic("a reason is missing"))
+  }
+
+  used = Slot.now() - start
+  rest = time_limit.map(limit => limit.saturating_sub(used))
+  ask(edit reader, command, rest, told => watcher(Progress {
+    ..told,
+    cycles_used: used + told.cycles_used,
+  }))
 }
 
 // The cycles between two moments in which no frame was going out.
@@ -226,5 +263,32 @@ test "nor does one that's cancelled, and it doesn't ask again" (seed: u64) {
     expect run.is_left_rightly(call)
     expect run.outcome == run.expected(call, true) or (run.is_removed() and whole.is_removed())
     if stop.told.stage is :sending(_) { expect run.commands_run == 0 }
+  }
+}
+
+test "a reconnecting command does just what a connect and a command do, and stops as promptly" (
+  seed: u64,
+) {
+  var rng = random.new(seed)
+  call = Call { ..random_call(edit rng), recovery: :reconnect }
+  if call.command is none { return }
+  model = Call { ..call, recovery: :connect_first }
+  whole = call.run(none, forever)
+  expect whole == model.run(none, forever) and call.run(none, none) == model.run(none, none)
+  for _ in 0..3 {
+    moment = whole.random_time(edit rng)
+    deadline = whole.start + moment
+    stop_at: u64? = if rng.chance(0.5) { forever } else { none }
+    limited = call.run(moment, stop_at)
+    expect limited == model.run(moment, stop_at)
+    expect limited.events.all(event => event.start < deadline)
+    expect limited.idle_cycles(deadline, limited.end) <= 400_000
+
+    cancelled = call.run(none, moment)
+    expect cancelled == model.run(none, moment)
+    if cancelled.questions.first_where(question => question.at >= deadline) is some(stop) {
+      expect cancelled.questions.last() == stop and cancelled.end - stop.at <= 400_000
+      expect cancelled.idle_cycles(deadline, stop.at) <= 400_000
+    }
   }
 }
