@@ -11,11 +11,39 @@ pub port AnyWatcher {
   decide(progress: Progress) -> Decision
 }
 
+// A connect says whether the card is called old, and a command whether it's told to reconnect.
+pub type Call = connect(Bool) | transmit(Bool) | disconnect
+
+// The driver is proved again for each place that passes it a watcher, so this is the only one here.
+fn make_call(edit reader: Reader, call: Call, command: [u8], edit reply: [u8], time_limit: u64?) {
+  claim every card: u64 {
+    if power.has_only_seen(card) {
+      power.has_lowered((old reader).ceiling_for(card), reader.ceiling_for(card))
+    }
+  }
+
+  claim every card: u64 {
+    if power.has_only_seen(card) {
+      power.has_kept_up((old reader).awake_limit_for(card), reader.awake_limit_for(card))
+    }
+  }
+
+  match call {
+    :connect(is_old_card) => {
+      _ = reader.connect(is_old_card, time_limit, AnyWatcher.decide) catch _ {}
+    }
+    :transmit(reconnect) => {
+      _ = reader.transmit(command, edit reply, time_limit, AnyWatcher.decide, reconnect) catch _ {}
+    }
+    :disconnect => reader.disconnect()
+  }
+}
+
 // While one card stays in the slot, it never gets more than the most that it has named, however
-// often it's connected. `called_old` says, for each connect, whether the card is called old.
+// often it's connected or reconnected.
 pub fn use_one_card(
   edit reader: Reader,
-  called_old: [Bool],
+  calls: [Call],
   command: [u8],
   edit reply: [u8],
   time_limit: u64?,
@@ -25,8 +53,7 @@ pub fn use_one_card(
   }
 
   // From when it's put in, it gets nothing above a voltage at which it has been awake, unless its
-  // own greeting, heard twice, allows it, or this very connect calls it old. Each session makes
-  // one `transmit`, so their count says which connect this is.
+  // own greeting, heard twice, allows it, or this very connect calls it old.
   claim before Slot.set_supply(supply) {
     every card: u64 {
       if supply is some(voltage)
@@ -34,13 +61,13 @@ pub fn use_one_card(
           and not (old reader).awake_limit_for(card).is_confirmed {
         power.has_slept_below(voltage)
           or power.is_granted(voltage)
-          or called_old.get(Reader.transmit.calls.size) == true
+          or calls.get(make_call.calls.size) == :connect(true)
       }
     }
   }
 
-  for done, is_old_card in called_old {
-    invariant Reader.transmit.calls.size == done
+  for done, call in calls {
+    invariant make_call.calls.size == done
     invariant every card: u64 {
       if power.has_only_seen(card) { power.is_harmless(reader.ceiling_for(card)) }
     }
@@ -51,16 +78,14 @@ pub fn use_one_card(
       }
     }
 
-    _ = reader.connect(is_old_card, time_limit, AnyWatcher.decide) catch _ {}
-    _ = reader.transmit(command, edit reply, time_limit, AnyWatcher.decide) catch _ {}
-    reader.disconnect()
+    make_call(edit reader, call, command, edit reply, time_limit)
   }
 }
 
 // Every call, from any state, and with any answers from the board.
 pub fn use_reader(
   edit reader: Reader,
-  is_old_card: Bool,
+  call: Call,
   command: [u8],
   edit reply: [u8],
   time_limit: u64?,
@@ -68,9 +93,7 @@ pub fn use_reader(
   claim never panics
 
   _ = (reader.is_connected(), reader.voltage(), reader.divider())
-  _ = reader.transmit(command, edit reply, time_limit, AnyWatcher.decide) catch _ {}
-  _ = reader.connect(is_old_card, time_limit, AnyWatcher.decide) catch _ {}
-  reader.disconnect()
+  make_call(edit reader, call, command, edit reply, time_limit)
 }
 
 // A board and a watcher that don't allocate.
@@ -103,7 +126,7 @@ BareBoard is AnyWatcher {
 
 pub fn use_bare_board(
   board: BareBoard,
-  is_old_card: Bool,
+  calls: [Call],
   command: [u8],
   edit reply: [u8],
   time_limit: u64?,
@@ -112,6 +135,8 @@ pub fn use_bare_board(
 
   var reader = Reader.new()
   with Slot, AnyWatcher = board {
-    use_reader(edit reader, is_old_card, command, edit reply, time_limit)
+    for call in calls {
+      use_reader(edit reader, call, command, edit reply, time_limit)
+    }
   }
 }

@@ -4,6 +4,7 @@
 pub module
 
 import ./slot { Divider, Slot, Voltage, opening_divider }
+import ./src/any_card { Frame }
 import ./src/checksum
 import ./src/delivery { has_answered, has_run_at_most, has_run_no_more_than }
 import ./src/failures
@@ -56,6 +57,7 @@ pub unique type Reader {
   // Between two commands, both sides agree on the block numbers, so a new block never looks like a
   // repeat, nor a repeat like a new one.
   claim if @session is some(session) { session.is_in_step(@buffers.frames, []) }
+  claim if @session is some(session) { @connected_card == session.insertion }
 
 pub fn Reader.new(options: Options = Options {}) -> Reader { Reader { options } }
 
@@ -175,28 +177,62 @@ pub fn Reader.connect(
   claim if succeeds { link.has_heard_opened() }
   claim if fails { power.is_fully_down() and @session is none }
 
+  // No command can get back the session before a connect that failed.
+  claim if fails { @connected_card is none }
+
   insertion = Slot.insertion() else {
     @disconnect()
     fail :no_card
   }
 
   var watch = Watch.start(insertion, :connecting, time_limit)
-  card = @connect_card(is_old_card, edit watch, watcher) catch error {
+  @connect_card(is_old_card, edit watch, watcher) catch error {
     @connected_card = none
     fail error
   }
-
-  @connected_card = insertion
-  card
 }
 
-// Starts a session with the watch's own card, or else powers the slot down.
+// Starts a session with the watch's own card, or else powers the slot down. `connect` and
+// `transmit` say what its claims mean.
 fn Reader.connect_card(
   edit self,
   is_old_card: Bool,
   edit watch: Watch,
   watcher: fn(Progress) -> Decision,
 ) -> Greeting fails ConnectError {
+  claim link.has_sent_no_data()
+  claim before Slot.set_supply(_) { link.has_sent_no_data() }
+  claim before Slot.set_reset(_) { link.has_sent_no_data() }
+  claim before Slot.send(bytes) { bytes.is_empty() or may_start(old watch.time_limit) }
+  claim before Slot.send_break(_) { may_start(old watch.time_limit) }
+  claim before Slot.receive(_) { not is_stopped(old watch.time_limit) }
+  claim before Slot.receive(wait) { wait <= 100_000 or old watch.time_limit is none }
+  claim before Slot.send(bytes) {
+    bytes.is_empty() or protocol.is_offer(bytes) or wire.has_just_seen(old watch.insertion)
+  }
+
+  claim before Slot.send(_) { link.has_sent_no_data() }
+  claim if succeeds { watch.is_clear() and @connected_card == watch.insertion }
+  claim if fails {
+    @session is none and @connected_card == old @connected_card and power.is_fully_down()
+  }
+
+  claim not watching.has_said_stop_while_sending() or old watch.stage is :sending(_)
+  claim if (old @buffers.frames).is_empty() { delivery.has_run_nothing([], @buffers.frames) }
+  claim power.has_lowered((old self).ceiling_for(watch.insertion), @ceiling_for(watch.insertion))
+  claim power.has_kept_up(
+    (old self).awake_limit_for(watch.insertion),
+    @awake_limit_for(watch.insertion),
+  )
+  claim if succeeds {
+    @session is some(session)
+      and power.times_heard(session.card) >= 2
+      and power.was_last_heard(session.card)
+      and power.is_supplied(session.voltage)
+      and not power.rules_out(session.card, session.voltage)
+      and speed.is_set_to(session.divider)
+  }
+
   @start_session(is_old_card, edit watch, watcher) catch failure {
     @end_session()
     if Slot.insertion() != watch.insertion { fail :card_removed }
@@ -224,6 +260,7 @@ fn Reader.start_session(
     (old self).awake_limit_for(watch.insertion),
     @awake_limit_for(watch.insertion),
   )
+  claim before Slot.send(bytes) { bytes.is_empty() or may_start(old watch.time_limit) }
 
   insertion = watch.insertion
   @session = none
@@ -242,7 +279,7 @@ fn Reader.start_session(
   var session = Link.new(@options, insertion, powered, divider)
   prove power.was_last_heard(session.card)
   session.open(edit @buffers, edit watch, watcher)
-  @session = session
+  (@session, @connected_card) = (session, insertion)
   powered.greeting
 }
 
@@ -259,6 +296,9 @@ pub fn Reader.transmit(
   reconnect: Bool = false,
 ) -> Size fails CommandError uses Slot {
   spec is_reconnecting = reconnect and old @session is none and old @connected_card is not none
+
+  // The session's frames before this call. A card that's powered up again starts afresh.
+  spec earlier = if is_reconnecting { List<Frame>() } else { old @buffers.frames }
   claim terminates
 
   // "Not run" means that the command's last piece never went out, and any other result but
@@ -269,14 +309,14 @@ pub fn Reader.transmit(
   // Once that piece has gone out, the outcome is unknown unless the reply's own last piece is
   // heard.
   claim if link.has_sent_last_piece()
-      and not delivery.has_heard_last_piece(old @buffers.frames, @buffers.frames) {
+      and not delivery.has_heard_last_piece(earlier, @buffers.frames) {
     fails :unknown(_)
   }
 
   // A card that has left is silent too. So the silence that ends a reply only counts if the card is
   // still there after it.
   claim if succeeds or fails :reply_too_long(_) {
-    old @session is some(session) and wire.has_just_seen(session.insertion)
+    old @connected_card is some(card) and wire.has_just_seen(card)
   }
 
   // A card that's seen to have left is reported as removed, and no other is.
@@ -285,40 +325,57 @@ pub fn Reader.transmit(
       == not power.has_only_seen(session.insertion)
   }
 
-  // A block only goes out if the session's own card has just been seen in the slot.
+  // A block only goes out if the card that the application connected has just been seen in the
+  // slot.
   claim before Slot.send(bytes) {
-    old @session is some(session)
-      and (protocol.is_offer(bytes) or wire.has_just_seen(session.insertion))
+    old @connected_card is some(card)
+      and (protocol.is_offer(bytes)
+        or wire.has_just_seen(card)
+        or (is_reconnecting and bytes.is_empty()))
   }
 
   // Any new speed suits the board and the session's greeting, and is the opening one or one that
   // the card has just accepted.
   claim before Slot.configure(line) {
-    old @session is some(session) and speed.may_run_at(session.card, line.divider)
+    if is_reconnecting {
+      line.divider == opening_divider
+        or (last greeting.parse returned card and speed.may_run_at(card, line.divider))
+    } else {
+      old @session is some(session) and speed.may_run_at(session.card, line.divider)
+    }
   }
 
-  // Nothing makes a repeated block look new: not a new number, an opening or a reset.
-  claim before Slot.send(bytes) { link.cannot_start_again(bytes) }
-  claim before Slot.set_reset(is_on) { not is_on }
-  claim before Slot.set_supply(supply) { supply is none }
-  claim every Slot.set_supply(supply) returned _ { supply is none }
+  // Nothing makes a repeated block look new: not a new number, an opening or a reset. Only a
+  // reconnect opens or powers the card, and that's over before any of the command goes out.
+  claim before Slot.send(bytes) {
+    link.cannot_start_again(bytes) or (is_reconnecting and link.has_sent_no_data())
+  }
+
+  claim before Slot.set_reset(is_on) { not is_on or (is_reconnecting and link.has_sent_no_data()) }
+  claim before Slot.set_supply(supply) {
+    supply is none or (is_reconnecting and link.has_sent_no_data())
+  }
+
+  claim if not is_reconnecting {
+    every Slot.set_supply(supply) returned _ { supply is none }
+  }
+
+  claim Reader.connect_card.calls.size <= 1
 
   // Whichever blocks are lost, even if the card restarts, and whatever the reader hears, the card
   // runs at most one command. If the outcome is "not run", it runs none.
-  claim has_run_no_more_than(1, old @buffers.frames, @buffers.frames)
-  claim if fails :not_run(_) {
-    has_run_no_more_than(0, old @buffers.frames, @buffers.frames)
-  }
+  claim has_run_no_more_than(1, earlier, @buffers.frames)
+  claim if fails :not_run(_) { has_run_no_more_than(0, earlier, @buffers.frames) }
 
   // Unless the card is misheard, what it runs is this very command. A reply means that it has run
   // it, and is what the card gave: every piece of it, once and in order.
-  claim has_run_at_most(command, old @buffers.frames, @buffers.frames)
+  claim has_run_at_most(command, earlier, @buffers.frames)
   claim if succeeds {
-    has_answered(command, reply, result, old @buffers.frames, @buffers.frames)
+    has_answered(command, reply, result, earlier, @buffers.frames)
   }
 
   claim if fails :reply_too_long(size) {
-    size > reply.size and has_answered(command, reply, size, old @buffers.frames, @buffers.frames)
+    size > reply.size and has_answered(command, reply, size, earlier, @buffers.frames)
   }
 
   // The card gets nothing that `frames` leaves out, except for offers of a speed. A reconnect also
@@ -328,7 +385,10 @@ pub fn Reader.transmit(
 
   // Once it's cancelled or out of time, it doesn't send or listen again. With a limit, it never
   // listens for long at a time.
-  claim before Slot.send(_) { may_start(time_limit) }
+  claim before Slot.send(bytes) {
+    may_start(time_limit) or (is_reconnecting and bytes.is_empty())
+  }
+
   claim before Slot.send_break(_) { may_start(time_limit) }
   claim before Slot.receive(_) { not is_stopped(time_limit) }
   claim before Slot.receive(cycles) { time_limit is none or cycles <= 100_000 }
@@ -336,18 +396,21 @@ pub fn Reader.transmit(
 
   // If the watcher is told `sending` and says stop, the card runs nothing.
   claim if watching.has_said_stop_while_sending() {
-    fails :not_run(_) and has_run_no_more_than(0, old @buffers.frames, @buffers.frames)
+    fails :not_run(_) and has_run_no_more_than(0, earlier, @buffers.frames)
   }
 
   // A failure only leaves a session if the call was stopped before anything went out.
-  claim if fails :not_run(_) or fails :unknown(_) {
+  claim if not is_reconnecting and (fails :not_run(_) or fails :unknown(_)) {
     (@session is not none)
       == ((fails :not_run(:cancelled) or fails :not_run(:timed_out)) and Slot.send never called)
   }
 
-  claim if @session is not none { Slot.set_supply never called and Slot.set_reset never called }
+  claim if not is_reconnecting and @session is not none {
+    Slot.set_supply never called and Slot.set_reset never called
+  }
+
   claim if old @session is not none and @session is none { power.is_fully_down() }
-  claim if @session is some(now) {
+  claim if not is_reconnecting and @session is some(now) {
     old @session is some(was)
       and now.insertion == was.insertion
       and now.card == was.card
@@ -356,10 +419,77 @@ pub fn Reader.transmit(
 
   claim if succeeds { result <= reply.size and @session is not none }
 
+  // Whatever becomes of a command, a later one may reconnect the same card, and no other.
+  claim @connected_card == old @connected_card
+
+  // If there's no session and none to get back, nothing goes out.
+  claim if old @session is none and not is_reconnecting {
+    fails :not_run(:not_connected) and Slot.send never called
+  }
+
+  // A reconnect only powers the card that the application connected, and keeps every rule on
+  // voltages that a plain `connect` does.
+  claim before Slot.set_supply(supply) {
+    if supply is not none {
+      old @connected_card is some(card) and wire.has_just_seen(card) and power.has_only_seen(card)
+    }
+  }
+
+  claim before Slot.set_supply(supply) {
+    if supply is some(voltage) { power.is_safe_step(voltage) }
+  }
+
+  claim before Slot.set_supply(supply) {
+    if supply is some(voltage) {
+      old @connected_card is some(card)
+        and Int(voltage) <= Int((old self).ceiling_for(card))
+        and (old self).awake_limit_for(card).allows(voltage)
+    }
+  }
+
+  claim every card: u64 {
+    if power.has_only_seen(card) {
+      power.has_lowered((old self).ceiling_for(card), @ceiling_for(card))
+    }
+  }
+
+  claim every card: u64 {
+    if power.has_only_seen(card) {
+      power.has_kept_up((old self).awake_limit_for(card), @awake_limit_for(card))
+    }
+  }
+
+  claim before Slot.set_reset(is_on) {
+    if is_on { wire.has_just_discarded() }
+  }
+
+  // A command that has to reconnect and fails leaves no session, unless it was stopped between the
+  // reconnect and its first piece.
+  claim if is_reconnecting and @session is none { power.is_fully_down() }
+  claim if is_reconnecting and @session is not none and (fails :not_run(_) or fails :unknown(_)) {
+    (fails :not_run(:cancelled) or fails :not_run(:timed_out)) and link.has_sent_no_data()
+  }
+
+  // The new session runs on a greeting that was heard twice, and at a voltage that it accepts.
+  claim if is_reconnecting and @session is some(session) {
+    power.times_heard(session.card) >= 2
+      and power.is_supplied(session.voltage)
+      and not power.rules_out(session.card, session.voltage)
+      and speed.is_set_to(session.divider)
+  }
+
   insertion = @connected_card else fail :not_run(:not_connected)
   var watch = Watch.start(insertion, :connecting, time_limit)
   if reconnect and @session is none {
-    if Slot.insertion() is none { fail :not_run(:no_card) }
+    @buffers.frames = proof_only([])
+
+    // Even the same card, once it has been out, can't be told from the next person's.
+    seen = Slot.insertion()
+    if seen != insertion {
+      power.down()
+      fail :not_run(if seen is none { :no_card } else { :card_removed })
+    }
+
     _ = @connect_card(false, edit watch, watcher) catch error { fail :not_run(cause_for(error)) }
   }
 
@@ -404,6 +534,7 @@ pub fn Reader.is_connected(self) -> Bool uses Slot {
 // Ends the session, and powers the card down. No command can get that session back.
 pub fn Reader.disconnect(edit self) uses Slot {
   claim @session is none and power.is_fully_down()
+  claim @connected_card is none
   claim every Slot.set_supply(supply) returned _ { supply is none }
 
   @end_session()
@@ -411,6 +542,10 @@ pub fn Reader.disconnect(edit self) uses Slot {
 }
 
 fn Reader.end_session(edit self) {
+  claim @session is none and power.is_fully_down()
+  claim @connected_card == old @connected_card and @ceiling == old @ceiling
+  claim every Slot.set_supply(supply) returned _ { supply is none }
+
   @session = none
   power.down()
 }

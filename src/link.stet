@@ -10,7 +10,9 @@ import ./options { Options }
 import ./power { Powered }
 import ./protocol { Meaning, is_sound, meaning, meaning_of }
 import ./speed
-import ./watch { Decision, Progress, Watch, has_said_stop_while_sending, may_still_start }
+import ./watch {
+  Decision, Progress, Watch, has_said_stop_while_sending, is_stopped, may_start, may_still_start,
+}
 import ./wire
 
 // The most that a card may send: 65,536 bytes of data and two of status.
@@ -74,7 +76,18 @@ pub fn Link.open(
   proved require watch.insertion == @insertion
   proved require @send_number == 0 and @receive_number == 0
   claim if succeeds { @is_in_step(buffers.frames, []) and has_heard_opened() }
+  claim has_sent_no_data() and has_run_nothing([], buffers.frames)
+  claim watch.is_obeyed(succeeds, fails :card_removed)
   claim before Slot.configure(line) { speed.may_run_at(old @card, line.divider) }
+  claim before Slot.send(bytes) {
+    protocol.is_offer(bytes) or wire.has_just_seen(old @insertion)
+  }
+
+  claim before Slot.send(_) { has_sent_no_data() }
+  claim before Slot.send(_) { may_start(old watch.time_limit) }
+  claim before Slot.send_break(_) { may_start(old watch.time_limit) }
+  claim before Slot.receive(_) { not is_stopped(old watch.time_limit) }
+  claim before Slot.receive(wait) { wait <= 100_000 or old watch.time_limit is none }
 
   buffers.frames = proof_only([])
   @time_requests_left = @options.max_time_requests
@@ -92,6 +105,10 @@ spec fn is_opening(bytes: [u8]) -> Bool { bytes.size > 3 and bytes[1] == 0xc1 }
 
 pub spec fn has_sent_last_piece() -> Bool {
   any Slot.send(bytes) returned _ { is_last_piece(bytes) }
+}
+
+pub spec fn has_sent_no_data() -> Bool {
+  every Slot.send(bytes) returned _ { not is_data(bytes) }
 }
 
 spec fn only_sent_data_as(control: u8) -> Bool {
@@ -141,6 +158,9 @@ pub fn Link.transmit(
   }
 
   claim before Slot.send(_) { may_still_start(old watch.time_limit) }
+  claim before Slot.send_break(_) { may_start(old watch.time_limit) }
+  claim before Slot.receive(_) { not is_stopped(old watch.time_limit) }
+  claim before Slot.receive(wait) { wait <= 100_000 or old watch.time_limit is none }
   claim before Slot.send(bytes) { cannot_start_again(bytes) }
   claim before Slot.configure(line) { speed.may_run_at(old @card, line.divider) }
   claim if succeeds or fails :reply_too_long(_) { speed.has_kept_up(old @divider, @divider) }
@@ -333,6 +353,7 @@ fn Link.exchange(
   proved require payload.size <= max_payload
   proved require watch.insertion == @insertion
   claim only_sent_data_as((old self).control_for(step))
+  claim before Slot.send(_) { only_sent_data_as((old self).control_for(step)) }
   claim before Slot.configure(line) { speed.may_run_at(old @card, line.divider) }
   claim if succeeds { speed.has_kept_up(old @divider, @divider) }
   claim if not fails :card_removed { Slot.send called }
@@ -341,6 +362,9 @@ fn Link.exchange(
   claim if succeeds and result.has_more { result.size > 0 }
   claim if succeeds { buffers.frames.size > old buffers.frames.size }
   claim before Slot.send(_) { may_still_start(old watch.time_limit) }
+  claim before Slot.send_break(_) { may_start(old watch.time_limit) }
+  claim before Slot.receive(_) { not is_stopped(old watch.time_limit) }
+  claim before Slot.receive(wait) { wait <= 100_000 or old watch.time_limit is none }
   claim watch.is_obeyed(succeeds, fails :card_removed)
   claim before Slot.send(bytes) {
     protocol.is_offer(bytes) or wire.has_just_seen(old @insertion)

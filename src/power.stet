@@ -4,7 +4,7 @@ import ../slot { Line, Slot, Voltage, opening_divider }
 import ./failures { Cause, ConnectError }
 import ./greeting { Greeting, GreetingError, direct_mark, inverse_mark, parse, size_needed }
 import ./options { GreetingTries }
-import ./watch { Decision, Progress, Watch }
+import ./watch { Decision, Progress, Watch, has_said_stop_while_sending, is_stopped }
 import ./wire
 
 // This is 10 ms at the fastest clock, which lets the card's supply drain away.
@@ -130,6 +130,20 @@ pub spec fn has_same_card() -> Bool {
     and has_only_seen(insertion)
 }
 
+// What `Reader.connect` claims of each power-up, going by this search alone.
+pub spec fn is_safe_step(voltage: Voltage) -> Bool {
+  may_follow(voltage)
+    and is_fully_down()
+    and has_rested_contacts()
+    and is_harmless(voltage)
+    and (is_allowed(voltage) or has_been_tried(voltage))
+}
+
+// The only sends were the empty ones that discard what the board has received.
+spec fn has_sent_nothing() -> Bool {
+  every Slot.send(bytes) returned _ { bytes.is_empty() }
+}
+
 spec fn may_supply(voltage: Voltage, insertion: u64) -> Bool {
   wire.has_just_seen(insertion)
     and has_only_seen(insertion)
@@ -192,6 +206,10 @@ pub fn find_voltage(
   }
 
   claim before Slot.configure(line) { line.divider == opening_divider }
+  claim has_sent_nothing()
+  claim watch.stage is :sending(_) or not has_said_stop_while_sending()
+  claim before Slot.receive(_) { not is_stopped(old watch.time_limit) }
+  claim before Slot.receive(wait) { wait <= 100_000 or old watch.time_limit is none }
   claim if succeeds { watch.is_clear() and is_supplied(result.voltage) }
   claim if succeeds {
     times_heard(result.greeting) >= 2
@@ -206,6 +224,7 @@ pub fn find_voltage(
   var problem = ConnectError.no_greeting, candidates: Candidates = [true; 3]
   for at, voltage in Voltage.all {
     invariant watch.is_clear()
+    invariant has_sent_nothing()
     invariant if at == 0 { candidates[0] } else { has_been_tried(:v1_8) }
     invariant every Slot.set_supply(supply) returned _ {
       if supply is some(earlier) { Int(earlier) < at }
@@ -264,6 +283,8 @@ fn try_voltage(
   claim has_lowered(old ceiling, ceiling) and has_kept_up(old limit, limit)
   claim if succeeds { watch.is_clear() and are_allowed(candidates) }
   claim if succeeds { has_been_tried(voltage) }
+  claim watch.stage is :sending(_) or not has_said_stop_while_sending()
+  claim has_sent_nothing()
   claim if succeeds and candidates[2] and is_allowed(:v3) { candidates[1] == (old candidates)[1] }
   claim every at in 0..3 {
     if candidates[at] { (old candidates)[at] }
@@ -283,6 +304,7 @@ fn try_voltage(
     invariant watch.is_clear() and are_allowed(candidates) and is_harmless(voltage)
     invariant has_lowered(old ceiling, ceiling) and has_kept_up(old limit, limit)
     invariant if candidates[2] and is_allowed(:v3) { candidates[1] == (old candidates)[1] }
+    invariant has_sent_nothing()
     invariant if unconfirmed is some(greeting) { times_heard(greeting) >= 1 }
     invariant if done == 0 { is_allowed(voltage) } else { has_been_tried(voltage) }
     invariant every at in 0..3 {

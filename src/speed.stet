@@ -4,7 +4,7 @@ import ../slot { Divider, Line, Slot, opening_divider }
 import ./failures { Cause }
 import ./greeting { Greeting, divider_of }
 import ./protocol
-import ./watch { Decision, Progress, Watch, may_start }
+import ./watch { Decision, Progress, Watch, is_stopped, may_start }
 import ./wire
 
 const offer_tries = 3
@@ -38,6 +38,12 @@ pub fn start(card: Greeting, edit watch: Watch, watcher: fn(Progress) -> Decisio
   claim before Slot.configure(line) { may_run_at(card, line.divider) }
   claim if succeeds and result is some(divider) { is_set_to(divider) }
   claim watch.is_obeyed(succeeds, fails :card_removed)
+  claim only_sent_offers()
+  claim before Slot.send(bytes) { protocol.is_offer(bytes) and only_sent_offers() }
+  claim before Slot.send(_) { may_start(old watch.time_limit) }
+  claim before Slot.send_break(_) { may_start(old watch.time_limit) }
+  claim before Slot.receive(_) { not is_stopped(old watch.time_limit) }
+  claim before Slot.receive(wait) { wait <= 100_000 or old watch.time_limit is none }
 
   if card.is_speed_fixed {
     if card.fastest != opening_divider and not Slot.supports(card.fastest) { return none }
@@ -66,8 +72,11 @@ pub fn lower(
 
   claim watch.is_obeyed(succeeds, fails :card_removed)
   claim only_sent_offers()
-  claim before Slot.send(bytes) { protocol.is_offer(bytes) }
+  claim before Slot.send(bytes) { protocol.is_offer(bytes) and only_sent_offers() }
   claim before Slot.send(_) { may_start(old watch.time_limit) }
+  claim before Slot.send_break(_) { may_start(old watch.time_limit) }
+  claim before Slot.receive(_) { not is_stopped(old watch.time_limit) }
+  claim before Slot.receive(wait) { wait <= 100_000 or old watch.time_limit is none }
   claim if succeeds { result == current or rank(result) < rank(current) }
 
   if card.is_speed_fixed { return current }
@@ -148,7 +157,7 @@ fn negotiate(
   watcher: fn(Progress) -> Decision,
 ) -> Divider fails Cause {
   for offer in offers {
-    invariant watch.is_clear()
+    invariant watch.is_clear() and only_sent_offers()
 
     divider = offer.divider
     if too_fast is some(limit) and not is_at_most_half(divider, limit) { continue }
