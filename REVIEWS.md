@@ -29,3 +29,6 @@ The first four are known gaps, which I reproduced.
 - **A later search can give a voltage that the card has ruled out.** A card that names 1.8 V and 5 V was connected at 1.8 V. After eight spoiled greetings, a reconnect gave it 3 V and then 5 V.
 - **One lost byte can end an XOR card's session.** If a command or a reply ends in a 32-byte piece that has number 0 and starts with `1F`, and that block loses its first byte, the result is `unknown` with `poor_contact`. The `unknown` is true, but every other single fault that I tried was overcome.
 - **An old error can decide a failure's cause.** A card's first request for time had one bad byte. It then asked 50 more times with no fault, and went silent. The cause was `poor_contact`, and without that one byte it's `card_silent`.
+
+### The proofs
+With Stet 20270105 and a new cache, the `stet prove --thorough` that `grade notes` runs didn't pass. The one claim left unproved was src/link.stet:270, `not has_said_stop_while_sending()`. `stet prove --thorough Link.finish_command` then proved it, and after that all 255 claims passed. So the claim holds, but its proof wasn't saved in proofs/found/, and a clean checkout may miss it again. I didn't repeat the run with a new cache.
