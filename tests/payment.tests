@@ -62,3 +62,44 @@ test "if that's lost, its last receipt does" {
 test "if the card refuses the question, the outcome stays unknown" {
   expect pay_card(made, refused, reply_is_lost) fails :unknown(:card_restarted)
 }
+
+// Some replies to each command, and what each says about whether the payment was made.
+const payment_replies: List<(List<u8>, Bool?)> = [
+  (made, true),
+  ([1, 2, 0x90, 0x00], true),
+  (declined, false),
+  ([0x65, 0x81], none),
+  ([0x90, 0x00, 0x6f, 0x00], none),
+  ([0x90], none),
+  ([], none),
+  (List.filled(300, u8(0)), none),
+]
+
+const question_replies: List<(List<u8>, Bool?)> = [
+  ([7, 0x90, 0x00], true),
+  ([6, 0x90, 0x00], false),
+  (made, none),
+  (declined, none),
+  ([7, 0x62, 0x81], none),
+  ([6, 0x62, 0x81], none),
+  ([6, 7, 0x90, 0x00], none),
+  ([], none),
+  (List.filled(300, u8(0)), none),
+]
+
+test "it says just what the card has said, and otherwise fails as unknown" {
+  (to_payment, status_says) = each(payment_replies)
+  (to_question, receipt_says) = each(question_replies)
+  (faults, said) = each<(List<Fault>, Bool?)>(
+    ([], status_says),
+    (reply_is_lost, receipt_says),
+    (payment_is_lost, receipt_says),
+    (List.filled(100, Fault.lost), none),
+  )
+
+  if said is some(is_made) {
+    expect pay_card(to_payment, to_question, faults) == is_made
+  } else {
+    expect pay_card(to_payment, to_question, faults) fails :unknown(_)
+  }
+}
