@@ -2,22 +2,36 @@
 
 import ../simulator { Fault, Model, SimulatedSlot }
 import ../slot { Slot }
-import ../smartcard { Reader }
+import ../smartcard { CommandError, Reader }
 import ./helpers { connected }
 
-// Returns whether the payment was made. If this fails as `unknown`, that still isn't known.
+// Returns whether the payment was made, if the card has said so. If this fails as `unknown`, that
+// still isn't known. The receipt number has to differ from the card's last one.
 fn pay(edit reader: Reader, payment: [u8], receipt_number: u8) -> Bool {
   var reply = [u8(0); 258]
-  _ = reader.transmit(payment, edit reply) catch error {
-    if error is not :unknown(_) { fail error }
-
-    // The card has forgotten its PIN, so this has to be a question that doesn't need it.
-    read_last_receipt: [u8; 4] = [0x00, 0xb2, 0x00, 0x00]
-    size = reader.transmit(read_last_receipt, edit reply, reconnect: true) catch _ { fail error }
-    return reply[..size] == [receipt_number, 0x90, 0x00]
+  size = reader.transmit(payment, edit reply) catch error {
+    match error {
+      :not_run(_) => fail error
+      :unknown(_) => return has_receipt(edit reader, receipt_number) else fail error
+      :reply_too_long(_) => fail CommandError.unknown(:protocol_error)
+    }
   }
 
-  true
+  match reply[..size] {
+    [.., 0x90, 0x00] => true
+    [0x69, 0x85] => false
+    else => fail CommandError.unknown(:protocol_error)
+  }
+}
+
+// Returns none if the card doesn't say. A refusal isn't a no.
+fn has_receipt(edit reader: Reader, number: u8) -> Bool? {
+  // The card has forgotten its PIN, so this has to be a question that doesn't need it.
+  read_last_receipt: [u8; 4] = [0x00, 0xb2, 0x00, 0x00]
+  var reply = [u8(0); 3]
+  size = reader.transmit(read_last_receipt, edit reply, reconnect: true) catch _ { return none }
+  [last_number, 0x90, 0x00] = reply[..size] else return none
+  last_number == number
 }
 
 const readme: [u8] = embed "../README.md"
