@@ -1,7 +1,7 @@
 # Notes
 
 ## Open questions
-- Should a command that's told to reconnect take a card that has been taken out and put back? For now it doesn't, since the board can't tell that card from the next person's (rule 4). The application has to `connect`.
+None.
 
 ## Rules that must always hold
 1. My card gets the lowest voltage first, never a lower one after a higher, and is fully powered down between any two tries.
@@ -44,6 +44,6 @@ All of them suppose that a watcher returns, and leaves the slot alone.
 - A wait that's cut short isn't silence, so it doesn't end a greeting or a reply. What a stopped connect has heard, even just a mark, counts toward later voltage limits.
 - A call whose work and checks are done succeeds, even if it's late. The driver listens for up to 100,000 cycles at a time, so a wait that ends within that long after the limit may still be finished. The wait for a mark, and the 22 bits of silence after a frame, always are.
 - A command can only get back a session that a command lost, by failing or being stopped. If the Reader has never connected, if the application's last `connect` failed, or if it has disconnected since, the command is `not_run` with `not_connected`. A reconnect that fails can be tried again.
-- A reconnect is only for the card that the application connected, while it stays in the slot. Otherwise the command is `not_run` and powers nothing up, with `no_card` if the slot is empty and `card_removed` if there's a card in it.
+- A reconnect is only for the card that the application connected, while it stays in the slot, since the board can't tell one that's put back from the next person's. Otherwise the command is `not_run` and powers nothing up, with `no_card` if the slot is empty and `card_removed` if there's a card in it.
 - A reconnect counts as a plain `connect` in every rule on voltages, greetings and speed, even if the card was called old before. It goes by the greeting that it hears, without comparing it with the last session's.
 - A command's time limit and watcher cover its reconnect too. The reconnect and the command each have `max_time_requests` to themselves.
