@@ -306,6 +306,12 @@ pub fn Reader.transmit(
   claim if fails :not_run(_) { not link.has_sent_last_piece() }
   claim if succeeds or fails :reply_too_long(_) { link.has_sent_last_piece() }
 
+  // Damage can have the card run a command before that piece. So "not run" also means that no reply
+  // was heard. `Link.transmit` claims the same after a reconnect.
+  claim if fails :not_run(_) and old @session is some(session) {
+    not session.has_heard_reply(earlier, @buffers.frames)
+  }
+
   // Once that piece has gone out, the outcome is unknown unless the reply's own last piece is
   // heard.
   claim if link.has_sent_last_piece()

@@ -62,6 +62,11 @@ pub spec fn has_heard_last_piece(was: [Frame], now: [Frame]) -> Bool {
   now.size > was.size and now.last() is some(:heard(:data(_, piece))) and not piece.has_more
 }
 
+// One of the new frames is a sound data block from the card, with this number.
+pub spec fn has_heard_piece(number: Int, was: [Frame], now: [Frame]) -> Bool {
+  any at in was.size..now.size { now[at] is :heard(:data(heard, _)) and heard == number }
+}
+
 // The rest of this file is only steps on the way to those.
 
 pub spec fn has_run_nothing(was: [Frame], now: [Frame]) -> Bool {

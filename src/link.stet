@@ -63,6 +63,11 @@ pub spec fn Link.is_in_step(self, frames: [Frame], command: [u8]) -> Bool {
   delivery.is_waiting(command, @send_number, @receive_number, frames)
 }
 
+// Since this link's frames were `was`, the reader has heard the card start its next reply.
+pub spec fn Link.has_heard_reply(self, was: [Frame], now: [Frame]) -> Bool {
+  delivery.has_heard_piece(@receive_number, was, now)
+}
+
 pub fn Link.has_card(self) -> Bool { Slot.insertion() == @insertion }
 
 // The card refuses commands until this is done, and again if it restarts. Opening it a second time
@@ -165,6 +170,7 @@ pub fn Link.transmit(
   claim before Slot.configure(line) { speed.may_run_at(old @card, line.divider) }
   claim if succeeds or fails :reply_too_long(_) { speed.has_kept_up(old @divider, @divider) }
   claim if fails :not_run(_) { not has_sent_last_piece() }
+  claim if fails :not_run(_) { not (old self).has_heard_reply(old buffers.frames, buffers.frames) }
   claim if has_said_stop_while_sending() { fails :not_run(_) }
   claim if fails :not_run(:cancelled) or fails :not_run(:timed_out) { Slot.send called }
   claim if succeeds or fails :reply_too_long(_) { has_sent_last_piece() }

@@ -1,9 +1,9 @@
 // Contacts that drop out in blank data. Four zero bytes are a sound XOR block: an empty last piece.
 
-import ../simulator { Fault, Model, SimulatedSlot, second_generation }
+import ../simulator { Fault, Model, SimulatedSlot, generations, second_generation }
 import ../slot { Slot }
 import ../smartcard { Options, Reader }
-import ./helpers { connected }
+import ./helpers { ask, command_of, connected }
 
 with Slot = SimulatedSlot.new()
 
@@ -56,4 +56,72 @@ test "a card that answers half a command leaves the outcome unknown" {
   command = write_of_zeros(128)
   expect reply_to(edit reader, command) fails :unknown(:protocol_error)
   expect Slot.supply is none and Slot.commands_run == [copy command[..64]]
+}
+
+// The faults of a command in which one frame loses a stretch of its bytes, for every such stretch.
+fn dropouts(frame_index: Size, frame: [u8]) -> List<List<Fault>> {
+  var all = List<List<Fault>>()
+  for from in 0..frame.size {
+    for to in from + 1..=frame.size {
+      all.push(List.filled(frame_index, Fault.intact) + [:replaced(frame[..from] + frame[to..])])
+    }
+  }
+
+  all
+}
+
+test "no dropout in a blank reply changes it" {
+  reply = zeros(each(0, 30, 96)) + each<List<u8>>([], [0x90, 0x00])
+  card = card_replying(reply)
+  index = each(0..max(reply.size.ceil_div(32), 1))
+  end = min(32 * index + 32, reply.size)
+  control = u8(0x40 * (index % 2) + if end < reply.size { 0x20 } else { 0 })
+  for faults in dropouts(2 * index + 1, card.block(control, reply[32 * index..end])) {
+    var slot = SimulatedSlot.new()
+    slot.insert(card)
+    var reader = with Slot = edit slot { connected() }
+    slot.faults = faults
+    heard = with Slot = edit slot { reply_to(edit reader, "read") }
+    expect heard == reply and slot.commands_run.size == 1
+  }
+}
+
+test "after any dropout in a blank write, the card has run it whole, or the outcome is unknown" {
+  card = card_replying(each<List<u8>>([], [0x90, 0x00], zeros(64)))
+  command = write_of_zeros(128)
+  index = each(0..4)
+  control = u8(0x40 * (index % 2) + 0x20)
+  for faults in dropouts(2 * index, card.block(control, command[32 * index..32 * index + 32])) {
+    var slot = SimulatedSlot.new()
+    slot.insert(card)
+    var reader = with Slot = edit slot { connected() }
+    slot.faults = faults
+    _ = with Slot = edit slot { reply_to(edit reader, command) } catch error {
+      expect error == :unknown(:protocol_error) and slot.supply is none
+      expect slot.commands_run == [copy command[..32 * index]]
+      continue
+    }
+
+    expect slot.commands_run == [command]
+  }
+}
+
+test "once an early reply has been heard, no stop can call the command not run" {
+  card = Model { ..each(generations), answer_delay: 1000 }
+  Slot.insert(card)
+  var reader = connected()
+
+  // An earlier command decides which number the reader expects.
+  number = each(0, 1)
+  if number == 1 { _ = ask(edit reader, "read") }
+  payload = command_of(each(0, 2, 32))
+  block = card.block(u8(0x40 * number + if payload.size == 32 { 0x20 } else { 0 }), payload)
+  times = if block == [0, 0, 0, 0] { 2 } else { 1 }
+  Slot.faults = List.filled(times, [Fault.intact, :replaced(block)]).flat_map(pair => pair)
+
+  earlier = Slot.receive.calls.size
+  expect ask(edit reader, command_of(100), watcher: _ => {
+    bytes_heard = Slot.receive.calls[earlier..].count(call => call.result is some(:byte(_)))
+    if bytes_heard >= times * block.size { :stop } else { :go_on }
+  }) fails :unknown(:protocol_error)
 }
