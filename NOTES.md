@@ -15,6 +15,7 @@ None.
 9. Whatever the card does, a call that's out of time or cancelled comes back within 400,000 cycles, power-down included, even if it's a command that reconnects. Only a frame that's already going out, and the watcher's own time, come on top.
 10. If I'm told `sending` and say stop, my command hasn't run.
 11. A command only powers my card up if it's told to reconnect and has no session. It then reconnects at most once, before any of it goes out.
+12. Once the reader has heard my card start a reply to this command, I'm never told that it didn't run.
 
 All of them suppose that a watcher returns, and leaves the slot alone.
 
@@ -34,7 +35,9 @@ All of them suppose that a watcher returns, and leaves the slot alone.
 - A failure counts as unknown from the moment that a command's last piece is about to go out, even if the card then says that it didn't get it.
 - If the card leaves halfway through its answer, the outcome is unknown. So it is if the card leaves during the silence that has to follow its reply, since that looks just like a reply that was cut off.
 - A repeated request for time counts as a new one, against `max_time_requests`. So if only the grants are damaged, the speed doesn't drop and the failure is `too_slow`. That limit is a count and not a time, so a stuck card that asks for the largest factor can hold the reader for weeks, unless it's pulled, or the call has a time limit or is cancelled.
-- Cards with only the XOR checksum are served, though damage to two bytes of a block can cancel out, and four zero bytes pass for an empty reply. It's for the application to refuse such a card a payment.
+- If the card starts a reply, with the expected number, before the last piece has gone out, the command is `unknown` with `protocol_error`. The reader has heard that start once it has a sound block and 22 bits of silence.
+- Cards with only the XOR checksum are served, though damage to two bytes of a block can cancel out. It's for the application to refuse such a card a payment.
+- Four zero bytes only count as an XOR card's block if its very next answer is the same. Asking for that isn't an error, so it uses no try and doesn't lower the speed.
 - With a card that uses the XOR checksum, a reply that ends in a short block takes one byte wait longer, to be sure that it wasn't cut off. That's about 0.8 s at 4 MHz if the card announces no wait of its own.
 - A time limit counts every cycle from the start of its own call, including the watcher's, and a request for time doesn't extend it. The call stops with `timed_out` once it's reached, and never sooner.
 - A watcher is asked before each power-up and each block, and at least every 400,000 cycles, not counting a frame that's going out. Once it says stop, the call stops with `cancelled`, and doesn't ask again.

@@ -19,8 +19,22 @@ pub type Number = u8 where it <= 1
 pub data Piece { number: Number, has_more: Bool, size: PayloadSize }
 
 // A block from the card. `ready` names the data block that the card expects next. `unknown` has a
-// good checksum, but means nothing in this protocol.
-pub type Block = piece(Piece) | ready(Number) | more_time(u8) | opened | closed | unknown | damaged
+// good checksum, but means nothing in this protocol. `doubtful` is sound too, but doesn't count
+// until the card gives it again.
+pub type Block =
+  | piece(Piece)
+  | ready(Number)
+  | more_time(u8)
+  | opened
+  | closed
+  | unknown
+  | doubtful
+  | damaged
+
+// With an XOR, this block is four zero bytes. So is the end of a blank one, or a line that's low.
+pub fn Block.is_four_zeros(self, checksum: Checksum) -> Bool {
+  checksum is :xor and self == :piece(Piece { number: 0, has_more: false, size: 0 })
+}
 
 pub const open_control: u8 = 0xc1
 pub const grant_control: u8 = 0xe3
@@ -65,13 +79,13 @@ pub spec fn is_read_as(bytes: [u8], checksum: Checksum, block: Block) -> Bool {
     :more_time(factor) => bytes[1] == 0xc3 and bytes[3] == factor
     :opened => bytes[1] == 0xe1
     :closed => bytes[1] == 0xc5
-    :unknown | :damaged => true
+    :unknown | :doubtful | :damaged => true
   }
 }
 
 pub fn parse(bytes: [u8], checksum: Checksum) -> Block {
   claim if bytes.size <= max_size and result is not :damaged { is_read_as(bytes, checksum, result) }
-  claim if is_sound(bytes, checksum) { result is not :damaged }
+  claim if is_sound(bytes, checksum) { result is not :doubtful | :damaged }
 
   [address, control, length, ..] = bytes else return :damaged
   end = header_size + Int(length)

@@ -52,6 +52,9 @@ pub type Link {
   receive_number: Number = 0,
   time_requests_left: Size = 0,
   strain: Strain = 0,
+
+  // The card has answered a command before its last piece, so it has run some of it.
+  has_early_reply: Bool = false,
 }
 
 pub fn Link.new(options: Options, insertion: u64, powered: Powered, divider: Divider) -> Link {
@@ -170,7 +173,10 @@ pub fn Link.transmit(
   claim before Slot.configure(line) { speed.may_run_at(old @card, line.divider) }
   claim if succeeds or fails :reply_too_long(_) { speed.has_kept_up(old @divider, @divider) }
   claim if fails :not_run(_) { not has_sent_last_piece() }
-  claim if fails :not_run(_) { not (old self).has_heard_reply(old buffers.frames, buffers.frames) }
+  claim if fails :not_run(_) {
+    not (old self).has_heard_reply(old buffers.frames, buffers.frames)
+  }
+
   claim if has_said_stop_while_sending() { fails :not_run(_) }
   claim if fails :not_run(:cancelled) or fails :not_run(:timed_out) { Slot.send called }
   claim if succeeds or fails :reply_too_long(_) { has_sent_last_piece() }
@@ -183,9 +189,9 @@ pub fn Link.transmit(
 
   @time_requests_left = @options.max_time_requests
 
-  // The card runs nothing until it has the last piece.
+  // The card runs nothing until it has the last piece, or damage has made another look like it.
   last_piece = @send_leading_pieces(edit buffers, command, edit watch, watcher) catch cause {
-    fail :not_run(cause)
+    fail if @has_early_reply { :unknown(cause) } else { :not_run(cause) }
   }
 
   if not @has_card() { fail :not_run(:card_removed) }
@@ -395,13 +401,19 @@ fn Link.exchange(
   }
 
   var request = Request.step, failures = 0, cause = Cause.card_silent, time_factor = u8(1)
+  var is_in_doubt = false
   while @has_card() {
     invariant only_sent_data_as((old self).control_for(step))
     invariant @turn(step, payload, old buffers.frames, buffers.frames).only_repeats()
     invariant watch.is_clear() and speed.has_kept_up(old @divider, @divider)
     invariant may_still_start(watch.time_limit)
     invariant request is :step or step is not :last_piece or has_sent_last_piece()
-    decreases (@time_requests_left, speed.rank(@divider), @options.block_tries - failures)
+    decreases (
+      @time_requests_left,
+      speed.rank(@divider),
+      @options.block_tries - failures,
+      if is_in_doubt { 0 } else { 1 },
+    )
 
     if failures >= @options.block_tries { fail cause }
     match request {
@@ -410,16 +422,22 @@ fn Link.exchange(
       :grant(factor) => @send(edit buffers, block.grant_control, [factor])
     }
 
-    heard =
-      @receive(edit buffers, Int(@card.block_wait(@divider)) * time_factor, edit watch, watcher)
+    wait = Int(@card.block_wait(@divider)) * time_factor
+    heard = @receive(edit buffers, wait, step, is_in_doubt, edit watch, watcher)
+    is_in_doubt = heard == :doubtful
 
     // Noise may interrupt the wait for a card that's still working, so it keeps its extra time.
-    if heard != :damaged { time_factor = 1 }
+    if heard != :damaged and not is_in_doubt { time_factor = 1 }
     match @judge(step, heard) {
       :done(piece) => {
         @note_success()
         return piece
       }
+      :early_reply => {
+        @has_early_reply = true
+        fail :protocol_error
+      }
+      :confirm(next) => request = next
       :grant(factor) => {
         if @time_requests_left == 0 { fail :too_slow }
         @time_requests_left -= 1
@@ -472,7 +490,7 @@ fn Link.control_for(self, step: Step) -> u8 {
 }
 
 type Request = step | ask_again | grant(u8)
-type Verdict = done(Piece) | grant(u8) | retry(Request, Cause)
+type Verdict = done(Piece) | early_reply | confirm(Request) | grant(u8) | retry(Request, Cause)
 
 // Decides what the card's answer to a step means.
 fn Link.judge(self, step: Step, heard: Block?) -> Verdict fails Cause {
@@ -485,11 +503,17 @@ fn Link.judge(self, step: Step, heard: Block?) -> Verdict fails Cause {
     :closed if step is :open => :retry(:step, :card_restarted)
     :closed => fail :card_restarted
     :piece(piece) if wants_piece and piece.number == @receive_number => :done(piece)
+    :piece(piece) if @is_early(step, piece) => :early_reply
+    :doubtful => :confirm(again)
     :ready(expected) if expected == @send_number => :retry(:step, :poor_contact)
     :ready(_) if step is :leading_piece => :done(no_piece)
     :ready(_) | :damaged => :retry(again, :poor_contact)
     :piece(_) | :opened | :unknown => :retry(again, :protocol_error)
   }
+}
+
+fn Link.is_early(self, step: Step, piece: Piece) -> Bool {
+  step is :leading_piece and piece.number == @receive_number
 }
 
 fn Link.send(self, edit buffers: Buffers, control: u8, payload: [u8]) {
@@ -511,17 +535,20 @@ fn Link.send(self, edit buffers: Buffers, control: u8, payload: [u8]) {
   buffers.frames = proof_only(buffers.frames + [:sent(meaning_of(buffers.outgoing[..size]))])
 }
 
-// Returns none if the card stays silent for `wait` cycles.
+// Returns none if the card stays silent for `wait` cycles. Four zero bytes are `doubtful`, unless
+// the answer before them was.
 fn Link.receive(
   self,
   edit buffers: Buffers,
   wait: Size,
+  step: Step,
+  is_in_doubt: Bool,
   edit watch: Watch,
   watcher: fn(Progress) -> Decision,
 ) -> Block? fails Cause {
-  // Anything but `damaged` is a sound block that came in whole, with silence after it. `frames`
-  // records just those.
-  claim if succeeds and result is some(heard) and heard is not :damaged {
+  // Anything but `doubtful` or `damaged` is a sound block that came in whole, with silence after
+  // it. `frames` records just those.
+  claim if succeeds and result is some(heard) and heard is not :doubtful | :damaged {
     frame = @frame_in(buffers.incoming)
     wire.has_received_frame(frame, @divider)
       and block.is_read_as(frame, @card.checksum, heard)
@@ -538,13 +565,13 @@ fn Link.receive(
     :bad_parity(_) => :damaged
     :byte(first) => {
       buffers.incoming[0] = first
-      @read_block(edit buffers.incoming, byte_wait, edit watch, watcher)
+      @read_block(edit buffers.incoming, byte_wait, step, is_in_doubt, edit watch, watcher)
     }
   }
 
   if heard is :damaged {
     wire.skip_rest(byte_wait, edit watch, watcher)
-  } else {
+  } else if heard is not :doubtful {
     buffers.frames = proof_only(buffers.frames + [:heard(meaning_of(@frame_in(buffers.incoming)))])
   }
 
@@ -560,6 +587,8 @@ fn Link.read_block(
   self,
   edit buffer: Buffer,
   byte_wait: Size,
+  step: Step,
+  is_in_doubt: Bool,
   edit watch: Watch,
   watcher: fn(Progress) -> Decision,
 ) -> Block fails Cause {
@@ -572,10 +601,14 @@ fn Link.read_block(
 
   if not wire.stays_quiet(@divider, edit watch, watcher) { return :damaged }
   heard = block.parse(buffer[..size], @card.checksum)
+  is_doubtful = heard.is_four_zeros(@card.checksum) and not is_in_doubt
+
+  // An early reply is never read, so it needn't be whole. A stop in a longer wait would hide it.
+  if heard is :piece(piece) and @is_early(step, piece) and not is_doubtful { return heard }
 
   // If a data block's size is misread as a smaller one, an XOR still fits one time in 256. Only a
   // full byte wait shows that a slow card had no more to send.
   may_be_cut = @card.checksum is :xor and heard is :piece(piece) and piece.size < max_payload
   if may_be_cut and wire.receive(byte_wait, edit watch, watcher) is not :silence { return :damaged }
-  heard
+  if is_doubtful { :doubtful } else { heard }
 }

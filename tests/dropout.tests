@@ -1,6 +1,6 @@
 // Contacts that drop out in blank data. Four zero bytes are a sound XOR block: an empty last piece.
 
-import ../simulator { Fault, Model, SimulatedSlot, generations, second_generation }
+import ../simulator { Fault, Model, SimulatedSlot, echo, generations, second_generation }
 import ../slot { Slot }
 import ../smartcard { Options, Reader }
 import ./helpers { ask, command_of, connected }
@@ -56,6 +56,36 @@ test "a card that answers half a command leaves the outcome unknown" {
   command = write_of_zeros(128)
   expect reply_to(edit reader, command) fails :unknown(:protocol_error)
   expect Slot.supply is none and Slot.commands_run == [copy command[..64]]
+}
+
+test "four zeros in place of any answer, even the opening's, use no try" {
+  Slot.insert(Model {}, List.filled(3 + 2 * each(0..6), Fault.intact) + [four_zeros])
+  var reader = Reader.new(Options { block_tries: 1 })
+  _ = reader.connect()
+  expect ask(edit reader, command_of(70)) == echo(command_of(70))
+  expect Slot.commands_run.size == 1 and Slot.faults == []
+}
+
+test "they don't count if another answer came between the two" {
+  Slot.insert(second_generation)
+  var reader = connected()
+  Slot.faults = [
+    :intact,
+    four_zeros,
+    :intact,
+    each(Fault.lost, :bad_parity(1)),
+    :intact,
+    four_zeros,
+  ]
+  expect ask(edit reader, "read") == echo("read")
+}
+
+test "a line that only gives zeros, with the wrong number, ends in a failure" {
+  Slot.insert(Model {})
+  var reader = connected()
+  _ = ask(edit reader, "read")
+  Slot.faults = List.filled(200, four_zeros)
+  expect ask(edit reader, "read") fails :unknown(:protocol_error)
 }
 
 // The faults of a command in which one frame loses a stretch of its bytes, for every such stretch.
