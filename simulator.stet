@@ -5,11 +5,12 @@
 pub module
 
 import random
-import ./simulator/card { Answer, Card }
+import ./simulator/card { Answer, Card, received_byte_bits }
 import ./simulator/model as models
 import ./slot { Divider, Line, Slot, Voltage, opening_divider }
 
 pub type Model = models.Model
+pub type Pace = models.Pace
 
 pub const first_generation: Model = models.first_generation
 pub const second_generation: Model = models.second_generation
@@ -38,8 +39,9 @@ pub type Fault =
 // applies when a bit takes fewer than `safe_cycles_per_bit`.
 pub data Wear { error_rate: F64 = 0.0, safe_cycles_per_bit: Int = 0, fast_error_rate: F64 = 0.1 }
 
-// A start bit, eight of data and the parity.
-const received_byte_bits = 10
+// A byte of noise, which the board has at this moment of its clock. Its parity is bad if it has no
+// value. It takes no time, and doesn't disturb the card's own bytes.
+pub data Stray { at: u64, value: u8? = none }
 
 data Symbol { value: u8, has_good_parity: Bool = true }
 
@@ -48,6 +50,10 @@ pub type SimulatedSlot {
   pub faults: List<Fault> = [],
   pub wear: Wear = Wear {},
   rng: random.Rng,
+
+  // These have to be in order of time. A card whose answer one interrupts hears nothing until it
+  // has given that answer.
+  pub strays: List<Stray> = [],
 
   // The card is pulled once this many more of its bytes have been read, whatever their faults.
   pub pull_after: Size? = none,
@@ -172,6 +178,7 @@ pub SimulatedSlot is Slot {
     @unread.clear()
     if @is_awake() and @turnaround > 0 { panic("the reader answered too soon") }
     @pass(bytes.size * @line.byte_bits * @line.divider.cycles / @line.divider.bits)
+    @strays.retain(stray => stray.at > @clock)
     if not @is_awake() { return }
     if @line.byte_bits < @model.byte_bits() { panic("the bytes are too close together") }
     if @is_busy() { return }
@@ -201,6 +208,10 @@ pub SimulatedSlot is Slot {
       (Int(moment) - Int(@clock)).clamp(0, cycles)
     } else {
       cycles
+    }
+
+    if @take_stray(wait) is some(stray) {
+      return if stray.value is some(value) { :byte(value) } else { :bad_parity(0xff) }
     }
 
     if @pending.is_empty() or @delay > wait {
@@ -239,6 +250,19 @@ fn SimulatedSlot.is_awake(self) -> Bool {
 }
 
 fn SimulatedSlot.is_busy(self) -> Bool { @is_working and not @pending.is_empty() }
+
+// Waits for the next stray byte, if that comes within `wait` and before the card's next one.
+fn SimulatedSlot.take_stray(edit self, wait: Int) -> Stray? {
+  stray = try @strays.first()
+  delay = i128(stray.at) - i128(@clock)
+  if not @is_occupied or delay > wait or (not @pending.is_empty() and @delay <= delay) {
+    return none
+  }
+
+  @pass(Int(max(delay, 0)))
+  @is_working = true
+  @strays.remove(0)
+}
 
 fn SimulatedSlot.forget_pending(edit self) {
   @pending.clear()

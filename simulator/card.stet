@@ -3,6 +3,9 @@
 import ../slot { Divider, opening_divider }
 import ./model { Model, decode_divider, plain_xor }
 
+// A start bit, eight of data and the parity.
+pub const received_byte_bits: Int = 10
+
 // A frame that the card sends, and the cycles before its first byte and between its bytes.
 pub data Answer {
   frame: List<u8>,
@@ -85,7 +88,13 @@ fn Card.unwrap(self, frame: [u8]) -> (u8, List<u8>)? {
 
 fn Card.timed(self, take frame: List<u8>) -> Answer {
   block_wait = 2.pow(@model.wait_code / 16) * 960 * 372 + 11 * @divider.cycles / @divider.bits
-  gap = (11 + 2.pow(@model.wait_code % 16)) * @divider.cycles / @divider.bits
+  gap_bits = if @model.pace is some(pace) {
+    pace - received_byte_bits
+  } else {
+    11 + 2.pow(@model.wait_code % 16)
+  }
+
+  gap = gap_bits * @divider.cycles / @divider.bits
   Answer { frame, divider: @divider, delay: @model.answer_delay else block_wait, gap }
 }
 

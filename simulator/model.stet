@@ -3,6 +3,9 @@
 
 import ../slot { Convention, Divider, Voltage, opening_divider }
 
+// The bits from the start of one byte to the start of the next.
+pub type Pace = Int where it >= 11
+
 pub data Model {
   label: Text = "",  // This has at most 15 bytes.
   wakes_at: Voltage = :v1_8,
@@ -19,6 +22,7 @@ pub data Model {
   step_time_requests: Size = 0,  // And how often before it opens, or takes or gives any piece.
   time_factor: u8 = 1,
   answer_delay: Size? = none,  // The cycles that it takes to start a block, in place of its wait.
+  pace: Pace? = none,  // It sends a block's bytes this far apart, and not as slowly as it may.
   application: fn([u8]) -> List<u8> = echo,  // This turns a command into its reply.
 }
 
