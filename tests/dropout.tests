@@ -3,27 +3,19 @@
 import ../simulator { Fault, Model, SimulatedSlot, echo, generations, second_generation }
 import ../slot { Slot }
 import ../smartcard { Options, Reader }
-import ./helpers { ask, command_of, connected }
+import ./helpers { always_reply, ask, command_of, connected, reply_to }
 
 with Slot = SimulatedSlot.new()
 
 const four_zeros = Fault.replaced([0, 0, 0, 0])
 
 fn zeros(count: Size) -> List<u8> { List.filled(count, u8(0)) }
-fn always_reply(_command: [u8], reply: List<u8>) -> List<u8> { reply }
 
 fn card_replying(reply: List<u8>) -> Model {
   Model { ..second_generation, application: always_reply(_, reply) }
 }
 
 fn write_of_zeros(count: u8) -> List<u8> { [0x00, 0xd6, 0x00, 0x00, count] + zeros(count) }
-
-fn reply_to(edit reader: Reader, command: [u8]) -> List<u8> {
-  var reply = zeros(258)
-  size = reader.transmit(command, edit reply)
-  reply.truncate(size)
-  reply
-}
 
 test "the end of a blank block isn't taken for an empty reply" {
   reply = zeros(64) + [0x90, 0x00]

@@ -18,6 +18,21 @@ pub fn ask(
   reply
 }
 
+// The application of a card that gives this reply to every command.
+pub fn always_reply(_command: [u8], reply: List<u8>) -> List<u8> { reply }
+
+// Sends a command to such a card.
+pub fn reply_to(
+  edit reader: Reader,
+  command: [u8],
+  watcher: fn(Progress) -> Decision = unwatched,
+) -> List<u8> {
+  var reply = List.filled(258, u8(0))
+  size = reader.transmit(command, edit reply, watcher: watcher)
+  reply.truncate(size)
+  reply
+}
+
 pub fn connected() -> Reader {
   var reader = Reader.new()
   _ = reader.connect()
