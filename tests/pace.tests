@@ -1,7 +1,11 @@
 // Blocks that are longer than they announce, from cards that pause between their bytes.
 
-import ../simulator { Fault, Model, Pace, SimulatedSlot, echo, first_generation, second_generation }
+import random
+import ../simulator {
+  Fault, Model, Pace, SimulatedSlot, Stray, echo, first_generation, second_generation,
+}
 import ../slot { Slot }
+import ../smartcard { Decision, Progress }
 import ./helpers { always_reply, ask, command_of, connected, reply_to }
 
 with Slot = SimulatedSlot.new()
@@ -22,6 +26,76 @@ test "nor does one before a block cut the reply short" {
   var reader = connected()
   Slot.faults = [:intact, :replaced([0] + second_generation.block(0x20, reply[..32]))]
   expect reply_to(edit reader, "read") == reply
+}
+
+// A card with any speed, byte wait and even pace.
+fn random_card(edit rng: random.Rng) -> Model {
+  byte_exponent = rng.below(14)
+  Model {
+    speed_code: [u8(0x11), 0x18, 0x17, 0x96, 0xd1][rng.below(5)],
+    is_speed_fixed: true,
+    wait_code: u8(0x40 + byte_exponent),
+    pace: 11 + rng.below(11 + 2.pow(byte_exponent)),
+    answer_delay: rng.below(400_000),
+  }
+}
+
+// The bytes that come while a watcher runs are all read at once, which hides their pace.
+fn random_pause(edit rng: random.Rng) -> Int {
+  if rng.chance(0.5) { 0 } else { rng.below(200_000) }
+}
+
+fn dawdle(_progress: Progress, cycles: Int) -> Decision {
+  Slot.wait(cycles)
+  if cycles == 0 { :go_on_unwatched } else { :go_on }
+}
+
+test "stray bytes among an even card's own never change its reply" (seed: u64) {
+  var rng = random.new(seed)
+
+  // With an XOR, the first block still looks sound with up to 16 zeros added anywhere.
+  reply = List.filled(16, u8(0xff)) + List.filled(16, u8(0)) + [0x90, 0x00]
+  for _ in 0..20 {
+    card = Model { ..random_card(edit rng), application: always_reply(_, reply) }
+    pause = random_pause(edit rng)
+    var slot = SimulatedSlot.new()
+    slot.insert(card)
+    var reader = with Slot = edit slot { connected() }
+
+    // The strays fall among the first 19 bytes, or just before them.
+    pace = Int(card.fastest().cycles_for(u16(card.pace else panic("it has one"))))
+    first_byte_at = Int(slot.clock)
+      + pause
+      + card.fastest().cycles_for(8 * 12)
+      + (card.answer_delay else panic("it has one"))
+    count = if rng.chance(0.5) { 1 } else { 1 + rng.below(16) }
+    moments = List.filled_by(count, _ => first_byte_at - pace + rng.below(19 * pace))
+    slot.strays = moments.sorted().map(at => Stray { at: u64(at), value: 0 })
+    heard = with Slot = edit slot { reply_to(edit reader, "read", told => dawdle(told, pause)) }
+    expect heard == reply and slot.commands_run.size == 1
+  }
+}
+
+test "no sound block is believed if another byte follows at its pace" (seed: u64) {
+  var rng = random.new(seed)
+  for _ in 0..20 {
+    card = Model { ..random_card(edit rng), has_crc: rng.chance(0.5) }
+    pause = random_pause(edit rng)
+    var slot = SimulatedSlot.new()
+    slot.insert(card)
+    var reader = with Slot = edit slot { connected() }
+
+    // Believing it would give a wrong reply, or end the session.
+    block = if rng.chance(0.2) {
+      card.block(0xc5, [])
+    } else {
+      card.block(0x00, command_of(rng.below(33)))
+    }
+
+    slot.faults = [:intact, :replaced(concat([block, "x"]))]
+    heard = with Slot = edit slot { reply_to(edit reader, "read", told => dawdle(told, pause)) }
+    expect heard == echo("read")
+  }
 }
 
 // The cycles that a command takes on a first-generation card, if the reader only waits 22 bits
