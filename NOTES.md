@@ -16,6 +16,7 @@ None.
 10. If I'm told `sending` and say stop, my command hasn't run.
 11. A command only powers my card up if it's told to reconnect and has no session. It then reconnects at most once, before any of it goes out.
 12. Once the reader has heard my card start a reply to this command, I'm never told that it didn't run.
+13. If my card keeps an even pace, a block with a byte too many never becomes part of my reply.
 
 All of them suppose that a watcher returns, and leaves the slot alone.
 
@@ -39,6 +40,7 @@ All of them suppose that a watcher returns, and leaves the slot alone.
 - Cards with only the XOR checksum are served, though damage to two bytes of a block can cancel out. It's for the application to refuse such a card a payment.
 - Four zero bytes only count as an XOR card's block if its very next answer is the same. Asking for that isn't an error, so it uses no try and doesn't lower the speed.
 - With a card that uses the XOR checksum, a reply that ends in a short block takes one byte wait longer, to be sure that it wasn't cut off. That's about 0.8 s at 4 MHz if the card announces no wait of its own.
+- After any other block, the reader listens for as long as the longest time from one of its bytes to the next. That's at least 22 bits, and at most the byte wait or twice the average. It mustn't make a long reply take over 10% longer than 22 bits alone would.
 - A time limit counts every cycle from the start of its own call, including the watcher's, and a request for time doesn't extend it. The call stops with `timed_out` once it's reached, and never sooner.
 - A watcher is asked before each power-up and each block, and at least every 400,000 cycles, not counting a frame that's going out. Once it says stop, the call stops with `cancelled`, and doesn't ask again.
 - A stopped call starts no frame or power-up. A speed offer and a break count as frames.

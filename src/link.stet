@@ -559,18 +559,21 @@ fn Link.receive(
 
   claim never uses Slot.receive except [wire.listen]
 
-  byte_wait = @card.byte_wait(@divider)
+  start = Slot.now()
   heard: Block = match wire.receive(wait, edit watch, watcher) {
     :silence => return none
     :bad_parity(_) => :damaged
     :byte(first) => {
       buffers.incoming[0] = first
-      @read_block(edit buffers.incoming, byte_wait, step, is_in_doubt, edit watch, watcher)
+
+      // It may have come while the watcher ran, with others after it that will now seem quick.
+      age = min(watch.latest_check, Slot.now() -% start)
+      @read_block(edit buffers.incoming, age, step, is_in_doubt, edit watch, watcher)
     }
   }
 
   if heard is :damaged {
-    wire.skip_rest(byte_wait, edit watch, watcher)
+    wire.skip_rest(@card.byte_wait(@divider), edit watch, watcher)
   } else if heard is not :doubtful {
     buffers.frames = proof_only(buffers.frames + [:heard(meaning_of(@frame_in(buffers.incoming)))])
   }
@@ -582,33 +585,46 @@ spec fn Link.frame_in(self, buffer: Buffer) -> [u8] {
   buffer[..min(header_size + buffer[2] + @card.checksum.size, buffer.size)]
 }
 
-// Reads a block whose first byte is already in the buffer.
+// Reads a block whose first byte is already in the buffer, and came at most `age` cycles ago.
 fn Link.read_block(
   self,
   edit buffer: Buffer,
-  byte_wait: Size,
+  age: u64,
   step: Step,
   is_in_doubt: Bool,
   edit watch: Watch,
   watcher: fn(Progress) -> Decision,
 ) -> Block fails Cause {
-  if not wire.read(edit buffer[1..header_size], byte_wait, edit watch, watcher) { return :damaged }
+  byte_wait = @card.byte_wait(@divider)
+  var timing = wire.Timing.start(age)
+  if not timing.read(edit buffer[1..header_size], byte_wait, edit watch, watcher) {
+    return :damaged
+  }
+
   size = header_size + Int(buffer[2]) + @card.checksum.size
   if size > buffer.size { return :damaged }
-  if not wire.read(edit buffer[header_size..size], byte_wait, edit watch, watcher) {
+  if not timing.read(edit buffer[header_size..size], byte_wait, edit watch, watcher) {
     return :damaged
   }
 
   if not wire.stays_quiet(@divider, edit watch, watcher) { return :damaged }
   heard = block.parse(buffer[..size], @card.checksum)
+  if heard is :damaged { return heard }
   is_doubtful = heard.is_four_zeros(@card.checksum) and not is_in_doubt
 
   // An early reply is never read, so it needn't be whole. A stop in a longer wait would hide it.
   if heard is :piece(piece) and @is_early(step, piece) and not is_doubtful { return heard }
 
   // If a data block's size is misread as a smaller one, an XOR still fits one time in 256. Only a
-  // full byte wait shows that a slow card had no more to send.
+  // full byte wait shows that a slow card had no more to send. A stray byte can make any block
+  // too long, but that wait would slow a long reply down, so the others go by the card's pace.
   may_be_cut = @card.checksum is :xor and heard is :piece(piece) and piece.size < max_payload
-  if may_be_cut and wire.receive(byte_wait, edit watch, watcher) is not :silence { return :damaged }
+  has_ended = if may_be_cut {
+    wire.receive(byte_wait, edit watch, watcher) is :silence
+  } else {
+    wire.stays_quiet_until(timing.silence_needed(size, byte_wait), @divider, edit watch, watcher)
+  }
+
+  if not has_ended { return :damaged }
   if is_doubtful { :doubtful } else { heard }
 }

@@ -22,7 +22,8 @@ pub type Watch {
   pub readonly time_limit: u64?,
   started_at: u64,
   is_watched: Bool = true,
-  asked_at: u64 = 0,  // This counts from the start.
+  asked_at: u64 = 0,                   // This counts from the start.
+  pub readonly latest_check: u64 = 0,  // The cycles that it took.
 }
 
 // A watcher isn't asked between two bytes until this long after it was last asked.
@@ -94,7 +95,8 @@ pub fn Watch.check(edit self, watcher: fn(Progress) -> Decision) -> ignorable u6
   if decision is :stop { fail :cancelled }
   used = @cycles_used()
   if @is_out_of_time(used) { fail :timed_out }
-  used -% @asked_at
+  @latest_check = used -% @asked_at
+  @latest_check
 }
 
 // Whether a check can't be put off until the next block.

@@ -115,12 +115,67 @@ pub fn read(
   true
 }
 
+// When a block's bytes came, by the board's clock, and the longest time from one to the next.
+pub type Timing { first_at: u64, latest_at: u64, longest_gap: u64 = 0 }
+
+// Starts at a block's first byte, which came at most `age` cycles ago.
+pub fn Timing.start(age: u64) -> Timing {
+  first_at = Slot.now() -% age
+  Timing { first_at, latest_at: first_at }
+}
+
+// Does what `read` does, and times the bytes.
+pub fn Timing.read(
+  edit self,
+  edit bytes: [u8],
+  byte_wait: Size,
+  edit watch: Watch,
+  watcher: fn(Progress) -> Decision,
+) -> Bool fails Cause {
+  claim watch.is_obeyed(succeeds, fails :card_removed)
+  claim if succeeds and result { listen.calls.size == bytes.size and has_received(bytes) }
+
+  for edit byte in bytes {
+    invariant watch.is_clear()
+
+    :byte(value) = receive(byte_wait, edit watch, watcher) else return false
+    byte = value
+    now = Slot.now()
+    @longest_gap = max(@longest_gap, now -% @latest_at)
+    @latest_at = now
+  }
+
+  true
+}
+
+// The silence which shows that a card with an even pace has no more to send, after `count` bytes.
+// Stray bytes split some gaps, so it goes by the longest. But it's at most twice the average, so
+// that one long pause doesn't cost its time again.
+pub fn Timing.silence_needed(self, count: Size, byte_wait: Size) -> Size {
+  require count >= 2
+
+  twice_average = (@latest_at -% @first_at) / u64(count) * 2
+  Int(min(min(@longest_gap, twice_average), u64(byte_wait)))
+}
+
 // Waits out the silence that has to follow a frame. A byte in that time shows that the frame's size
 // was misread, even if its checksum happens to fit. It's less than a slice, so it's never cut
 // short.
 pub fn stays_quiet(divider: Divider, edit watch: Watch, watcher: fn(Progress) -> Decision) -> Bool
     fails Cause {
   listen(divider.cycles_for(turnaround_bits), edit watch, watcher) is :silence
+}
+
+// Makes the silence that `stays_quiet` has just heard this long in all. It doesn't start with a
+// check, since a slow watcher would add its time to every block.
+pub fn stays_quiet_until(
+  cycles: Size,
+  divider: Divider,
+  edit watch: Watch,
+  watcher: fn(Progress) -> Decision,
+) -> Bool fails Cause {
+  rest = rest_of(cycles, divider.cycles_for(turnaround_bits))
+  rest == 0 or listen(rest, edit watch, watcher) is :silence
 }
 
 // Lets the card finish a damaged frame, so that the reader doesn't talk over it. A line that never
