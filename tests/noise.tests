@@ -1,8 +1,10 @@
 // Stray bytes that come while a card is working.
 
+import random
 import ../simulator { Fault, Model, SimulatedSlot, Stray, echo, first_generation }
 import ../slot { Slot }
-import ./helpers { ask, connected }
+import ../smartcard { Options, Reader }
+import ./helpers { ask, command_of, connected, random_model }
 
 with Slot = SimulatedSlot.new()
 
@@ -48,4 +50,121 @@ test "a card that never answers fails after its time, though the noise goes on" 
   Slot.strays = strays_every_two_seconds(granted_at, 1000)
   expect ask(edit reader, "sign") fails :unknown(:poor_contact)
   expect 364 * second <= Slot.clock - granted_at <= 400 * second
+}
+
+test "nor do bursts of four zeros, whether or not they count as a block" {
+  Slot.insert(slow_card)
+  var reader = connected()
+
+  // After this, an empty piece with number 0 isn't the reply.
+  _ = ask(edit reader, "sign")
+  moments = strays_every_two_seconds(Slot.clock + grant_time, 29).map(stray => stray.at)
+  Slot.strays = moments.flat_map(at => List.filled(4, Stray { at, value: 0 }))
+  expect ask(edit reader, "sign") == echo("sign")
+}
+
+// A block that the reader has sent, and when it ended.
+data Turn { is_grant: Bool, start: u64 }
+
+data Timeline { turns: List<Turn> = [], powered_down_at: u64 = 0 }
+
+Timeline is Slot {
+  forward insertion,
+    now,
+    set_supply,
+    set_clock,
+    set_data,
+    supports,
+    configure,
+    send_break,
+    receive,
+    wait
+
+  fn set_reset(edit self, is_on: Bool) {
+    @powered_down_at = Slot.now()
+    Slot.set_reset(is_on)
+  }
+
+  fn send(edit self, bytes: [u8]) {
+    Slot.send(bytes)
+    if bytes is [0, control, ..] {
+      @turns.push(Turn { is_grant: control == 0xe3, start: Slot.now() })
+    }
+  }
+}
+
+// One turn of a command that's chained both ways, on a card of any kind.
+data Scene {
+  card: Model,
+  options: Options,
+  index: Size = 0,
+  turn: Turn = Turn { is_grant: false, start: 0 },
+}
+
+const command: List<u8> = command_of(40)
+
+// Returns the reply, or none if the command fails.
+fn Scene.play(self, take faults: List<Fault>, take strays: List<Stray>) -> (List<u8>?, Timeline) {
+  var slot = SimulatedSlot.new(), reader = Reader.new(@options), timeline = Timeline {}
+  slot.insert(@card)
+  with Slot = edit slot { _ = reader.connect() }
+  (slot.faults, slot.strays) = (faults, strays)
+  reply: List<u8>? = with Slot = edit slot, Slot = edit timeline {
+    ask(edit reader, command)
+  } catch _ {
+    none
+  }
+
+  (reply, timeline)
+}
+
+fn Scene.block_wait(self) -> Int { 2.pow(@card.wait_code / 16) * 960 * 372 }
+
+fn Scene.factor(self) -> Int {
+  if @turn.is_grant { max(@card.time_factor, 1) } else { 1 }
+}
+
+fn random_scene(edit rng: random.Rng, options: Options) -> Scene {
+  var scene = Scene { card: random_model(edit rng), options }
+  scene.card.speed_code = [u8(0x11), 0x18, 0x96][rng.below(3)]
+  scene.card.time_factor = u8(rng.below(256))
+  scene.card.answer_delay = 1 + rng.below(scene.block_wait())
+  turns = scene.play([], []).1.turns
+  scene.index = rng.below(turns.size)
+  scene.turn = turns[scene.index]
+  scene
+}
+
+// Up to 400 strays, within this long of the turn's start. None could start a block.
+fn Scene.random_strays(self, edit rng: random.Rng, cycles: Int) -> List<Stray> {
+  spread = 1 + (cycles - 1) / 2.pow(rng.below(6))
+  moments = List.filled_by(rng.below(400), _ => @turn.start + u64(rng.below(spread)))
+  moments.sorted().map(at => Stray { at, value: if rng.chance(0.5) { 0x55 } else { none } })
+}
+
+test "whatever noise comes while a card works, at any step, its reply gets through" (seed: u64) {
+  var rng = random.new(seed)
+  for _ in 0..5 {
+    scene = random_scene(edit rng, Options {})
+    work = (scene.card.answer_delay else panic("it has one")) * scene.factor()
+    expect scene.play([], scene.random_strays(edit rng, work)).0 == echo(command)
+  }
+}
+
+test "a card that isn't heard again keeps its power for all the time that it was given" (
+  seed: u64,
+) {
+  var rng = random.new(seed)
+  for _ in 0..5 {
+    scene = random_scene(edit rng, Options { block_tries: 1 + rng.below(12) })
+    given = scene.block_wait() * scene.factor()
+    faults = List.filled(2 * scene.index + 1, Fault.intact) + List.filled(2000, Fault.lost)
+    (reply, timeline) = scene.play(faults, scene.random_strays(edit rng, 4 * given))
+    expect reply is none and timeline.powered_down_at >= scene.turn.start + u64(given)
+
+    // Any later block may be the first that the card has heard.
+    expect timeline.turns.all(
+      turn => timeline.powered_down_at >= turn.start + u64(scene.block_wait())
+    )
+  }
 }
