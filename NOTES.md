@@ -17,6 +17,7 @@ None.
 11. A command only powers my card up if it's told to reconnect and has no session. It then reconnects at most once, before any of it goes out.
 12. Once the reader has heard my card start a reply to this command, I'm never told that it didn't run.
 13. If my card keeps an even pace, a block with a byte too many never becomes part of my reply.
+14. Noise never costs my card the time that it was given. Only a time limit or a watcher can cut that short.
 
 All of them suppose that a watcher returns, and leaves the slot alone.
 
@@ -32,13 +33,15 @@ All of them suppose that a watcher returns, and leaves the slot alone.
 - Two sound greetings that agree outweigh one of an unsupported kind, which otherwise ends the search. An unsupported greeting's voltages aren't read, so they don't count as named.
 - Until a card is taken out, no later `connect` gives it more than the most that it has named, even in one sound greeting. If it names none, that's the voltage at which it answered. So after a misheard greeting, a card may have to be put in again.
 - The speed is at least halved after three errors in a row, or when more than a fifth of the tries keep failing. It never goes below the opening speed for that, and doesn't rise again until the next `connect`. A card with a fixed speed keeps it.
+- A damaged block can't be told from noise. So until the card's block wait or its granted time is over, the reader asks again without using a try, though the speed may drop. Asking doesn't extend that time. The same goes for four zero bytes that aren't the piece that it expects.
+- On a step's last try, the reader doesn't ask again after noise. It listens until the card's time is over, and for at least a block wait.
 - If three tries at one speed offer go unanswered, the session carries on at the opening speed.
 - A failure counts as unknown from the moment that a command's last piece is about to go out, even if the card then says that it didn't get it.
 - If the card leaves halfway through its answer, the outcome is unknown. So it is if the card leaves during the silence that has to follow its reply, since that looks just like a reply that was cut off.
 - A repeated request for time counts as a new one, against `max_time_requests`. So if only the grants are damaged, the speed doesn't drop and the failure is `too_slow`. That limit is a count and not a time, so a stuck card that asks for the largest factor can hold the reader for weeks, unless it's pulled, or the call has a time limit or is cancelled.
 - If the card starts a reply, with the expected number, before the last piece has gone out, the command is `unknown` with `protocol_error`. The reader has heard that start once it has a sound block and 22 bits of silence.
 - Cards with only the XOR checksum are served, though damage to two bytes of a block can cancel out. It's for the application to refuse such a card a payment.
-- Four zero bytes only count as an XOR card's block if its very next answer is the same. Asking for that isn't an error, so it uses no try and doesn't lower the speed.
+- Four zero bytes only count as an XOR card's block if it gives them again in answer to the reader's very next block. Asking for that isn't an error, so it uses no try and doesn't lower the speed.
 - With a card that uses the XOR checksum, a reply that ends in a short block takes one byte wait longer, to be sure that it wasn't cut off. That's about 0.8 s at 4 MHz if the card announces no wait of its own.
 - After any other block, the reader listens for as long as the longest time from one of its bytes to the next. That's at least 22 bits, and at most the byte wait or twice the average. It mustn't make a long reply take over 10% longer than 22 bits alone would.
 - A time limit counts every cycle from the start of its own call, including the watcher's, and a request for time doesn't extend it. The call stops with `timed_out` once it's reached, and never sooner.

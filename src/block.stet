@@ -36,6 +36,11 @@ pub fn Block.is_four_zeros(self, checksum: Checksum) -> Bool {
   checksum is :xor and self == :piece(Piece { number: 0, has_more: false, size: 0 })
 }
 
+// Whether it may have come while the card was silent, and still working.
+pub fn Block.may_be_noise(self, checksum: Checksum) -> Bool {
+  self is :doubtful | :damaged or @is_four_zeros(checksum)
+}
+
 pub const open_control: u8 = 0xc1
 pub const grant_control: u8 = 0xe3
 

@@ -3,6 +3,7 @@
 import ../slot { Divider, Slot, Voltage }
 import ./any_card { Fates, Frame, card_after, is_heard_truly }
 import ./block { Block, Buffer, Number, Piece, header_size, max_payload }
+import ./countdown { Countdown }
 import ./delivery { Turn, has_answered, has_run_at_most, has_run_no_more_than, has_run_nothing }
 import ./failures { Cause, CommandError }
 import ./greeting { Greeting }
@@ -400,8 +401,8 @@ fn Link.exchange(
     delivery.answer_shows_arrival(turn, buffers.content_of(result))
   }
 
-  var request = Request.step, failures = 0, cause = Cause.card_silent, time_factor = u8(1)
-  var is_in_doubt = false
+  var request = Request.step, failures = 0, cause = Cause.card_silent
+  var card_time = Countdown.new(@block_wait()), heard: Block? = none
   while @has_card() {
     invariant only_sent_data_as((old self).control_for(step))
     invariant @turn(step, payload, old buffers.frames, buffers.frames).only_repeats()
@@ -412,7 +413,8 @@ fn Link.exchange(
       @time_requests_left,
       speed.rank(@divider),
       @options.block_tries - failures,
-      if is_in_doubt { 0 } else { 1 },
+      card_time.left,
+      if heard == :doubtful { 0 } else { 1 },
     )
 
     if failures >= @options.block_tries { fail cause }
@@ -422,12 +424,15 @@ fn Link.exchange(
       :grant(factor) => @send(edit buffers, block.grant_control, [factor])
     }
 
-    wait = Int(@card.block_wait(@divider)) * time_factor
-    heard = @receive(edit buffers, wait, step, is_in_doubt, edit watch, watcher)
+    // The card may still be working on an earlier block, or this may be the first that it hears.
+    // After long noise, it may even be in the middle of its answer.
+    card_time.update()
+    var wait = max(card_time.left, @block_wait())
+    if heard == :damaged { wait = max(wait, @card.byte_wait(@divider)) }
+    is_last_try = failures + 1 == @options.block_tries
     is_in_doubt = heard == :doubtful
-
-    // Noise may interrupt the wait for a card that's still working, so it keeps its extra time.
-    if heard != :damaged and not is_in_doubt { time_factor = 1 }
+    heard = @await_answer(edit buffers, wait, is_last_try, step, is_in_doubt, edit watch, watcher)
+    card_time.update()
     match @judge(step, heard) {
       :done(piece) => {
         @note_success()
@@ -443,13 +448,18 @@ fn Link.exchange(
         @time_requests_left -= 1
         @note_success()
         request = :grant(factor)
-        time_factor = max(factor, 1)
+        card_time = Countdown.new(@block_wait() * max(factor, 1))
         failures = 0
       }
       :retry(next, reason) => {
         request = next
         has_slowed = @note_error(edit watch, watcher)
-        failures = if has_slowed { 0 } else { failures + 1 }
+
+        // Noise uses no try while the card may still be working, since its answer may need them.
+        may_be_noise = heard is some(answer) and answer.may_be_noise(@card.checksum)
+        if not may_be_noise or card_time.left == 0 { failures += 1 }
+        if not may_be_noise { card_time = Countdown.new(@block_wait()) }
+        if has_slowed { failures = 0 }
 
         // The card only counts as silent if nothing at all was heard.
         if reason is not :card_silent { cause = reason }
@@ -461,6 +471,8 @@ fn Link.exchange(
 
   fail :card_removed
 }
+
+fn Link.block_wait(self) -> Size { @card.block_wait(@divider) }
 
 fn Link.note_success(edit self) { @strain = max(@strain - 1, 0) }
 
@@ -533,6 +545,32 @@ fn Link.send(self, edit buffers: Buffers, control: u8, payload: [u8]) {
   size = block.write(edit buffers.outgoing, @card.checksum, control, payload)
   Slot.send(buffers.outgoing[..size])
   buffers.frames = proof_only(buffers.frames + [:sent(meaning_of(buffers.outgoing[..size]))])
+}
+
+// The card is powered down if its last try fails, so noise doesn't end that try's wait.
+fn Link.await_answer(
+  self,
+  edit buffers: Buffers,
+  wait: Size,
+  is_last_try: Bool,
+  step: Step,
+  is_in_doubt: Bool,
+  edit watch: Watch,
+  watcher: fn(Progress) -> Decision,
+) -> Block? fails Cause {
+  var time = Countdown.new(wait)
+  time.update()
+  var heard = @receive(edit buffers, wait, step, is_in_doubt, edit watch, watcher)
+  while is_last_try and heard == :damaged {
+    decreases time.left
+
+    time.update()
+    if time.left == 0 { break }
+    heard = @receive(edit buffers, time.left, step, is_in_doubt, edit watch, watcher)
+    if heard is none { return :damaged }
+  }
+
+  heard
 }
 
 // Returns none if the card stays silent for `wait` cycles. Four zero bytes are `doubtful`, unless

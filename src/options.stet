@@ -10,7 +10,8 @@ pub data Options {
   greeting_tries: GreetingTries = 8,
 
   // How many tries in a row may fail at one speed before a command does. A block that's lost on
-  // its way to the card costs two, since the card is asked about it before it's sent again.
+  // its way to the card costs two, since the card is asked about it before it's sent again. Noise
+  // costs none until the card's block wait or its granted time is over.
   block_tries: Tries = 12,
 
   // How often a card may ask for more time in one command or `connect`, so that a stuck card can't

@@ -63,6 +63,14 @@ test "nor do bursts of four zeros, whether or not they count as a block" {
   expect ask(edit reader, "sign") == echo("sign")
 }
 
+test "a burst that runs into a slow card's answer doesn't have the reader give up in its pauses" {
+  // Its byte wait is over 30 block waits. The reader stops skipping noise after 260 bytes.
+  Slot.insert(Model { wait_code: 0x0f })
+  var reader = connected()
+  Slot.strays = List.filled(257, Stray { at: Slot.clock + 100_000 })
+  expect ask(edit reader, "sign") == echo("sign")
+}
+
 // A block that the reader has sent, and when it ended.
 data Turn { is_grant: Bool, start: u64 }
 
