@@ -133,3 +133,35 @@ test "a card that greets but never opens isn't connected" {
   expect reader.connect() fails :no_session
   expect Slot.supply is none and not reader.is_connected()
 }
+
+type Answer = silence | damaged | nonsense | complaint | more_time
+type Answers = List<Answer> where it.size <= 20
+
+test "the reason is the latest error since the last good answer, or else silence" (
+  answers: Answers,
+) {
+  // With a fixed speed, no break or offer takes one of the faults.
+  card = Model { is_speed_fixed: true, answer_delay: each(none, 1000), wait_code: 0x43 }
+  Slot.insert(card)
+  var reader = Reader.new(Options { block_tries: 21 })
+  _ = reader.connect()
+  Slot.faults = answers.flat_map(answer => [
+    Fault.intact,
+    match answer {
+      :silence => :lost
+      :damaged => :bad_parity(1)
+      :nonsense => :replaced(card.block(0xc7, []))
+      :complaint => :replaced(card.block(0x91, []))
+      :more_time => :replaced(card.block(0xc3, [1]))
+    },
+  ])
+
+  Slot.faults += List.filled(100, Fault.lost)
+  expected: Cause = match answers.filter(answer => answer is not :silence).last() {
+    none | some(:silence | :more_time) => :card_silent
+    some(:damaged | :complaint) => :poor_contact
+    some(:nonsense) => :protocol_error
+  }
+
+  expect ask(edit reader, "pay") fails :unknown(expected)
+}
