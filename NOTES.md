@@ -35,6 +35,7 @@ All of them suppose that a watcher returns, and leaves the slot alone.
 - The speed is at least halved after three errors in a row, or when more than a fifth of the tries keep failing. It never goes below the opening speed for that, and doesn't rise again until the next `connect`. A card with a fixed speed keeps it.
 - A damaged block can't be told from noise. So until the card's block wait or its granted time is over, the reader asks again without using a try, though the speed may drop. Asking doesn't extend that time. The same goes for four zero bytes that aren't the piece that it expects.
 - On a step's last try, the reader doesn't ask again after noise. It listens until the card's time is over, and for at least a block wait.
+- When a step's tries are used, the reason is the latest error since the card's last good answer, and a request for time is one. It's `card_silent` only if there has been nothing but silence since, or four zero bytes that didn't count.
 - If three tries at one speed offer go unanswered, the session carries on at the opening speed.
 - A failure counts as unknown from the moment that a command's last piece is about to go out, even if the card then says that it didn't get it.
 - If the card leaves halfway through its answer, the outcome is unknown. So it is if the card leaves during the silence that has to follow its reply, since that looks just like a reply that was cut off.

@@ -449,7 +449,7 @@ fn Link.exchange(
         @note_success()
         request = :grant(factor)
         card_time = Countdown.new(@block_wait() * max(factor, 1))
-        failures = 0
+        (failures, cause) = (0, :card_silent)
       }
       :retry(next, reason) => {
         request = next
@@ -461,7 +461,7 @@ fn Link.exchange(
         if not may_be_noise { card_time = Countdown.new(@block_wait()) }
         if has_slowed { failures = 0 }
 
-        // The card only counts as silent if nothing at all was heard.
+        // The card only counts as silent if nothing at all was heard since its last good answer.
         if reason is not :card_silent { cause = reason }
       }
     }
