@@ -433,14 +433,15 @@ fn Link.exchange(
     is_in_doubt = heard == :doubtful
     heard = @await_answer(edit buffers, wait, is_last_try, step, is_in_doubt, edit watch, watcher)
     card_time.update()
+    if heard is some(answer) and @is_early_reply(step, answer, buffers.incoming) {
+      @has_early_reply = true
+      fail :protocol_error
+    }
+
     match @judge(step, heard) {
       :done(piece) => {
         @note_success()
         return piece
-      }
-      :early_reply => {
-        @has_early_reply = true
-        fail :protocol_error
       }
       :confirm(next) => request = next
       :grant(factor) => {
@@ -502,7 +503,7 @@ fn Link.control_for(self, step: Step) -> u8 {
 }
 
 type Request = step | ask_again | grant(u8)
-type Verdict = done(Piece) | early_reply | confirm(Request) | grant(u8) | retry(Request, Cause)
+type Verdict = done(Piece) | confirm(Request) | grant(u8) | retry(Request, Cause)
 
 // Decides what the card's answer to a step means.
 fn Link.judge(self, step: Step, heard: Block?) -> Verdict fails Cause {
@@ -515,7 +516,6 @@ fn Link.judge(self, step: Step, heard: Block?) -> Verdict fails Cause {
     :closed if step is :open => :retry(:step, :card_restarted)
     :closed => fail :card_restarted
     :piece(piece) if wants_piece and piece.number == @receive_number => :done(piece)
-    :piece(piece) if @is_early(step, piece) => :early_reply
     :doubtful => :confirm(again)
     :ready(expected) if expected == @send_number => :retry(:step, :poor_contact)
     :ready(_) if step is :leading_piece => :done(no_piece)
@@ -524,8 +524,12 @@ fn Link.judge(self, step: Step, heard: Block?) -> Verdict fails Cause {
   }
 }
 
-fn Link.is_early(self, step: Step, piece: Piece) -> Bool {
-  step is :leading_piece and piece.number == @receive_number
+// This goes by the control byte, since even a piece of a size that isn't allowed starts a reply.
+fn Link.is_early_reply(self, step: Step, heard: Block, bytes: Buffer) -> Bool {
+  step is :leading_piece
+    and heard is :piece(_) | :unknown
+    and (bytes[1] == block.piece_control(@receive_number, false)
+      or bytes[1] == block.piece_control(@receive_number, true))
 }
 
 fn Link.send(self, edit buffers: Buffers, control: u8, payload: [u8]) {
@@ -651,7 +655,7 @@ fn Link.read_block(
   is_doubtful = heard.is_four_zeros(@card.checksum) and not is_in_doubt
 
   // An early reply is never read, so it needn't be whole. A stop in a longer wait would hide it.
-  if heard is :piece(piece) and @is_early(step, piece) and not is_doubtful { return heard }
+  if @is_early_reply(step, heard, buffer) and not is_doubtful { return heard }
 
   // If a data block's size is misread as a smaller one, an XOR still fits one time in 256. Only a
   // full byte wait shows that a slow card had no more to send. A stray byte can make any block

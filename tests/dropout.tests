@@ -50,6 +50,14 @@ test "a card that answers half a command leaves the outcome unknown" {
   expect Slot.supply is none and Slot.commands_run == [copy command[..64]]
 }
 
+test "so does one whose early reply starts with a piece of a size that isn't allowed" {
+  Slot.insert(second_generation)
+  var reader = connected()
+  (control, size) = each((u8(0x00), 33), (0x20, 0))
+  Slot.faults = [:intact, :replaced(second_generation.block(control, zeros(size)))]
+  expect reply_to(edit reader, command_of(40)) fails :unknown(:protocol_error)
+}
+
 test "four zeros in place of any answer, even the opening's, use no try" {
   Slot.insert(Model {}, List.filled(3 + 2 * each(0..6), Fault.intact) + [four_zeros])
   var reader = Reader.new(Options { block_tries: 1 })
