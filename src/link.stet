@@ -189,6 +189,7 @@ pub fn Link.transmit(
   }
 
   @time_requests_left = @options.max_time_requests
+  @has_early_reply = false
 
   // The card runs nothing until it has the last piece, or damage has made another look like it.
   last_piece = @send_leading_pieces(edit buffers, command, edit watch, watcher) catch cause {
@@ -224,6 +225,8 @@ fn Link.send_leading_pieces(
 ) -> [u8] fails Cause {
   proved require @is_in_step(buffers.frames, [])
   proved require watch.insertion == @insertion
+  proved require not @has_early_reply
+  claim if @has_early_reply { fails :protocol_error and not has_said_stop_while_sending() }
   claim if succeeds { result.size <= max_payload }
   claim if succeeds {
     result.size <= command.size
@@ -234,6 +237,10 @@ fn Link.send_leading_pieces(
   claim if fails :cancelled or fails :timed_out { Slot.send called }
   claim if succeeds { watch.is_clear() }
   claim has_run_nothing(old buffers.frames, buffers.frames) and not has_sent_last_piece()
+  claim if succeeds or not @has_early_reply {
+    not @has_heard_reply(old buffers.frames, buffers.frames)
+  }
+
   claim buffers.frames.size >= old buffers.frames.size
   claim if succeeds { speed.has_kept_up(old @divider, @divider) }
   claim (fails :card_removed) == not power.has_only_seen(@insertion)
@@ -248,6 +255,7 @@ fn Link.send_leading_pieces(
     invariant @is_in_step(buffers.frames, command[..command.size - rest.size])
     invariant may_still_start(watch.time_limit)
     invariant has_run_nothing(old buffers.frames, buffers.frames)
+    invariant not @has_early_reply and not @has_heard_reply(old buffers.frames, buffers.frames)
 
     _ = @exchange(edit buffers, :leading_piece, rest[..size], edit watch, watcher)
     @send_number = 1 - @send_number
@@ -373,6 +381,14 @@ fn Link.exchange(
   claim if succeeds and step is :open { has_heard_opened() }
   claim if succeeds and step is :last_piece { has_sent_last_piece() }
   claim if succeeds and result.has_more { result.size > 0 }
+  claim if @has_early_reply and not old @has_early_reply {
+    fails :protocol_error and watch.is_clear()
+  }
+
+  claim if step is :leading_piece and (succeeds or not @has_early_reply) {
+    not @has_heard_reply(old buffers.frames, buffers.frames)
+  }
+
   claim if succeeds { buffers.frames.size > old buffers.frames.size }
   claim before Slot.send(_) { may_still_start(old watch.time_limit) }
   claim before Slot.send_break(_) { may_start(old watch.time_limit) }
@@ -408,6 +424,8 @@ fn Link.exchange(
     invariant @turn(step, payload, old buffers.frames, buffers.frames).only_repeats()
     invariant watch.is_clear() and speed.has_kept_up(old @divider, @divider)
     invariant may_still_start(watch.time_limit)
+    invariant step is not :leading_piece or not @has_heard_reply(old buffers.frames, buffers.frames)
+    invariant cause is not :card_removed | :cancelled | :timed_out
     invariant request is :step or step is not :last_piece or has_sent_last_piece()
     decreases (
       @time_requests_left,
@@ -562,19 +580,33 @@ fn Link.await_answer(
   edit watch: Watch,
   watcher: fn(Progress) -> Decision,
 ) -> Block? fails Cause {
-  var time = Countdown.new(wait)
-  time.update()
-  var heard = @receive(edit buffers, wait, step, is_in_doubt, edit watch, watcher)
-  while is_last_try and heard == :damaged {
-    decreases time.left
-
-    time.update()
-    if time.left == 0 { break }
-    heard = @receive(edit buffers, time.left, step, is_in_doubt, edit watch, watcher)
-    if heard is none { return :damaged }
+  claim if succeeds and result is some(heard) and heard is not :doubtful | :damaged {
+    frame = @frame_in(buffers.incoming)
+    block.is_read_as(frame, @card.checksum, heard)
+      and buffers.frames == old buffers.frames + [:heard(meaning_of(frame))]
+  } else {
+    buffers.frames == old buffers.frames
   }
 
-  heard
+  claim if succeeds and result == :opened { has_heard_opened() }
+  claim if succeeds and is_in_doubt { result != :doubtful }
+  claim watch.is_obeyed(succeeds, fails :card_removed)
+  claim before Slot.receive(_) { not is_stopped(old watch.time_limit) }
+  claim before Slot.receive(cycles) { cycles <= 100_000 or old watch.time_limit is none }
+
+  var time = Countdown.new(wait), noise: Block? = none
+  time.update()
+  loop {
+    invariant watch.is_clear() and buffers.frames == old buffers.frames
+    invariant noise is none or noise == :damaged
+    decreases time.left
+
+    heard =
+      @receive(edit buffers, time.left, step, is_in_doubt, edit watch, watcher) else return noise
+    time.update()
+    if heard is not :damaged or not is_last_try or time.left == 0 { return heard }
+    noise = heard
+  }
 }
 
 // Returns none if the card stays silent for `wait` cycles. Four zero bytes are `doubtful`, unless
