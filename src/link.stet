@@ -633,15 +633,14 @@ fn Link.receive(
 
   claim never uses Slot.receive except [wire.listen]
 
-  start = Slot.now()
+  // The first byte may come while the watcher runs, with others after it that then seem quick.
+  watch.latest_check = 0
   heard: Block = match wire.receive(wait, edit watch, watcher) {
     :silence => return none
     :bad_parity(_) => :damaged
     :byte(first) => {
       buffers.incoming[0] = first
-
-      // It may have come while the watcher ran, with others after it that will now seem quick.
-      age = min(watch.latest_check, Slot.now() -% start)
+      age = watch.latest_check
       @read_block(edit buffers.incoming, age, step, is_in_doubt, edit watch, watcher)
     }
   }

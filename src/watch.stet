@@ -22,8 +22,8 @@ pub type Watch {
   pub readonly time_limit: u64?,
   started_at: u64,
   is_watched: Bool = true,
-  asked_at: u64 = 0,                   // This counts from the start.
-  pub readonly latest_check: u64 = 0,  // The cycles that it took.
+  asked_at: u64 = 0,          // This counts from the start.
+  pub latest_check: u64 = 0,  // The cycles that it took, unless that's been cleared since.
 }
 
 // A watcher isn't asked between two bytes until this long after it was last asked.

@@ -98,6 +98,24 @@ test "no sound block is believed if another byte follows at its pace" (seed: u64
   }
 }
 
+test "a watcher that ran before a block went out doesn't make its answer seem slow" {
+  Slot.insert(Model {
+    ..second_generation,
+    has_crc: true,
+    wait_code: 0x4d,
+    pace: 12,
+    answer_delay: 30_000,
+  })
+
+  var reader = connected()
+  earlier = Slot.receive.calls.size
+  expect reply_to(edit reader, "read", told => dawdle(told, 50_000)) == echo("read")
+
+  // It only waits for the 22 bits, which are 31 cycles each.
+  silences = Slot.receive.calls[earlier..].filter(call => call.result == :silence)
+  expect silences.map(call => call.args.cycles) == [22 * 31]
+}
+
 // The cycles that a command takes on a first-generation card, if the reader only waits 22 bits
 // after each block, and a byte wait after the last. The card answers after `delay`.
 fn least_time(command_size: Size, reply_size: Size, pace: Int, delay: Int) -> Int {
