@@ -1,7 +1,7 @@
 # Notes
 
 ## Open questions
-None.
+- Should a command be `unknown` if four zero bytes answer one of its leading pieces, and the card then leaves, goes silent or is stopped before it gives them again? For now it's `not_run`, since they don't count as a block. But they may have been an empty reply to half a command (rule 12).
 
 ## Rules that must always hold
 1. My card gets the lowest voltage first, never a lower one after a higher, and is fully powered down between any two tries.
@@ -44,7 +44,7 @@ All of them suppose that a watcher returns, and leaves the slot alone.
 - Cards with only the XOR checksum are served, though damage to two bytes of a block can cancel out. It's for the application to refuse such a card a payment.
 - Four zero bytes only count as an XOR card's block if it gives them again in answer to the reader's very next block. Asking for that isn't an error, so it uses no try and doesn't lower the speed.
 - With a card that uses the XOR checksum, a reply that ends in a short block takes one byte wait longer, to be sure that it wasn't cut off. That's about 0.8 s at 4 MHz if the card announces no wait of its own.
-- After any other block, the reader listens for as long as the longest time from one of its bytes to the next. That's at least 22 bits, and at most the byte wait or twice the average. It mustn't make a long reply take over 10% longer than 22 bits alone would.
+- After any other sound block, the reader listens for as long as the longest time from one of its bytes to the next. That's at least 22 bits, and at most the byte wait or twice the average. It mustn't make a long reply take over 10% longer than 22 bits alone would.
 - A time limit counts every cycle from the start of its own call, including the watcher's, and a request for time doesn't extend it. The call stops with `timed_out` once it's reached, and never sooner.
 - A watcher is asked before each power-up and each block, and at least every 400,000 cycles, not counting a frame that's going out. Once it says stop, the call stops with `cancelled`, and doesn't ask again.
 - A stopped call starts no frame or power-up. A speed offer and a break count as frames.
