@@ -1,4 +1,5 @@
 import ../simulator { Fault, Model, SimulatedSlot, Wear, echo, generations, third_generation }
+import ../simulator/model { decode_divider }
 import ../slot { Divider, Slot, opening_divider }
 import ./helpers { ask, command_of, connected }
 
@@ -70,6 +71,15 @@ test "a burst of noise that's longer than any block is overcome" {
   Slot.insert(Model {})
   var reader = connected()
   Slot.faults = [:intact, :replaced(concat([[u8(0), 0, 34], List.filled(260, u8(0))]))]
+  expect ask(edit reader, "read") == echo("read")
+}
+
+test "the reader leaves its 22 bits of silence after such a burst, at every fixed speed" {
+  speed_code = u8(each(0..256))
+  if decode_divider(speed_code) is none { return }
+  Slot.insert(Model { speed_code, is_speed_fixed: true })
+  var reader = connected()
+  Slot.faults = [:intact, :replaced(List.filled(300, u8(7)))]
   expect ask(edit reader, "read") == echo("read")
 }
 
