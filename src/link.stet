@@ -646,7 +646,7 @@ fn Link.receive(
   }
 
   if heard is :damaged {
-    wire.skip_rest(@card.byte_wait(@divider), edit watch, watcher)
+    wire.skip_rest(@card.byte_wait(@divider), edit watch, watcher, @divider)
   } else if heard is not :doubtful {
     buffers.frames = proof_only(buffers.frames + [:heard(meaning_of(@frame_in(buffers.incoming)))])
   }

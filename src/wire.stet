@@ -180,12 +180,18 @@ pub fn stays_quiet_until(
 
 // Lets the card finish a damaged frame, so that the reader doesn't talk over it. A line that never
 // goes quiet is only noise, so it isn't waited for.
-pub fn skip_rest(byte_wait: Size, edit watch: Watch, watcher: fn(Progress) -> Decision)
-    fails Cause {
+pub fn skip_rest(
+  byte_wait: Size,
+  edit watch: Watch,
+  watcher: fn(Progress) -> Decision,
+  divider: Divider = opening_divider,
+) fails Cause {
   claim watch.is_obeyed(succeeds, fails :card_removed)
 
-  // The frame may look damaged because the card has fallen back to the opening speed.
-  turnaround: Size = opening_divider.cycles_for(turnaround_bits)
+  // The frame may look damaged because the card has fallen back to the opening speed. A fixed
+  // speed may be slower still.
+  turnaround: Size =
+    max(opening_divider.cycles_for(turnaround_bits), divider.cycles_for(turnaround_bits))
   for _ in 0..longest_frame {
     invariant watch.is_clear()
 
