@@ -241,8 +241,10 @@ test "a call that's out of time starts nothing more, and comes back promptly" (s
     expect run.idle_cycles(deadline, run.end) <= 400_000
     if run.outcome == whole.outcome and run.end == whole.end { continue }
 
-    expect run.end >= deadline and run.is_left_rightly(call)
-    expect run.outcome == run.expected(call, false) or (run.is_removed() and whole.is_removed())
+    // A call with a limit looks at the slot more often, so it may see sooner that it's empty.
+    is_removed = run.is_removed() and whole.is_removed()
+    expect is_removed or (run.end >= deadline and run.outcome == run.expected(call, false))
+    expect run.is_left_rightly(call)
   }
 }
 
