@@ -1,4 +1,5 @@
-// Compares the search for a voltage with a plain model of NOTES.md's rules, over many connects.
+// Compares the search for a voltage with a plain model of the rules in README.md and NOTES.md, over
+// many connects.
 
 import random
 import ../simulator { Fault, Model, SimulatedSlot }
