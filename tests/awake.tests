@@ -3,14 +3,9 @@
 import ../simulator { Fault, Model, SimulatedSlot }
 import ../slot { Slot, Voltage }
 import ../smartcard { Reader }
+import ./helpers { eight, silence, spoiled }
 
 with Slot = SimulatedSlot.new()
-
-// Greetings whose fourth byte has bad parity.
-fn spoiled(count: Size) -> List<Fault> { List.filled(count, Fault.bad_parity(3)) }
-
-// Every try that the default options allow at one voltage.
-fn eight(voltage: Voltage) -> List<Voltage> { List.filled(8, voltage) }
 
 test "a scratched 1.8 V card gets no more for being hard to read" {
   Slot.insert(Model { voltages: [:v1_8] }, spoiled(24))
@@ -27,7 +22,7 @@ test "nor does a scratched 3 V card" {
 }
 
 test "the limit outlasts a disconnect, and doesn't hold back the next card" {
-  Slot.insert(Model { voltages: [:v1_8] }, spoiled(8) + List.filled(24, Fault.lost))
+  Slot.insert(Model { voltages: [:v1_8] }, spoiled(8) + silence(24))
   var reader = Reader.new()
   expect reader.connect() fails :damaged_greeting
   reader.disconnect()
@@ -87,7 +82,7 @@ test "a card that garbles its greeting is turned away, until it's called old" {
 }
 
 test "a mark that's heard while a card is called old limits the next plain connect" {
-  Slot.insert(Model { wakes_at: :v3 }, spoiled(16) + List.filled(16, Fault.lost))
+  Slot.insert(Model { wakes_at: :v3 }, spoiled(16) + silence(16))
   var reader = Reader.new()
   expect reader.connect(is_old_card: true) fails :damaged_greeting
   expect reader.connect() fails :no_greeting

@@ -1,7 +1,7 @@
 import ../simulator { Fault, Model, SimulatedSlot, echo, generations }
 import ../slot { Slot }
 import ../smartcard { CommandError, Reader }
-import ./helpers { ask, command_of, connected }
+import ./helpers { ask, command_of, connected, silence }
 
 with Slot = SimulatedSlot.new()
 
@@ -67,7 +67,7 @@ test "a failure ends the session, and the next one starts afresh" {
   expect ask(edit reader, "early") fails :not_run(:not_connected)
 
   _ = reader.connect()
-  Slot.faults = [Fault.intact] + List.filled(100, Fault.lost)
+  Slot.faults = [Fault.intact] + silence()
   expect ask(edit reader, command_of(70)) fails :not_run(:card_silent)
   expect Slot.supply is none
   expect ask(edit reader, "late") fails :not_run(:not_connected)

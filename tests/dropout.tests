@@ -3,7 +3,7 @@
 import ../simulator { Fault, Model, SimulatedSlot, echo, generations, second_generation }
 import ../slot { Slot }
 import ../smartcard { Options, Reader }
-import ./helpers { always_reply, ask, command_of, connected, reply_to }
+import ./helpers { always_reply, ample_room, ask, command_of, connected }
 
 with Slot = SimulatedSlot.new()
 
@@ -22,7 +22,7 @@ test "the end of a blank block isn't taken for an empty reply" {
   Slot.insert(card_replying(reply))
   var reader = connected()
   Slot.faults = [:intact, four_zeros]
-  expect reply_to(edit reader, "read") == reply
+  expect ask(edit reader, "read", room: ample_room) == reply
   expect Slot.commands_run.size == 1
 }
 
@@ -32,7 +32,7 @@ test "a reply that really is empty is asked for again, at no cost in tries or sp
   _ = reader.connect()
   earlier = Slot.send.calls.size
   for count in 1..=20 {
-    expect reply_to(edit reader, "read") == []
+    expect ask(edit reader, "read", room: ample_room) == []
     expect Slot.commands_run.size == count
   }
 
@@ -46,7 +46,7 @@ test "a card that answers half a command leaves the outcome unknown" {
   var reader = connected()
   Slot.faults = List.filled(4, Fault.intact) + [four_zeros]
   command = write_of_zeros(128)
-  expect reply_to(edit reader, command) fails :unknown(:protocol_error)
+  expect ask(edit reader, command, room: ample_room) fails :unknown(:protocol_error)
   expect Slot.supply is none and Slot.commands_run == [copy command[..64]]
 }
 
@@ -55,7 +55,7 @@ test "so does one whose early reply starts with a piece of a size that isn't all
   var reader = connected()
   (control, size) = each((u8(0x00), 33), (0x20, 0))
   Slot.faults = [:intact, :replaced(second_generation.block(control, zeros(size)))]
-  expect reply_to(edit reader, command_of(40)) fails :unknown(:protocol_error)
+  expect ask(edit reader, command_of(40), room: ample_room) fails :unknown(:protocol_error)
 }
 
 test "four zeros in place of any answer, even the opening's, use no try" {
@@ -111,7 +111,7 @@ test "no dropout in a blank reply changes it" {
     slot.insert(card)
     var reader = with Slot = edit slot { connected() }
     slot.faults = faults
-    heard = with Slot = edit slot { reply_to(edit reader, "read") }
+    heard = with Slot = edit slot { ask(edit reader, "read", room: ample_room) }
     expect heard == reply and slot.commands_run.size == 1
   }
 }
@@ -126,7 +126,7 @@ test "after any dropout in a blank write, the card has run it whole, or the outc
     slot.insert(card)
     var reader = with Slot = edit slot { connected() }
     slot.faults = faults
-    _ = with Slot = edit slot { reply_to(edit reader, command) } catch error {
+    _ = with Slot = edit slot { ask(edit reader, command, room: ample_room) } catch error {
       expect error == :unknown(:protocol_error) and slot.supply is none
       expect slot.commands_run == [copy command[..32 * index]]
       continue

@@ -1,18 +1,38 @@
 import random
 import ../simulator { Fault, Model, generations }
+import ../slot { Slot, Voltage }
 import ../smartcard { Decision, Progress, Reader, unwatched }
 
 pub fn command_of(size: Size) -> List<u8> { List.filled_by(size, at => u8((at * 7 + size) % 251)) }
 
-// Sends a command, with room for the echo that a simulated card gives by default.
+// This many frames in a row are lost. The default is enough to fail a call.
+pub fn silence(count: Size = 100) -> List<Fault> { List.filled(count, Fault.lost) }
+
+// This many frames in a row have a byte with bad parity. By default, that leaves a greeting's mark.
+pub fn spoiled(count: Size, at: u8 = 3) -> List<Fault> { List.filled(count, Fault.bad_parity(at)) }
+
+// Every try that the default options allow at one voltage.
+pub fn eight(voltage: Voltage) -> List<Voltage> { List.filled(8, voltage) }
+
+// A watcher that takes this long to say go on.
+pub fn dawdle(_progress: Progress, cycles: Int = 5_000) -> Decision {
+  Slot.wait(cycles)
+  :go_on
+}
+
+// Room for 256 bytes of data and a status.
+pub const ample_room: Size = 258
+
+// Sends a command. Unless it's given a `room`, it has just enough for a simulated card's echo.
 pub fn ask(
   edit reader: Reader,
   command: [u8],
   time_limit: u64? = none,
   watcher: fn(Progress) -> Decision = unwatched,
   reconnect: Bool = false,
+  room: Size? = none,
 ) -> List<u8> {
-  var reply = List.filled(command.size + 2, u8(0))
+  var reply = List.filled(room else (command.size + 2), u8(0))
   size = reader.transmit(command, edit reply, time_limit, watcher, reconnect)
   reply.truncate(size)
   reply
@@ -20,18 +40,6 @@ pub fn ask(
 
 // The application of a card that gives this reply to every command.
 pub fn always_reply(_command: [u8], reply: List<u8>) -> List<u8> { reply }
-
-// Sends a command to such a card.
-pub fn reply_to(
-  edit reader: Reader,
-  command: [u8],
-  watcher: fn(Progress) -> Decision = unwatched,
-) -> List<u8> {
-  var reply = List.filled(258, u8(0))
-  size = reader.transmit(command, edit reply, watcher: watcher)
-  reply.truncate(size)
-  reply
-}
 
 pub fn connected() -> Reader {
   var reader = Reader.new()

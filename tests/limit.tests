@@ -3,16 +3,14 @@
 import ../simulator { Fault, Model, SimulatedSlot, echo }
 import ../slot { Slot, Voltage }
 import ../smartcard { Reader }
-import ./helpers { ask, command_of, connected }
+import ./helpers { ask, command_of, connected, eight, silence }
 
 with Slot = SimulatedSlot.new()
-
-const silence: List<Fault> = List.filled(100, Fault.lost)
 
 test "a silent card only holds a command until its limit" {
   Slot.insert(Model {})
   var reader = connected()
-  Slot.faults = silence
+  Slot.faults = silence()
   (start, sent) = (Slot.clock, Slot.send.calls.size)
   expect ask(edit reader, "read", 2_000_000) fails :unknown(:timed_out)
   expect 2_000_000 <= Slot.clock - start <= 2_400_000
@@ -85,23 +83,23 @@ test "a command whose checks are done succeeds, though its limit has just passed
 
 test "a mark that a stopped connect has heard limits the next one" {
   (convention, mark) = each((Model {}.convention, u8(0x3b)), (:inverse, 0x3f))
-  Slot.insert(Model { convention }, [Fault.replaced([mark])] + silence)
+  Slot.insert(Model { convention }, [Fault.replaced([mark])] + silence())
   var reader = Reader.new()
   expect reader.connect(each(false, true), time_limit: 1_000_000) fails :timed_out
   expect Slot.voltages == [:v1_8] and Slot.supply is none
   expect reader.connect() fails :no_greeting
-  expect Slot.voltages == List.filled(1 + 8, Voltage.v1_8)
+  expect Slot.voltages == [Voltage.v1_8] + eight(:v1_8)
 }
 
 test "so does a greeting that it has heard once, even if the card is then called old" {
-  Slot.insert(Model { voltages: [:v1_8] }, [Fault.intact] + silence)
+  Slot.insert(Model { voltages: [:v1_8] }, [Fault.intact] + silence())
   var reader = Reader.new()
 
   // The limit falls in the greeting's last byte.
   size = u64(Model { voltages: [:v1_8] }.greeting().size)
   expect reader.connect(time_limit: 80_400 + (size - 1) * 9610 * 372) fails :timed_out
   expect reader.connect(is_old_card: true) fails :no_greeting
-  expect Slot.voltages == List.filled(1 + 8, Voltage.v1_8)
+  expect Slot.voltages == [Voltage.v1_8] + eight(:v1_8)
 }
 
 test "a connect that's stopped before any mark doesn't hold a sleeping card back" {
@@ -113,7 +111,7 @@ test "a connect that's stopped before any mark doesn't hold a sleeping card back
 }
 
 test "a search that runs out of tries and of time together is timed out" {
-  Slot.insert(Model {}, silence)
+  Slot.insert(Model {}, silence())
   var reader = Reader.new()
   expect reader.connect(time_limit: 24 * 80_400) fails :timed_out
   expect reader.connect(time_limit: 24 * 80_400 + 1) fails :no_greeting

@@ -4,7 +4,7 @@ import random
 import ../simulator { Fault, Model, SimulatedSlot, Stray, echo, first_generation }
 import ../slot { Slot }
 import ../smartcard { Options, Reader }
-import ./helpers { ask, command_of, connected, random_model }
+import ./helpers { ask, command_of, connected, random_model, silence }
 
 with Slot = SimulatedSlot.new()
 
@@ -46,7 +46,7 @@ test "a card that never answers fails after its time, though the noise goes on" 
   Slot.insert(slow_card)
   var reader = connected()
   granted_at = Slot.clock + grant_time
-  Slot.faults = [Fault.intact, :intact, :intact] + List.filled(1000, Fault.lost)
+  Slot.faults = [Fault.intact, :intact, :intact] + silence(1000)
   Slot.strays = strays_every_two_seconds(granted_at, 1000)
   expect ask(edit reader, "sign") fails :unknown(:poor_contact)
   expect 364 * second <= Slot.clock - granted_at <= 400 * second
@@ -166,7 +166,7 @@ test "a card that isn't heard again keeps its power for all the time that it was
   for _ in 0..5 {
     scene = random_scene(edit rng, Options { block_tries: 1 + rng.below(12) })
     given = scene.block_wait() * scene.factor()
-    faults = List.filled(2 * scene.index + 1, Fault.intact) + List.filled(2000, Fault.lost)
+    faults = List.filled(2 * scene.index + 1, Fault.intact) + silence(2000)
     (reply, timeline) = scene.play(faults, scene.random_strays(edit rng, 4 * given))
     expect reply is none and timeline.powered_down_at >= scene.turn.start + u64(given)
 

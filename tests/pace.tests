@@ -5,8 +5,8 @@ import ../simulator {
   Fault, Model, Pace, SimulatedSlot, Stray, echo, first_generation, second_generation,
 }
 import ../slot { Slot }
-import ../smartcard { Decision, Progress }
-import ./helpers { always_reply, ask, command_of, connected, reply_to }
+import ../smartcard { Reader, unwatched }
+import ./helpers { always_reply, ample_room, ask, command_of, connected, dawdle }
 
 with Slot = SimulatedSlot.new()
 
@@ -25,7 +25,7 @@ test "nor does one before a block cut the reply short" {
   Slot.insert(Model { ..second_generation, application: always_reply(_, reply) })
   var reader = connected()
   Slot.faults = [:intact, :replaced([0] + second_generation.block(0x20, reply[..32]))]
-  expect reply_to(edit reader, "read") == reply
+  expect ask(edit reader, "read", room: ample_room) == reply
 }
 
 // A card with any speed, byte wait and even pace.
@@ -45,9 +45,11 @@ fn random_pause(edit rng: random.Rng) -> Int {
   if rng.chance(0.5) { 0 } else { rng.below(200_000) }
 }
 
-fn dawdle(_progress: Progress, cycles: Int) -> Decision {
-  Slot.wait(cycles)
-  if cycles == 0 { :go_on_unwatched } else { :go_on }
+// Sends "read", with a watcher that takes this long. If that's 0, it has none.
+fn read_with_pause(edit reader: Reader, pause: Int) -> List<u8> {
+  ask(edit reader, "read", room: ample_room, watcher: told => {
+    if pause == 0 { unwatched(told) } else { dawdle(told, pause) }
+  })
 }
 
 test "stray bytes among an even card's own never change its reply" (seed: u64) {
@@ -71,7 +73,7 @@ test "stray bytes among an even card's own never change its reply" (seed: u64) {
     count = if rng.chance(0.5) { 1 } else { 1 + rng.below(16) }
     moments = List.filled_by(count, _ => first_byte_at - pace + rng.below(19 * pace))
     slot.strays = moments.sorted().map(at => Stray { at: u64(at), value: 0 })
-    heard = with Slot = edit slot { reply_to(edit reader, "read", told => dawdle(told, pause)) }
+    heard = with Slot = edit slot { read_with_pause(edit reader, pause) }
     expect heard == reply and slot.commands_run.size == 1
   }
 }
@@ -93,7 +95,7 @@ test "no sound block is believed if another byte follows at its pace" (seed: u64
     }
 
     slot.faults = [:intact, :replaced(concat([block, "x"]))]
-    heard = with Slot = edit slot { reply_to(edit reader, "read", told => dawdle(told, pause)) }
+    heard = with Slot = edit slot { read_with_pause(edit reader, pause) }
     expect heard == echo("read")
   }
 }
@@ -109,7 +111,7 @@ test "a watcher that ran before a block went out doesn't make its answer seem sl
 
   var reader = connected()
   earlier = Slot.receive.calls.size
-  expect reply_to(edit reader, "read", told => dawdle(told, 50_000)) == echo("read")
+  expect read_with_pause(edit reader, 50_000) == echo("read")
 
   // It only waits for the 22 bits, which are 31 cycles each.
   silences = Slot.receive.calls[earlier..].filter(call => call.result == :silence)
@@ -140,6 +142,6 @@ test "looking for a byte too many makes a long reply under 10% slower, at any pa
 
   var reader = connected()
   start = Slot.clock
-  expect reply_to(edit reader, command) == reply
+  expect ask(edit reader, command, room: ample_room) == reply
   expect 10 * Int(Slot.clock - start) <= 11 * least_time(command.size, 258, pace, delay)
 }

@@ -3,7 +3,7 @@
 import ../simulator { Fault, Model, SimulatedSlot }
 import ../slot { Slot }
 import ../smartcard { CommandError, Reader }
-import ./helpers { connected }
+import ./helpers { connected, silence }
 
 // Returns whether the payment was made, if the card has said so. If this fails as `unknown`, that
 // still isn't known. The receipt number has to differ from the card's last one.
@@ -108,7 +108,7 @@ test "it says just what the card has said, and otherwise fails as unknown" {
     ([], status_says),
     (reply_is_lost, receipt_says),
     (payment_is_lost, receipt_says),
-    (List.filled(100, Fault.lost), none),
+    (silence(), none),
   )
 
   if said is some(is_made) {

@@ -4,7 +4,7 @@ import ../simulator {
 import ../simulator/model { plain_xor }
 import ../slot { Slot, Voltage }
 import ../smartcard { Options, Reader }
-import ./helpers { ask }
+import ./helpers { ask, eight, silence, spoiled }
 
 with Slot = SimulatedSlot.new()
 
@@ -77,12 +77,12 @@ test "a card never gets a voltage that it has ruled out" {
 }
 
 test "one sound greeting among damaged ones is enough to rule a voltage out" {
-  var faults = List.filled(24, Fault.bad_parity(1))
+  var faults = spoiled(24, at: 1)
   faults[8] = :intact
   Slot.insert(Model { voltages: [:v1_8] }, faults)
   var reader = Reader.new()
   expect reader.connect(is_old_card: true) fails :no_common_voltage
-  expect Slot.voltages == List.filled(8, Voltage.v1_8) + [:v3] and Slot.supply is none
+  expect Slot.voltages == eight(:v1_8) + [:v3] and Slot.supply is none
 }
 
 test "a voltage that one greeting has ruled out is skipped" {
@@ -139,12 +139,12 @@ test "a card that has been heard once never gets more than the most that it name
 }
 
 test "a silent card is told apart from an unreadable one" {
-  Slot.insert(Model {}, List.filled(6, Fault.lost))
+  Slot.insert(Model {}, silence(6))
   var reader = Reader.new(two_tries)
   expect reader.connect() fails :no_greeting
   expect Slot.voltages == [:v1_8, :v1_8, :v3, :v3, :v5, :v5] and Slot.supply is none
 
-  Slot.faults = List.filled(6, Fault.bad_parity(3))
+  Slot.faults = spoiled(6)
   expect reader.connect() fails :damaged_greeting
   expect Slot.supply is none
 }
@@ -165,7 +165,7 @@ test "a card with another protocol gets no more voltage" {
 
 test "nor does one whose unsupported greeting is only heard once" {
   card = Model { voltages: [:v1_8], wait_code: 0xa0 }
-  Slot.insert(card, [Fault.intact] + List.filled(5, Fault.bad_parity(1)))
+  Slot.insert(card, [Fault.intact] + spoiled(5, at: 1))
   var reader = Reader.new(two_tries)
   expect reader.connect(is_old_card: each(false, true)) fails :damaged_greeting
   expect Slot.voltages == [:v1_8, :v1_8] and Slot.supply is none
@@ -188,7 +188,7 @@ test "an empty slot isn't powered" {
 
 test "the search stops when the card leaves" {
   earlier = each(0..6)
-  Slot.insert(Model {}, List.filled(earlier, Fault.lost) + [:pulled(each(0, 3))])
+  Slot.insert(Model {}, silence(earlier) + [:pulled(each(0, 3))])
   var reader = Reader.new(two_tries)
   expect reader.connect() fails :card_removed
   expect Slot.voltages.size == earlier + 1 and Slot.supply is none
@@ -196,7 +196,7 @@ test "the search stops when the card leaves" {
 
 test "a card that's swapped in during the search gets no power, until a search of its own" {
   earlier = each(0..6)
-  Slot.insert(Model {}, List.filled(earlier, Fault.lost) + [:swapped(each(0, 3))])
+  Slot.insert(Model {}, silence(earlier) + [:swapped(each(0, 3))])
   var reader = Reader.new(two_tries)
   expect reader.connect() fails :card_removed
   expect Slot.voltages == [] and Slot.supply is none
@@ -283,7 +283,7 @@ test "a card that has named its voltages doesn't get more when it's connected ag
   _ = reader.connect()
 
   // Its contacts fail, which ends the session and makes its next greetings unreadable.
-  Slot.faults = List.filled(1000, Fault.bad_parity(1))
+  Slot.faults = spoiled(1000, at: 1)
   expect ask(edit reader, "pay") fails :unknown(:poor_contact)
   expect reader.connect(is_old_card: each(false, true)) fails :damaged_greeting
   expect Slot.voltages == [:v1_8, :v1_8, :v1_8, :v1_8, :v3, :v3]
@@ -293,7 +293,7 @@ test "a card that names no voltages isn't taken above the one at which it has an
   Slot.insert(Model { wakes_at: :v3 })
   var reader = Reader.new(two_tries)
   _ = reader.connect()
-  Slot.faults = List.filled(4, Fault.lost)
+  Slot.faults = silence(4)
   expect reader.connect(is_old_card: each(false, true)) fails :no_greeting
   expect not Slot.voltages.has(:v5)
 }

@@ -3,11 +3,10 @@
 import ../simulator { Fault, Model, SimulatedSlot, echo, generations }
 import ../slot { Slot, Voltage }
 import ../smartcard { Cause, Progress, Reader, Stage }
-import ./helpers { ask, command_of, connected, lose_session }
+import ./helpers { ask, command_of, connected, eight, lose_session, silence, spoiled }
 
 with Slot = SimulatedSlot.new()
 
-const silence: List<Fault> = List.filled(100, Fault.lost)
 const low_voltage_card = Model { voltages: [:v1_8] }
 
 fn frames_since(count: Size) -> List<List<u8>> {
@@ -17,7 +16,7 @@ fn frames_since(count: Size) -> List<List<u8>> {
 test "only a command that's told to reconnect gets a lost session back" {
   Slot.insert(low_voltage_card)
   var reader = connected()
-  Slot.faults = silence
+  Slot.faults = silence()
   expect ask(edit reader, "lost") fails :unknown(:card_silent)
   Slot.faults = []
   power_ups = Slot.voltages.size
@@ -49,7 +48,7 @@ test "with a live session, being told changes nothing" {
   expect ask(edit reader, "read", reconnect: true) == echo("read")
   expect frames_since(sent) == plain_frames
 
-  Slot.faults = silence
+  Slot.faults = silence()
   expect ask(edit reader, "read", reconnect: true) fails :unknown(:card_silent)
   expect Slot.voltages.size == power_ups
 }
@@ -62,7 +61,7 @@ test "there's nothing to get back before a connect, or after a disconnect" {
 
   _ = reader.connect()
   if each(true, false) {
-    Slot.faults = silence
+    Slot.faults = silence()
     expect ask(edit reader, "lost") fails :unknown(:card_silent)
     Slot.faults = []
   }
@@ -78,7 +77,7 @@ test "nor after the application's own connect has failed" {
   if each(true, false) { lose_session(edit reader) }
   match each(0..3) {
     0 => {
-      Slot.faults = silence
+      Slot.faults = silence()
       expect reader.connect() fails :no_greeting
       Slot.faults = []
     }
@@ -97,11 +96,11 @@ test "nor after the application's own connect has failed" {
 test "a reconnect that fails leaves the card powered down, and can be tried again" {
   Slot.insert(low_voltage_card)
   var reader = connected()
-  Slot.faults = silence
+  Slot.faults = silence()
   expect ask(edit reader, "lost") fails :unknown(:card_silent)
   power_ups = Slot.voltages.size
   expect ask(edit reader, "read", reconnect: true) fails :not_run(:no_greeting)
-  expect Slot.voltages[power_ups..] == List.filled(8, Voltage.v1_8)
+  expect Slot.voltages[power_ups..] == eight(:v1_8)
   expect Slot.supply is none and not reader.is_connected()
 
   Slot.faults = []
@@ -116,11 +115,11 @@ test "it fails for the reason that a connect would" {
   var reader = connected()
   lose_session(edit reader)
   (faults, cause) = each<(List<Fault>, Cause)>(
-    (List.filled(8, Fault.bad_parity(3)), :damaged_greeting),
+    (spoiled(8), :damaged_greeting),
     (greetings_of([0x3b, 0x00]), :unsupported_card),
     (greetings_of(Model { voltages: [:v5] }.greeting()), :no_common_voltage),
     (greetings_of(Model { speed_code: 0x18, is_speed_fixed: true }.greeting()), :no_common_speed),
-    ([Fault.intact, :intact] + silence, :no_session),
+    ([Fault.intact, :intact] + silence(), :no_session),
     ([Fault.pulled(3)], :card_removed),
     ([Fault.intact, :intact, :swapped(0)], :card_removed),
   )
@@ -182,7 +181,7 @@ test "a reconnect finds the voltage and the speed that the connect did" {
 }
 
 test "an old card that garbles its greeting when it's short of power gets its voltage again" {
-  garbled = List.filled(16, Fault.bad_parity(3))
+  garbled = spoiled(16)
   Slot.insert(Model {}, garbled)
   var reader = Reader.new()
   _ = reader.connect(is_old_card: true)
@@ -208,8 +207,7 @@ test "one watcher follows the reconnect and the command" {
   })
 
   expect reply == echo("read") and Slot.commands_run == [copy "read".bytes]
-  expect Slot.voltages[power_ups..]
-    == List.filled(8, Voltage.v1_8) + List.filled(8, Voltage.v3) + [:v5, :v5]
+  expect Slot.voltages[power_ups..] == eight(:v1_8) + eight(:v3) + [:v5, :v5]
 
   var stages = reports.map(told => told.stage)
   stages.dedup()

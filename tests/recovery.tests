@@ -1,7 +1,7 @@
 import ../simulator { Fault, Model, SimulatedSlot, echo, generations }
 import ../slot { Slot }
 import ../smartcard { Cause, CommandError, Options, Reader }
-import ./helpers { ask, command_of, connected }
+import ./helpers { ask, command_of, connected, silence }
 
 with Slot = SimulatedSlot.new()
 
@@ -69,7 +69,7 @@ test "a block gets as many tries as the options say" {
   _ = reader.connect()
   Slot.faults = [:intact, :lost, :lost]
   expect ask(edit reader, "a") == echo("a")
-  Slot.faults = [:intact] + List.filled(20, Fault.lost)
+  Slot.faults = [:intact] + silence(20)
   earlier = Slot.send.calls.size
   expect ask(edit reader, "b") fails :unknown(:card_silent)
   expect Slot.send.calls.size - earlier == 3
@@ -128,7 +128,7 @@ test "only Opened answers an opening" {
 }
 
 test "a card that greets but never opens isn't connected" {
-  Slot.insert(Model {}, [Fault.intact, :intact] + List.filled(100, Fault.lost))
+  Slot.insert(Model {}, [Fault.intact, :intact] + silence())
   var reader = Reader.new()
   expect reader.connect() fails :no_session
   expect Slot.supply is none and not reader.is_connected()
@@ -156,7 +156,7 @@ test "the reason is the latest error since the last good answer, or else silence
     },
   ])
 
-  Slot.faults += List.filled(100, Fault.lost)
+  Slot.faults += silence()
   expected: Cause = match answers.filter(answer => answer is not :silence).last() {
     none | some(:silence | :more_time) => :card_silent
     some(:damaged | :complaint) => :poor_contact

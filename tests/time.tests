@@ -1,7 +1,7 @@
 import ../simulator { Fault, Model, SimulatedSlot, echo, third_generation }
 import ../slot { Slot }
 import ../smartcard { Options, Reader }
-import ./helpers { ask, command_of, connected }
+import ./helpers { ask, command_of, connected, silence }
 
 with Slot = SimulatedSlot.new()
 
@@ -107,13 +107,12 @@ test "an error only gives the reason if the card hasn't asked for time since" {
   Slot.insert(Model { ..third_generation, time_requests: 100, answer_delay: each(none, 1000) })
   var reader = connected()
   damaged_request: List<Fault> = [:intact, :bad_parity(3)]
-  silence = List.filled(200, Fault.lost)
-  Slot.faults = damaged_request + List.filled(2 * 50, Fault.intact) + silence
+  Slot.faults = damaged_request + List.filled(2 * 50, Fault.intact) + silence(200)
   expect ask(edit reader, "sign") fails :unknown(:card_silent)
   expect Slot.send.calls.count(call => call.args.bytes.get(1) == 0xe3) == 50
 
   Slot.faults = []
   _ = reader.connect()
-  Slot.faults = damaged_request + silence
+  Slot.faults = damaged_request + silence(200)
   expect ask(edit reader, "sign") fails :unknown(:poor_contact)
 }

@@ -3,11 +3,9 @@
 import ../simulator { Fault, Model, SimulatedSlot, echo }
 import ../slot { Slot, Voltage }
 import ../smartcard { Decision, Progress, Reader, Stage }
-import ./helpers { ask, command_of, connected }
+import ./helpers { ask, command_of, connected, dawdle, eight, silence }
 
 with Slot = SimulatedSlot.new()
-
-const silence: List<Fault> = List.filled(100, Fault.lost)
 
 // A watcher that notes each stage, and says stop at one of them.
 fn note(progress: Progress, edit stages: List<Stage>, stop_at: Stage? = none) -> Decision {
@@ -19,15 +17,10 @@ fn stop_after(progress: Progress, cycles: u64) -> Decision {
   if progress.cycles_used < cycles { :go_on } else { :stop }
 }
 
-fn dawdle(_progress: Progress, cycles: Int = 5_000) -> Decision {
-  Slot.wait(cycles)
-  :go_on
-}
-
 test "a watcher keeps being asked while a card is silent" {
   Slot.insert(Model {})
   var reader = connected(), stages = List<Stage>()
-  Slot.faults = silence
+  Slot.faults = silence()
   (start, sent) = (Slot.clock, Slot.send.calls.size)
   expect ask(edit reader, "read", 2_000_000, told => note(told, edit stages)) fails :unknown(
     :timed_out
@@ -141,11 +134,11 @@ test "a watcher's own time doesn't change how long a card may take" {
 }
 
 test "a mark that a cancelled connect has heard limits the next one" {
-  Slot.insert(Model {}, [Fault.replaced([0x3b])] + silence)
+  Slot.insert(Model {}, [Fault.replaced([0x3b])] + silence())
   var reader = Reader.new()
   expect reader.connect(watcher: told => stop_after(told, 40_001)) fails :cancelled
   expect reader.connect() fails :no_greeting
-  expect Slot.voltages == List.filled(1 + 8, Voltage.v1_8)
+  expect Slot.voltages == [Voltage.v1_8] + eight(:v1_8)
 }
 
 test "a watcher that has seen enough isn't asked again, and the limit still holds" {

@@ -1,7 +1,7 @@
 import ../simulator { Fault, Model, SimulatedSlot, Wear, echo, generations, third_generation }
 import ../simulator/model { decode_divider }
 import ../slot { Divider, Slot, opening_divider }
-import ./helpers { ask, command_of, connected }
+import ./helpers { ask, command_of, connected, silence }
 
 with Slot = SimulatedSlot.new()
 
@@ -52,7 +52,7 @@ test "the speed drops until the contacts can carry it, and no further" {
 test "a card that misses some breaks is brought back into step" {
   Slot.insert(third_generation)
   var reader = connected()
-  Slot.faults = three_bad_answers + List.filled(each(1..12), Fault.lost)
+  Slot.faults = three_bad_answers + silence(each(1..12))
   expect ask(edit reader, "pay") == echo("pay")
   expect reader.divider() == Slot.card_divider() and Slot.commands_run.size == 1
 }
