@@ -1,3 +1,5 @@
+// Cards that ask for more time.
+
 import ../simulator { Fault, Model, SimulatedSlot, echo, third_generation }
 import ../slot { Slot }
 import ../smartcard { Options, Reader }
