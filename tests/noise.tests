@@ -5,6 +5,7 @@ import ../simulator { Fault, Model, SimulatedSlot, Stray, echo, first_generation
 import ../slot { Slot }
 import ../smartcard { Options, Reader }
 import ./helpers { ask, command_of, connected, random_model, silence }
+import ./recorder { Recorder }
 
 with Slot = SimulatedSlot.new()
 
@@ -71,65 +72,37 @@ test "a burst that runs into a slow card's answer doesn't have the reader give u
   expect ask(edit reader, "sign") == echo("sign")
 }
 
-// A block that the reader has sent, and when it ended.
-data Turn { is_grant: Bool, start: u64 }
-
-data Timeline { turns: List<Turn> = [], powered_down_at: u64 = 0 }
-
-Timeline is Slot {
-  forward insertion,
-    now,
-    set_supply,
-    set_clock,
-    set_data,
-    supports,
-    configure,
-    send_break,
-    receive,
-    wait
-
-  fn set_reset(edit self, is_on: Bool) {
-    @powered_down_at = Slot.now()
-    Slot.set_reset(is_on)
-  }
-
-  fn send(edit self, bytes: [u8]) {
-    Slot.send(bytes)
-    if bytes is [0, control, ..] {
-      @turns.push(Turn { is_grant: control == 0xe3, start: Slot.now() })
-    }
-  }
-}
-
-// One turn of a command that's chained both ways, on a card of any kind.
+// One turn of a command that's chained both ways, on a card of any kind. The card's time for it
+// starts when the reader's block has ended.
 data Scene {
   card: Model,
   options: Options,
   index: Size = 0,
-  turn: Turn = Turn { is_grant: false, start: 0 },
+  is_grant: Bool = false,
+  block_ended_at: u64 = 0,
 }
 
 const command: List<u8> = command_of(40)
 
 // Returns the reply, or none if the command fails.
-fn Scene.play(self, take faults: List<Fault>, take strays: List<Stray>) -> (List<u8>?, Timeline) {
-  var slot = SimulatedSlot.new(), reader = Reader.new(@options), timeline = Timeline {}
+fn Scene.play(self, take faults: List<Fault>, take strays: List<Stray>) -> (List<u8>?, Recorder) {
+  var slot = SimulatedSlot.new(), reader = Reader.new(@options), recorder = Recorder {}
   slot.insert(@card)
   with Slot = edit slot { _ = reader.connect() }
   (slot.faults, slot.strays) = (faults, strays)
-  reply: List<u8>? = with Slot = edit slot, Slot = edit timeline {
+  reply: List<u8>? = with Slot = edit slot, Slot = edit recorder {
     ask(edit reader, command)
   } catch _ {
     none
   }
 
-  (reply, timeline)
+  (reply, recorder)
 }
 
 fn Scene.block_wait(self) -> Int { 2.pow(@card.wait_code / 16) * 960 * 372 }
 
 fn Scene.factor(self) -> Int {
-  if @turn.is_grant { max(@card.time_factor, 1) } else { 1 }
+  if @is_grant { max(@card.time_factor, 1) } else { 1 }
 }
 
 fn random_scene(edit rng: random.Rng, options: Options) -> Scene {
@@ -137,16 +110,17 @@ fn random_scene(edit rng: random.Rng, options: Options) -> Scene {
   scene.card.speed_code = [u8(0x11), 0x18, 0x96][rng.below(3)]
   scene.card.time_factor = u8(rng.below(256))
   scene.card.answer_delay = 1 + rng.below(scene.block_wait())
-  turns = scene.play([], []).1.turns
-  scene.index = rng.below(turns.size)
-  scene.turn = turns[scene.index]
+  blocks = scene.play([], []).1.blocks()
+  scene.index = rng.below(blocks.size)
+  block = blocks[scene.index]
+  (scene.is_grant, scene.block_ended_at) = (block.is_grant(), block.end)
   scene
 }
 
 // Up to 400 strays, within this long of the turn's start. None could start a block.
 fn Scene.random_strays(self, edit rng: random.Rng, cycles: Int) -> List<Stray> {
   spread = 1 + (cycles - 1) / 2.pow(rng.below(6))
-  moments = List.filled_by(rng.below(400), _ => @turn.start + u64(rng.below(spread)))
+  moments = List.filled_by(rng.below(400), _ => @block_ended_at + u64(rng.below(spread)))
   moments.sorted().map(at => Stray { at, value: if rng.chance(0.5) { 0x55 } else { none } })
 }
 
@@ -167,12 +141,11 @@ test "a card that isn't heard again keeps its power for all the time that it was
     scene = random_scene(edit rng, Options { block_tries: 1 + rng.below(12) })
     given = scene.block_wait() * scene.factor()
     faults = List.filled(2 * scene.index + 1, Fault.intact) + silence(2000)
-    (reply, timeline) = scene.play(faults, scene.random_strays(edit rng, 4 * given))
-    expect reply is none and timeline.powered_down_at >= scene.turn.start + u64(given)
+    (reply, recorder) = scene.play(faults, scene.random_strays(edit rng, 4 * given))
+    expect reply is none and recorder.powered_down_at >= scene.block_ended_at + u64(given)
 
     // Any later block may be the first that the card has heard.
-    expect timeline.turns.all(
-      turn => timeline.powered_down_at >= turn.start + u64(scene.block_wait())
-    )
+    expect recorder.blocks()
+      .all(block => recorder.powered_down_at >= block.end + u64(scene.block_wait()))
   }
 }

@@ -4,42 +4,10 @@
 import random
 import ../simulator { Fault, SimulatedSlot, echo }
 import ../simulator/model { decode_divider }
-import ../slot { Slot, Voltage }
+import ../slot { Slot }
 import ../smartcard { Cause, CommandError, ConnectError, Decision, Progress, Reader, unwatched }
 import ./helpers { ask, command_of, connected, lose_session, random_fault, random_model }
-
-type Action = frame(List<u8>) | break_signal | power_up(Voltage)
-data Event { action: Action, start: u64, end: u64 }
-
-fn Event.is_last_piece(self) -> Bool { @action is :frame([0, 0x00 | 0x40, ..]) }
-
-// Notes all that the card is given.
-data Recorder { events: List<Event> = [] }
-
-Recorder is Slot {
-  forward insertion, now, set_reset, set_clock, set_data, supports, configure, receive, wait
-
-  fn set_supply(edit self, voltage: Voltage?) {
-    Slot.set_supply(voltage)
-    if voltage is some(level) { @note(:power_up(level), Slot.now()) }
-  }
-
-  fn send(edit self, bytes: [u8]) {
-    start = Slot.now()
-    Slot.send(bytes)
-    if not bytes.is_empty() { @note(:frame(bytes), start) }
-  }
-
-  fn send_break(edit self, cycles: Int) {
-    start = Slot.now()
-    Slot.send_break(cycles)
-    @note(:break_signal, start)
-  }
-}
-
-fn Recorder.note(edit self, take action: Action, start: u64) {
-  @events.push(Event { action, start, end: Slot.now() })
-}
+import ./recorder { Event, Recorder }
 
 // A connect if it has no command. `pause` is how long its watcher takes.
 data Call {
