@@ -1,6 +1,8 @@
 // Contacts that drop out in blank data. Four zero bytes are a sound XOR block: an empty last piece.
 
-import ../simulator { Fault, Model, SimulatedSlot, echo, generations, second_generation }
+import ../simulator {
+  Fault, Model, SimulatedSlot, echo, generations, second_generation, third_generation,
+}
 import ../slot { Slot }
 import ../smartcard { Options, Reader }
 import ./helpers { always_reply, ample_room, ask, command_of, connected }
@@ -41,6 +43,14 @@ test "a reply that really is empty is asked for again, at no cost in tries or sp
   expect reader.divider() == second_generation.fastest()
 }
 
+test "with a CRC, an empty reply is believed at once" {
+  Slot.insert(Model { ..third_generation, application: always_reply(_, []) })
+  var reader = connected()
+  earlier = Slot.send.calls.size
+  for _ in 0..20 { expect ask(edit reader, "read") == [] }
+  expect Slot.send.calls.size - earlier == 20
+}
+
 test "a card that answers half a command leaves the outcome unknown" {
   Slot.insert(second_generation)
   var reader = connected()
@@ -78,6 +88,14 @@ test "they don't count if another answer came between the two" {
     four_zeros,
   ]
   expect ask(edit reader, "read") == echo("read")
+}
+
+test "four zeros that came only once aren't an early reply, even if the card then leaves" {
+  Slot.insert(second_generation)
+  var reader = connected()
+  Slot.faults = [:intact, four_zeros, :pulled(0)]
+  expect ask(edit reader, command_of(40)) fails :not_run(:card_removed)
+  expect Slot.commands_run == [] and Slot.faults == []
 }
 
 test "a line that only gives zeros, with the wrong number, ends in a failure" {

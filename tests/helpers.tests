@@ -20,6 +20,11 @@ pub fn dawdle(_progress: Progress, cycles: Int = 5_000) -> Decision {
   :go_on
 }
 
+// A watcher that says stop once it's told of this many cycles.
+pub fn stop_after(progress: Progress, cycles: u64) -> Decision {
+  if progress.cycles_used < cycles { :go_on } else { :stop }
+}
+
 // Room for 256 bytes of data and a status.
 pub const ample_room: Size = 258
 

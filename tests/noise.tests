@@ -4,7 +4,7 @@ import random
 import ../simulator { Fault, Model, SimulatedSlot, Stray, echo, first_generation }
 import ../slot { Slot }
 import ../smartcard { Options, Reader }
-import ./helpers { ask, command_of, connected, random_model, silence }
+import ./helpers { ask, command_of, connected, random_model, silence, stop_after }
 import ./recorder { Recorder }
 
 with Slot = SimulatedSlot.new()
@@ -41,6 +41,18 @@ test "a time limit still does" {
   Slot.strays = strays_every_two_seconds(start + grant_time, 29)
   expect ask(edit reader, "sign", 160_000_000) fails :unknown(:timed_out)
   expect 160_000_000 <= Slot.clock - start <= 160_400_000
+}
+
+test "and so does a watcher that says stop" {
+  Slot.insert(slow_card)
+  var reader = connected()
+  start = Slot.clock
+  Slot.strays = strays_every_two_seconds(start + grant_time, 29)
+  expect ask(edit reader, "sign", watcher: told => stop_after(told, 160_000_000)) fails :unknown(
+    :cancelled
+  )
+  expect 160_000_000 <= Slot.clock - start <= 160_800_000
+  expect Slot.commands_run == [copy "sign".bytes] and Slot.supply is none
 }
 
 test "a card that never answers fails after its time, though the noise goes on" {

@@ -1,8 +1,8 @@
 // Commands that are told to get a lost session back.
 
-import ../simulator { Fault, Model, SimulatedSlot, echo, generations }
+import ../simulator { Fault, Model, SimulatedSlot, echo, generations, third_generation }
 import ../slot { Slot, Voltage }
-import ../smartcard { Cause, Progress, Reader, Stage }
+import ../smartcard { Cause, Options, Progress, Reader, Stage }
 import ./helpers { ask, command_of, connected, eight, lose_session, silence, spoiled }
 
 with Slot = SimulatedSlot.new()
@@ -279,4 +279,37 @@ test "a watcher that has seen enough of the reconnect isn't asked about the comm
   })
 
   expect times_asked == 1
+}
+
+test "a reconnect that hears only spoiled greetings stops at the most that the card has named" {
+  Slot.insert(third_generation)
+  var reader = connected()
+  lose_session(edit reader)
+  power_ups = Slot.voltages.size
+  Slot.faults = spoiled(24)
+  expect ask(edit reader, "read", reconnect: true) fails :not_run(:damaged_greeting)
+  expect Slot.voltages[power_ups..] == eight(:v1_8) + eight(:v3)
+}
+
+test "the reconnect and the command each have the limit on requests for time to themselves" {
+  Slot.insert(Model { ..third_generation, step_time_requests: 3 })
+  var reader = Reader.new(Options { max_time_requests: 3 })
+  _ = reader.connect()
+  lose_session(edit reader)
+  sent = Slot.send.calls.size
+  expect ask(edit reader, "read", reconnect: true) == echo("read")
+  expect frames_since(sent).count(frame => frame.get(1) == 0xe3) == 6
+}
+
+test "a reply that doesn't fit keeps the session that its command got back" {
+  Slot.insert(third_generation)
+  var reader = connected(), reply = [u8(0); 3]
+  lose_session(edit reader)
+  expect reader.transmit("read", edit reply, reconnect: true) fails :reply_too_long(6)
+  expect reply[..] == "rea".bytes
+
+  power_ups = Slot.voltages.size
+  expect ask(edit reader, "next") == echo("next")
+  expect Slot.voltages.size == power_ups
+  expect Slot.commands_run == [copy "read".bytes, copy "next".bytes]
 }

@@ -1,6 +1,6 @@
 // Connects and commands with a time limit.
 
-import ../simulator { Fault, Model, SimulatedSlot, echo }
+import ../simulator { Fault, Model, SimulatedSlot, echo, first_generation }
 import ../slot { Slot, Voltage }
 import ../smartcard { Reader }
 import ./helpers { ask, command_of, connected, eight, silence }
@@ -15,6 +15,37 @@ test "a silent card only holds a command until its limit" {
   expect ask(edit reader, "read", 2_000_000) fails :unknown(:timed_out)
   expect 2_000_000 <= Slot.clock - start <= 2_400_000
   expect Slot.send.calls.size - sent == 1 and Slot.supply is none
+}
+
+// A board whose clock wraps around to 0 when the simulator's reaches `wraps_at`.
+data WrappingBoard { wraps_at: u64 }
+
+WrappingBoard is Slot {
+  forward insertion,
+    set_supply,
+    set_reset,
+    set_clock,
+    set_data,
+    supports,
+    configure,
+    send,
+    send_break,
+    receive,
+    wait
+
+  fn now(self) -> u64 { Slot.now() -% @wraps_at }
+}
+
+test "the limit holds while the board's clock wraps around" {
+  Slot.insert(first_generation)
+  var reader = connected()
+  Slot.faults = silence()
+  start = Slot.clock
+  with Slot = WrappingBoard { wraps_at: start + 1_000_000 } {
+    expect ask(edit reader, "read", 2_000_000) fails :unknown(:timed_out)
+  }
+
+  expect 2_000_000 <= Slot.clock - start <= 2_400_000
 }
 
 test "a card's requests for time don't extend the limit" {

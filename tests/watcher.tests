@@ -3,7 +3,7 @@
 import ../simulator { Fault, Model, SimulatedSlot, echo }
 import ../slot { Slot, Voltage }
 import ../smartcard { Decision, Progress, Reader, Stage }
-import ./helpers { ask, command_of, connected, dawdle, eight, silence }
+import ./helpers { ask, command_of, connected, dawdle, eight, silence, stop_after }
 
 with Slot = SimulatedSlot.new()
 
@@ -11,10 +11,6 @@ with Slot = SimulatedSlot.new()
 fn note(progress: Progress, edit stages: List<Stage>, stop_at: Stage? = none) -> Decision {
   stages.push(progress.stage)
   if progress.stage == stop_at { :stop } else { :go_on }
-}
-
-fn stop_after(progress: Progress, cycles: u64) -> Decision {
-  if progress.cycles_used < cycles { :go_on } else { :stop }
 }
 
 test "a watcher keeps being asked while a card is silent" {

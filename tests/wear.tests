@@ -1,7 +1,7 @@
 import ../simulator { Fault, Model, SimulatedSlot, Wear, echo, generations, third_generation }
 import ../simulator/model { decode_divider }
 import ../slot { Divider, Slot, opening_divider }
-import ./helpers { ask, command_of, connected, silence }
+import ./helpers { ask, command_of, connected, lose_session, silence }
 
 with Slot = SimulatedSlot.new()
 
@@ -16,6 +16,19 @@ test "three errors in a row halve the speed, and the command carries on" {
   expect ask(edit reader, "pay") == echo("pay")
   expect reader.divider() == Divider { cycles: 512, bits: 16 }
   expect Slot.commands_run.size == 1 and Slot.voltages.size == power_ups
+}
+
+test "a reconnect starts at the card's best speed again" {
+  Slot.insert(third_generation)
+  var reader = connected()
+  expect reader.divider() == Divider { cycles: 512, bits: 32 }
+  Slot.faults = three_bad_answers
+  expect ask(edit reader, "pay") == echo("pay")
+  expect reader.divider() == Divider { cycles: 512, bits: 16 }
+
+  lose_session(edit reader)
+  expect ask(edit reader, "read", reconnect: true) == echo("read")
+  expect reader.divider() == Divider { cycles: 512, bits: 32 }
 }
 
 test "frequent errors lower the speed, and rare ones don't" {
