@@ -18,27 +18,28 @@ pub type Number = u8 where it <= 1
 // Describes a data block, which holds one piece of a command or a reply.
 pub data Piece { number: Number, has_more: Bool, size: PayloadSize }
 
-// A block from the card. `ready` names the data block that the card expects next. `unknown` has a
-// good checksum, but means nothing in this protocol. `doubtful` is sound too, but doesn't count
-// until the card gives it again.
+// A sound block from the card.
 pub type Block =
   | piece(Piece)
-  | ready(Number)
+  | misfit(Number)  // A data block of a size that isn't allowed.
+  | ready(Number)   // It names the data block that the card expects next.
   | more_time(u8)
   | opened
   | closed
-  | unknown
-  | doubtful
-  | damaged
+  | unknown  // It means nothing in this protocol.
 
 // With an XOR, this block is four zero bytes. So is the end of a blank one, or a line that's low.
 pub fn Block.is_four_zeros(self, checksum: Checksum) -> Bool {
   checksum is :xor and self == :piece(Piece { number: 0, has_more: false, size: 0 })
 }
 
-// Whether it may have come while the card was silent, and still working.
-pub fn Block.may_be_noise(self, checksum: Checksum) -> Bool {
-  self is :doubtful | :damaged or @is_four_zeros(checksum)
+// The number of a data block, even one whose size isn't allowed.
+pub fn Block.piece_number(self) -> Number? {
+  match self {
+    :piece(piece) => piece.number
+    :misfit(number) => number
+    :ready(_) | :more_time(_) | :opened | :closed | :unknown => none
+  }
 }
 
 pub const open_control: u8 = 0xc1
@@ -80,38 +81,44 @@ pub spec fn is_read_as(bytes: [u8], checksum: Checksum, block: Block) -> Bool {
       and sent.has_more == piece.has_more
       and sent.payload.size == piece.size
       and (piece.size > 0 or not piece.has_more)
+    :misfit(number) => meaning_of(bytes) is :data(sent, _) and sent == number
     :ready(expected) => meaning_of(bytes) is :ready(number) and number == expected
     :more_time(factor) => bytes[1] == 0xc3 and bytes[3] == factor
     :opened => bytes[1] == 0xe1
     :closed => bytes[1] == 0xc5
-    :unknown | :doubtful | :damaged => true
+    :unknown => meaning_of(bytes) is not :data(_, _)
   }
 }
 
-pub fn parse(bytes: [u8], checksum: Checksum) -> Block {
-  claim if bytes.size <= max_size and result is not :damaged { is_read_as(bytes, checksum, result) }
-  claim if is_sound(bytes, checksum) { result is not :doubtful | :damaged }
+// Returns none if the bytes are damaged.
+pub fn parse(bytes: [u8], checksum: Checksum) -> Block? {
+  claim if bytes.size <= max_size and result is some(block) { is_read_as(bytes, checksum, block) }
+  claim if is_sound(bytes, checksum) { result is not none }
 
-  [address, control, length, ..] = bytes else return :damaged
+  [address, control, length, ..] = bytes else return none
   end = header_size + Int(length)
-  if bytes.size != end + checksum.size { return :damaged }
+  if bytes.size != end + checksum.size { return none }
 
   is_intact = match checksum {
     :xor => bytes[end] == xor_of(bytes[..end])
     :crc => bytes.le16(end) == crc_of(bytes[..end])
   }
 
-  if address != 0 or not is_intact { return :damaged }
-  size = PayloadSize.of(length) else return :unknown
+  if address != 0 or not is_intact { return none }
   match control {
-    0x00 | 0x40 => :piece(Piece { number: control >> 6, has_more: false, size })
-    // A chain of empty blocks would never end.
-    0x20 | 0x60 if size > 0 => :piece(Piece { number: control >> 6, has_more: true, size })
-    0x80..=0x82 if size == 0 => :ready(0)
-    0x90..=0x92 if size == 0 => :ready(1)
-    0xc3 if size == 1 => :more_time(bytes[header_size])
-    0xe1 if size == 1 and bytes[header_size] == max_payload => :opened
-    0xc5 if size == 0 => :closed
+    0x00 | 0x20 | 0x40 | 0x60 => data_block(control >> 6, (control & 0x20) != 0, length)
+    0x80..=0x82 if length == 0 => :ready(0)
+    0x90..=0x92 if length == 0 => :ready(1)
+    0xc3 if length == 1 => :more_time(bytes[header_size])
+    0xe1 if length == 1 and bytes[header_size] == max_payload => :opened
+    0xc5 if length == 0 => :closed
     else => :unknown
   }
+}
+
+fn data_block(number: Number, has_more: Bool, length: u8) -> Block {
+  size = PayloadSize.of(length) else return :misfit(number)
+
+  // A chain of empty blocks would never end.
+  if has_more and size == 0 { :misfit(number) } else { :piece(Piece { number, has_more, size }) }
 }

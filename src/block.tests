@@ -21,11 +21,12 @@ test parse {
   [0x00, 0x92, 0x00, 0x92], :xor       => :ready(1)
   [0x00, 0xe1, 0x01, 0x20, 0xc0], :xor => :opened
   [0x00, 0xe1, 0x01, 0x10, 0xf0], :xor => :unknown
-  [0x00, 0x20, 0x00, 0x20], :xor       => :unknown
+  [0x00, 0x20, 0x00, 0x20], :xor       => :misfit(0)
+  [0x00, 0x60, 0x00, 0x60], :xor       => :misfit(1)
   [0x00, 0x80, 0x01, 0x07, 0x86], :xor => :unknown
-  [0x01, 0x80, 0x00, 0x81], :xor       => :damaged
-  [0x00, 0x80, 0x00, 0x80], :crc       => :damaged
-  [], :xor                             => :damaged
+  [0x01, 0x80, 0x00, 0x81], :xor       => none
+  [0x00, 0x80, 0x00, 0x80], :crc       => none
+  [], :xor                             => none
 }
 
 test "a block is what the simulator's plain code writes" (
@@ -53,7 +54,7 @@ test "any change to one byte is noticed" {
     for at in 0..bytes.size {
       for mask in u8(1)..=255 {
         bytes[at] ^= mask
-        expect parse(bytes, checksum) == :damaged
+        expect parse(bytes, checksum) is none
         bytes[at] ^= mask
       }
     }

@@ -1,6 +1,7 @@
 // Carries commands to a powered card, a block at a time.
 
 import ../slot { Divider, Slot, Voltage }
+import ./answer { Answer, Listener }
 import ./any_card { Fates, Frame, card_after, is_heard_truly }
 import ./block { Block, Buffer, Number, Piece, header_size, max_payload }
 import ./countdown { Countdown }
@@ -53,9 +54,6 @@ pub type Link {
   receive_number: Number = 0,
   time_requests_left: Size = 0,
   strain: Strain = 0,
-
-  // The card has answered a command before its last piece, so it has run some of it.
-  has_early_reply: Bool = false,
 }
 
 pub fn Link.new(options: Options, insertion: u64, powered: Powered, divider: Divider) -> Link {
@@ -105,7 +103,7 @@ pub fn Link.open(
   proof delivery.opening_leaves_a_fresh_card(buffers.frames)
 }
 
-pub spec fn has_heard_opened() -> Bool { last block.parse returned :opened }
+pub spec fn has_heard_opened() -> Bool { last block.parse returned some(:opened) }
 
 // These read the bytes on the line as PROTOCOL.md does, without the code that wrote them.
 spec fn is_data(bytes: [u8]) -> Bool { bytes.size > 3 and bytes[0] == 0 and bytes[1] < 0x80 }
@@ -189,13 +187,7 @@ pub fn Link.transmit(
   }
 
   @time_requests_left = @options.max_time_requests
-  @has_early_reply = false
-
-  // The card runs nothing until it has the last piece, or damage has made another look like it.
-  last_piece = @send_leading_pieces(edit buffers, command, edit watch, watcher) catch cause {
-    fail if @has_early_reply { :unknown(cause) } else { :not_run(cause) }
-  }
-
+  last_piece = @send_leading_pieces(edit buffers, command, edit watch, watcher)
   if not @has_card() { fail :not_run(:card_removed) }
 
   leading: ProofOnly<List<u8>> = proof_only(command[..command.size - last_piece.size])
@@ -215,18 +207,21 @@ pub fn Link.transmit(
 }
 
 // Sends all of a command but its last piece, which it returns. The check before that piece is made
-// here, since the command can still be called off.
+// here, since the command can still be called off. The card runs nothing until it has that piece,
+// or damage has made another look like it.
 fn Link.send_leading_pieces(
   edit self,
   edit buffers: Buffers,
   command: [u8],
   edit watch: Watch,
   watcher: fn(Progress) -> Decision,
-) -> [u8] fails Cause {
+) -> [u8] fails CommandError {
   proved require @is_in_step(buffers.frames, [])
   proved require watch.insertion == @insertion
-  proved require not @has_early_reply
-  claim if @has_early_reply { fails :protocol_error and not has_said_stop_while_sending() }
+  claim if fails and not fails :not_run(_) {
+    fails :unknown(:protocol_error) and not has_said_stop_while_sending()
+  }
+
   claim if succeeds { result.size <= max_payload }
   claim if succeeds {
     result.size <= command.size
@@ -234,16 +229,16 @@ fn Link.send_leading_pieces(
       and @is_in_step(buffers.frames, command[..command.size - result.size])
   }
 
-  claim if fails :cancelled or fails :timed_out { Slot.send called }
+  claim if fails :not_run(:cancelled) or fails :not_run(:timed_out) { Slot.send called }
   claim if succeeds { watch.is_clear() }
   claim has_run_nothing(old buffers.frames, buffers.frames) and not has_sent_last_piece()
-  claim if succeeds or not @has_early_reply {
+  claim if succeeds or fails :not_run(_) {
     not @has_heard_reply(old buffers.frames, buffers.frames)
   }
 
   claim buffers.frames.size >= old buffers.frames.size
   claim if succeeds { speed.has_kept_up(old @divider, @divider) }
-  claim (fails :card_removed) == not power.has_only_seen(@insertion)
+  claim (fails :not_run(:card_removed)) == not power.has_only_seen(@insertion)
 
   size = min(@card.block_size, max_payload)
   var rest = command
@@ -255,13 +250,23 @@ fn Link.send_leading_pieces(
     invariant @is_in_step(buffers.frames, command[..command.size - rest.size])
     invariant may_still_start(watch.time_limit)
     invariant has_run_nothing(old buffers.frames, buffers.frames)
-    invariant not @has_early_reply and not @has_heard_reply(old buffers.frames, buffers.frames)
+    invariant not @has_heard_reply(old buffers.frames, buffers.frames)
 
-    _ = @exchange(edit buffers, :leading_piece, rest[..size], edit watch, watcher)
+    outcome = @exchange(
+      edit buffers,
+      :leading_piece,
+      rest[..size],
+      edit watch,
+      watcher,
+    ) catch cause {
+      fail :not_run(cause)
+    }
+
+    if outcome is :early_reply { fail :unknown(:protocol_error) }
     @send_number = 1 - @send_number
     rest = rest[size..]
     watch.stage = :sending(command.size - rest.size)
-    watch.check(watcher)
+    watch.check(watcher) catch cause { fail :not_run(cause) }
   }
 
   rest
@@ -299,7 +304,8 @@ fn Link.finish_command(
   claim (fails :card_removed) == not power.has_only_seen(@insertion)
 
   watch.stage = :waiting
-  var piece = @exchange(edit buffers, :last_piece, last_piece, edit watch, watcher), size = 0
+  var piece = @exchange(edit buffers, :last_piece, last_piece, edit watch, watcher).piece()
+  var size = 0
   @send_number = 1 - @send_number
   loop {
     invariant 0 <= size <= max_reply_size and (piece.size > 0 or not piece.has_more)
@@ -336,7 +342,7 @@ fn Link.finish_command(
     if not piece.has_more { break }
     watch.stage = :receiving(size)
     watch.check(watcher)
-    piece = @exchange(edit buffers, :next_reply_piece, [], edit watch, watcher)
+    piece = @exchange(edit buffers, :next_reply_piece, [], edit watch, watcher).piece()
   }
 
   // If the card has left, the silence after its last block doesn't show that the block was whole.
@@ -347,7 +353,15 @@ fn Link.finish_command(
 // What the reader sends to move the session forward.
 type Step = open | leading_piece | last_piece | next_reply_piece
 
-// What `exchange` returns for a step whose answer carries no part of a reply.
+// How a step has ended. Only a leading piece can get an early reply.
+type Outcome = done(Piece) | early_reply
+
+fn Outcome.piece(self) -> Piece fails Cause {
+  :done(piece) = self else fail :protocol_error
+  piece
+}
+
+// This stands for the piece in a step whose answer carries no part of a reply.
 const no_piece = Piece { number: 0, has_more: false, size: 0 }
 
 spec fn Link.turn(self, step: Step, payload: [u8], was: [Frame], now: [Frame]) -> Turn {
@@ -361,8 +375,8 @@ spec fn Link.turn(self, step: Step, payload: [u8], was: [Frame], now: [Frame]) -
   Turn { was, now, block: sent, expected: @receive_number }
 }
 
-// Takes one step, and returns the piece of the reply that it brought into the incoming buffer. The
-// caller checks the watch before the step's first block.
+// Takes one step. Any piece of the reply that it brings is left in the incoming buffer. The caller
+// checks the watch before the step's first block.
 fn Link.exchange(
   edit self,
   edit buffers: Buffers,
@@ -370,7 +384,7 @@ fn Link.exchange(
   payload: [u8],
   edit watch: Watch,
   watcher: fn(Progress) -> Decision,
-) -> Piece fails Cause {
+) -> Outcome fails Cause {
   proved require payload.size <= max_payload
   proved require watch.insertion == @insertion
   claim only_sent_data_as((old self).control_for(step))
@@ -380,12 +394,9 @@ fn Link.exchange(
   claim if not fails :card_removed { Slot.send called }
   claim if succeeds and step is :open { has_heard_opened() }
   claim if succeeds and step is :last_piece { has_sent_last_piece() }
-  claim if succeeds and result.has_more { result.size > 0 }
-  claim if @has_early_reply and not old @has_early_reply {
-    fails :protocol_error and watch.is_clear()
-  }
-
-  claim if step is :leading_piece and (succeeds or not @has_early_reply) {
+  claim if succeeds and result is :done(piece) and piece.has_more { piece.size > 0 }
+  claim if succeeds and result is :early_reply { step is :leading_piece }
+  claim if step is :leading_piece and (fails or result is :done(_)) {
     not @has_heard_reply(old buffers.frames, buffers.frames)
   }
 
@@ -402,23 +413,29 @@ fn Link.exchange(
   // A repeated block has the same number and the same payload, and the step only succeeds on the
   // answer that shows that the card has taken it.
   claim @turn(step, payload, old buffers.frames, buffers.frames).only_repeats()
-  claim if succeeds and step is not :open {
-    @turn(step, payload, old buffers.frames, buffers.frames).is_answered(buffers.content_of(result))
+  claim if succeeds and step is not :open and result is :done(piece) {
+    @turn(step, payload, old buffers.frames, buffers.frames).is_answered(buffers.content_of(piece))
   }
 
   claim @turn(step, payload, old buffers.frames, buffers.frames).is_harmless() by {
     delivery.turn_is_harmless(@turn(step, payload, old buffers.frames, buffers.frames))
   }
 
-  claim if succeeds and step is not :open {
-    @turn(step, payload, old buffers.frames, buffers.frames).has_arrived(buffers.content_of(result))
+  claim if succeeds and step is not :open and result is :done(piece) {
+    @turn(step, payload, old buffers.frames, buffers.frames).has_arrived(buffers.content_of(piece))
   } by {
     turn = @turn(step, payload, old buffers.frames, buffers.frames)
-    delivery.answer_shows_arrival(turn, buffers.content_of(result))
+    if result is :done(next) {
+      delivery.answer_shows_arrival(turn, buffers.content_of(next))
+    }
   }
 
   var request = Request.step, failures = 0, cause = Cause.card_silent
-  var card_time = Countdown.new(@block_wait()), heard: Block? = none
+  var card_time = Countdown.new(@block_wait())
+  var listener = Listener {
+    early_number: if step is :leading_piece { @receive_number } else { none },
+  }
+
   while @has_card() {
     invariant only_sent_data_as((old self).control_for(step))
     invariant @turn(step, payload, old buffers.frames, buffers.frames).only_repeats()
@@ -432,7 +449,7 @@ fn Link.exchange(
       speed.rank(@divider),
       @options.block_tries - failures,
       card_time.left,
-      if heard == :doubtful { 0 } else { 1 },
+      if listener.previous is :doubtful { 0 } else { 1 },
     )
 
     if failures >= @options.block_tries { fail cause }
@@ -446,20 +463,15 @@ fn Link.exchange(
     // After long noise, it may even be in the middle of its answer.
     card_time.update()
     var wait = max(card_time.left, @block_wait())
-    if heard == :damaged { wait = max(wait, @card.byte_wait(@divider)) }
+    if listener.previous is :damaged { wait = max(wait, @card.byte_wait(@divider)) }
     is_last_try = failures + 1 == @options.block_tries
-    is_in_doubt = heard == :doubtful
-    heard = @await_answer(edit buffers, wait, is_last_try, step, is_in_doubt, edit watch, watcher)
+    answer = @await_answer(edit buffers, listener, wait, is_last_try, edit watch, watcher)
     card_time.update()
-    if heard is some(answer) and @is_early_reply(step, answer, buffers.incoming) {
-      @has_early_reply = true
-      fail :protocol_error
-    }
-
-    match @judge(step, heard) {
-      :done(piece) => {
+    listener.previous = answer
+    match @judge(step, answer) {
+      :end(outcome) => {
         @note_success()
-        return piece
+        return outcome
       }
       :confirm(next) => request = next
       :grant(factor) => {
@@ -475,7 +487,7 @@ fn Link.exchange(
         has_slowed = @note_error(edit watch, watcher)
 
         // Noise uses no try while the card may still be working, since its answer may need them.
-        may_be_noise = heard is some(answer) and answer.may_be_noise(@card.checksum)
+        may_be_noise = answer.may_be_noise(@card.checksum)
         if not may_be_noise or card_time.left == 0 { failures += 1 }
         if not may_be_noise { card_time = Countdown.new(@block_wait()) }
         if has_slowed { failures = 0 }
@@ -521,33 +533,32 @@ fn Link.control_for(self, step: Step) -> u8 {
 }
 
 type Request = step | ask_again | grant(u8)
-type Verdict = done(Piece) | confirm(Request) | grant(u8) | retry(Request, Cause)
+type Verdict = end(Outcome) | confirm(Request) | grant(u8) | retry(Request, Cause)
 
 // Decides what the card's answer to a step means.
-fn Link.judge(self, step: Step, heard: Block?) -> Verdict fails Cause {
+fn Link.judge(self, step: Step, answer: Answer) -> Verdict fails Cause {
   // A card that hasn't opened yet doesn't understand Ready.
   again: Request = if step is :open { :step } else { :ask_again }
   wants_piece = step is :last_piece | :next_reply_piece
-  match heard else return :retry(again, :card_silent) {
-    :opened if step is :open => :done(no_piece)
+  heard = match answer {
+    :block(sound) => sound
+    :early_reply => return :end(:early_reply)
+    :doubtful => return :confirm(again)
+    :damaged => return :retry(again, :poor_contact)
+    :silence => return :retry(again, :card_silent)
+  }
+
+  match heard {
+    :opened if step is :open => :end(:done(no_piece))
     :more_time(factor) => :grant(factor)
     :closed if step is :open => :retry(:step, :card_restarted)
     :closed => fail :card_restarted
-    :piece(piece) if wants_piece and piece.number == @receive_number => :done(piece)
-    :doubtful => :confirm(again)
+    :piece(piece) if wants_piece and piece.number == @receive_number => :end(:done(piece))
     :ready(expected) if expected == @send_number => :retry(:step, :poor_contact)
-    :ready(_) if step is :leading_piece => :done(no_piece)
-    :ready(_) | :damaged => :retry(again, :poor_contact)
-    :piece(_) | :opened | :unknown => :retry(again, :protocol_error)
+    :ready(_) if step is :leading_piece => :end(:done(no_piece))
+    :ready(_) => :retry(again, :poor_contact)
+    :piece(_) | :misfit(_) | :opened | :unknown => :retry(again, :protocol_error)
   }
-}
-
-// This goes by the control byte, since even a piece of a size that isn't allowed starts a reply.
-fn Link.is_early_reply(self, step: Step, heard: Block, bytes: Buffer) -> Bool {
-  step is :leading_piece
-    and heard is :piece(_) | :unknown
-    and (bytes[1] == block.piece_control(@receive_number, false)
-      or bytes[1] == block.piece_control(@receive_number, true))
 }
 
 fn Link.send(self, edit buffers: Buffers, control: u8, payload: [u8]) {
@@ -573,59 +584,58 @@ fn Link.send(self, edit buffers: Buffers, control: u8, payload: [u8]) {
 fn Link.await_answer(
   self,
   edit buffers: Buffers,
+  listener: Listener,
   wait: Size,
   is_last_try: Bool,
-  step: Step,
-  is_in_doubt: Bool,
   edit watch: Watch,
   watcher: fn(Progress) -> Decision,
-) -> Block? fails Cause {
-  claim if succeeds and result is some(heard) and heard is not :doubtful | :damaged {
+) -> Answer fails Cause {
+  claim if succeeds and result.is_believed() {
     frame = @frame_in(buffers.incoming)
-    block.is_read_as(frame, @card.checksum, heard)
+    listener.is_read_as(frame, @card.checksum, result)
       and buffers.frames == old buffers.frames + [:heard(meaning_of(frame))]
   } else {
     buffers.frames == old buffers.frames
   }
 
-  claim if succeeds and result == :opened { has_heard_opened() }
-  claim if succeeds and is_in_doubt { result != :doubtful }
+  claim if succeeds and result == :block(:opened) { has_heard_opened() }
+  claim if succeeds and listener.previous is :doubtful { result is not :doubtful }
   claim watch.is_obeyed(succeeds, fails :card_removed)
   claim before Slot.receive(_) { not is_stopped(old watch.time_limit) }
   claim before Slot.receive(cycles) { cycles <= 100_000 or old watch.time_limit is none }
 
-  var time = Countdown.new(wait), noise: Block? = none
+  var time = Countdown.new(wait), has_heard_noise = false
   time.update()
   loop {
     invariant watch.is_clear() and buffers.frames == old buffers.frames
-    invariant noise is none or noise == :damaged
     decreases time.left
 
-    heard =
-      @receive(edit buffers, time.left, step, is_in_doubt, edit watch, watcher) else return noise
+    answer = @receive(edit buffers, listener, time.left, edit watch, watcher)
+    if answer is :silence {
+      return if has_heard_noise { :damaged } else { :silence }
+    }
+
     time.update()
-    if heard is not :damaged or not is_last_try or time.left == 0 { return heard }
-    noise = heard
+    if answer is not :damaged or not is_last_try or time.left == 0 { return answer }
+    has_heard_noise = true
   }
 }
 
-// Returns none if the card stays silent for `wait` cycles. Four zero bytes are `doubtful`, unless
-// the answer before them was.
+// Reads one frame, unless the card stays silent for `wait` cycles.
 fn Link.receive(
   self,
   edit buffers: Buffers,
+  listener: Listener,
   wait: Size,
-  step: Step,
-  is_in_doubt: Bool,
   edit watch: Watch,
   watcher: fn(Progress) -> Decision,
-) -> Block? fails Cause {
-  // Anything but `doubtful` or `damaged` is a sound block that came in whole, with silence after
-  // it. `frames` records just those.
-  claim if succeeds and result is some(heard) and heard is not :doubtful | :damaged {
+) -> Answer fails Cause {
+  // It only believes a sound block that came in whole, with silence after it. `frames` records just
+  // those.
+  claim if succeeds and result.is_believed() {
     frame = @frame_in(buffers.incoming)
     wire.has_received_frame(frame, @divider)
-      and block.is_read_as(frame, @card.checksum, heard)
+      and listener.is_read_as(frame, @card.checksum, result)
       and buffers.frames == old buffers.frames + [:heard(meaning_of(frame))]
   } else {
     buffers.frames == old buffers.frames
@@ -635,69 +645,75 @@ fn Link.receive(
 
   // The first byte may come while the watcher runs, with others after it that then seem quick.
   watch.latest_check = 0
-  heard: Block = match wire.receive(wait, edit watch, watcher) {
-    :silence => return none
-    :bad_parity(_) => :damaged
+  reading: Reading? = match wire.receive(wait, edit watch, watcher) {
+    :silence => return :silence
+    :bad_parity(_) => none
     :byte(first) => {
       buffers.incoming[0] = first
-      age = watch.latest_check
-      @read_block(edit buffers.incoming, age, step, is_in_doubt, edit watch, watcher)
+      @read_block(edit buffers.incoming, watch.latest_check, edit watch, watcher)
     }
   }
 
-  if heard is :damaged {
-    wire.skip_rest(@card.byte_wait(@divider), edit watch, watcher, @divider)
-  } else if heard is not :doubtful {
-    buffers.frames = proof_only(buffers.frames + [:heard(meaning_of(@frame_in(buffers.incoming)))])
+  if reading is some(sound) {
+    answer = listener.interpret(sound.heard, @card.checksum)
+
+    // An early reply is never read, so it needn't be whole. A stop in a longer wait would hide it.
+    if answer is :early_reply or @has_ended(sound, edit watch, watcher) {
+      if answer is not :doubtful {
+        spec frame = @frame_in(buffers.incoming)
+        buffers.frames = proof_only(buffers.frames + [:heard(meaning_of(frame))])
+      }
+
+      return answer
+    }
   }
 
-  heard
+  wire.skip_rest(@card.byte_wait(@divider), edit watch, watcher, @divider)
+  :damaged
 }
 
 spec fn Link.frame_in(self, buffer: Buffer) -> [u8] {
   buffer[..min(header_size + buffer[2] + @card.checksum.size, buffer.size)]
 }
 
-// Reads a block whose first byte is already in the buffer, and came at most `age` cycles ago.
+// A sound block, and the silence which would show by its pace that the card has no more to send.
+data Reading { heard: Block, silence_needed: Size }
+
+// Reads a block and the 22 bits after it, or returns none if it's damaged. Its first byte is
+// already in the buffer, and came at most `age` cycles ago.
 fn Link.read_block(
   self,
   edit buffer: Buffer,
   age: u64,
-  step: Step,
-  is_in_doubt: Bool,
   edit watch: Watch,
   watcher: fn(Progress) -> Decision,
-) -> Block fails Cause {
+) -> Reading? fails Cause {
   byte_wait = @card.byte_wait(@divider)
   var timing = wire.Timing.start(age)
-  if not timing.read(edit buffer[1..header_size], byte_wait, edit watch, watcher) {
-    return :damaged
-  }
-
+  if not timing.read(edit buffer[1..header_size], byte_wait, edit watch, watcher) { return none }
   size = header_size + Int(buffer[2]) + @card.checksum.size
-  if size > buffer.size { return :damaged }
-  if not timing.read(edit buffer[header_size..size], byte_wait, edit watch, watcher) {
-    return :damaged
-  }
+  if size > buffer.size { return none }
+  if not timing.read(edit buffer[header_size..size], byte_wait, edit watch, watcher) { return none }
+  if not wire.stays_quiet(@divider, edit watch, watcher) { return none }
+  heard = try block.parse(buffer[..size], @card.checksum)
+  Reading { heard, silence_needed: timing.silence_needed(size, byte_wait) }
+}
 
-  if not wire.stays_quiet(@divider, edit watch, watcher) { return :damaged }
-  heard = block.parse(buffer[..size], @card.checksum)
-  if heard is :damaged { return heard }
-  is_doubtful = heard.is_four_zeros(@card.checksum) and not is_in_doubt
-
-  // An early reply is never read, so it needn't be whole. A stop in a longer wait would hide it.
-  if @is_early_reply(step, heard, buffer) and not is_doubtful { return heard }
-
-  // If a data block's size is misread as a smaller one, an XOR still fits one time in 256. Only a
-  // full byte wait shows that a slow card had no more to send. A stray byte can make any block
-  // too long, but that wait would slow a long reply down, so the others go by the card's pace.
-  may_be_cut = @card.checksum is :xor and heard is :piece(piece) and piece.size < max_payload
-  has_ended = if may_be_cut {
-    wire.receive(byte_wait, edit watch, watcher) is :silence
+// Listens for a byte too many. If a data block's size is misread as a smaller one, an XOR still
+// fits one time in 256. Only a full byte wait shows that a slow card had no more to send. A stray
+// byte can make any block too long, but that wait would slow a long reply down, so the others go by
+// their pace.
+fn Link.has_ended(
+  self,
+  reading: Reading,
+  edit watch: Watch,
+  watcher: fn(Progress) -> Decision,
+) -> Bool fails Cause {
+  may_be_cut =
+    @card.checksum is :xor and reading.heard is :piece(piece) and piece.size < max_payload
+  if may_be_cut {
+    wire.receive(@card.byte_wait(@divider), edit watch, watcher) is :silence
   } else {
-    wire.stays_quiet_until(timing.silence_needed(size, byte_wait), @divider, edit watch, watcher)
+    wire.stays_quiet_until(reading.silence_needed, @divider, edit watch, watcher)
   }
-
-  if not has_ended { return :damaged }
-  if is_doubtful { :doubtful } else { heard }
 }
