@@ -1,7 +1,10 @@
 // What the reader makes of the card's answers during one step of a session.
 
+import ../slot { Divider }
 import ./block { Block, Number }
 import ./checksum { Checksum }
+import ./countdown { Countdown }
+import ./greeting { Greeting }
 import ./protocol { is_sound, meaning_of }
 
 // What one wait for the card has brought.
@@ -24,11 +27,44 @@ pub fn Answer.may_be_noise(self, checksum: Checksum) -> Bool {
   }
 }
 
-// All that the meaning of a step's next answer depends on.
-pub data Listener {
+// What one step remembers from each answer to the next. That decides how long the reader waits, and
+// what a block means.
+pub type Listener {
   // While the card is owed more of its command, this is the number that would start a reply.
-  early_number: Number?,
-  previous: Answer = :silence,
+  pub readonly early_number: Number?,
+  pub readonly previous: Answer = :silence,
+
+  // The card's block wait, or the time that it has been granted.
+  pub readonly card_time: Countdown = countdown.over,
+}
+
+pub fn Listener.new(early_number: Number?) -> Listener { Listener { early_number } }
+
+// Returns how long to wait for an answer to the block that has just gone out. The card's time
+// starts afresh with that block, unless the card may have been working ever since an earlier one.
+pub fn Listener.start_wait(edit self, card: Greeting, divider: Divider) -> Size {
+  block_wait: Size = card.block_wait(divider)
+  if @previous.may_be_noise(card.checksum) {
+    @card_time.count()
+  } else {
+    factor = if @previous is :block(:more_time(asked)) { max(asked, 1) } else { 1 }
+    @card_time = Countdown.start(block_wait * factor)
+  }
+
+  // This block may be the first that the card hears. After long noise, it may even be in the middle
+  // of its answer.
+  wait = max(@card_time.left, block_wait)
+  if @previous is :damaged { max(wait, card.byte_wait(divider)) } else { wait }
+}
+
+pub fn Listener.end_wait(edit self, answer: Answer) {
+  @card_time.count()
+  @previous = answer
+}
+
+// Whether the card may not have answered at all yet, and still has time to.
+pub fn Listener.may_still_answer(self, checksum: Checksum) -> Bool {
+  @previous.may_be_noise(checksum) and @card_time.left > 0
 }
 
 // Says what a sound block is, if no byte follows it.

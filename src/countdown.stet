@@ -2,18 +2,19 @@
 
 import ../slot { Slot }
 
-pub type Countdown { pub readonly left: Size, updated_at: u64? = none }
+pub type Countdown { pub readonly left: Size, counted_at: u64 }
 
-pub fn Countdown.new(cycles: Size) -> Countdown { Countdown { left: cycles } }
+pub const over: Countdown = Countdown { left: 0, counted_at: 0 }
 
-// The first call starts it. Each later one takes off the time since the last, and at least a cycle,
-// so that it runs out even on a board whose clock has stopped.
-pub fn Countdown.update(edit self) {
+pub fn Countdown.start(cycles: Size) -> Countdown {
+  Countdown { left: cycles, counted_at: Slot.now() }
+}
+
+// Takes off the time that has passed, and at least a cycle, so that it runs out even on a board
+// whose clock has stopped.
+pub fn Countdown.count(edit self) {
   now = Slot.now()
-  if @updated_at is some(earlier) {
-    passed = max(now -% earlier, 1)
-    @left = if passed < u64(@left) { @left - Int(passed) } else { 0 }
-  }
-
-  @updated_at = now
+  passed = max(now -% @counted_at, 1)
+  @left = if passed < u64(@left) { @left - Int(passed) } else { 0 }
+  @counted_at = now
 }

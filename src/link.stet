@@ -431,11 +431,7 @@ fn Link.exchange(
   }
 
   var request = Request.step, failures = 0, cause = Cause.card_silent
-  var card_time = Countdown.new(@block_wait())
-  var listener = Listener {
-    early_number: if step is :leading_piece { @receive_number } else { none },
-  }
-
+  var listener = Listener.new(if step is :leading_piece { @receive_number } else { none })
   while @has_card() {
     invariant only_sent_data_as((old self).control_for(step))
     invariant @turn(step, payload, old buffers.frames, buffers.frames).only_repeats()
@@ -448,7 +444,8 @@ fn Link.exchange(
       @time_requests_left,
       speed.rank(@divider),
       @options.block_tries - failures,
-      card_time.left,
+      if listener.previous.may_be_noise(@card.checksum) { 0 } else { 1 },
+      listener.card_time.left,
       if listener.previous is :doubtful { 0 } else { 1 },
     )
 
@@ -459,15 +456,10 @@ fn Link.exchange(
       :grant(factor) => @send(edit buffers, block.grant_control, [factor])
     }
 
-    // The card may still be working on an earlier block, or this may be the first that it hears.
-    // After long noise, it may even be in the middle of its answer.
-    card_time.update()
-    var wait = max(card_time.left, @block_wait())
-    if listener.previous is :damaged { wait = max(wait, @card.byte_wait(@divider)) }
+    wait = listener.start_wait(@card, @divider)
     is_last_try = failures + 1 == @options.block_tries
     answer = @await_answer(edit buffers, listener, wait, is_last_try, edit watch, watcher)
-    card_time.update()
-    listener.previous = answer
+    listener.end_wait(answer)
     match @judge(step, answer) {
       :end(outcome) => {
         @note_success()
@@ -479,7 +471,6 @@ fn Link.exchange(
         @time_requests_left -= 1
         @note_success()
         request = :grant(factor)
-        card_time = Countdown.new(@block_wait() * max(factor, 1))
         (failures, cause) = (0, :card_silent)
       }
       :retry(next, reason) => {
@@ -487,9 +478,7 @@ fn Link.exchange(
         has_slowed = @note_error(edit watch, watcher)
 
         // Noise uses no try while the card may still be working, since its answer may need them.
-        may_be_noise = answer.may_be_noise(@card.checksum)
-        if not may_be_noise or card_time.left == 0 { failures += 1 }
-        if not may_be_noise { card_time = Countdown.new(@block_wait()) }
+        if not listener.may_still_answer(@card.checksum) { failures += 1 }
         if has_slowed { failures = 0 }
 
         // The card only counts as silent if nothing at all was heard since its last good answer.
@@ -502,8 +491,6 @@ fn Link.exchange(
 
   fail :card_removed
 }
-
-fn Link.block_wait(self) -> Size { @card.block_wait(@divider) }
 
 fn Link.note_success(edit self) { @strain = max(@strain - 1, 0) }
 
@@ -604,8 +591,7 @@ fn Link.await_answer(
   claim before Slot.receive(_) { not is_stopped(old watch.time_limit) }
   claim before Slot.receive(cycles) { cycles <= 100_000 or old watch.time_limit is none }
 
-  var time = Countdown.new(wait), has_heard_noise = false
-  time.update()
+  var time = Countdown.start(wait), has_heard_noise = false
   loop {
     invariant watch.is_clear() and buffers.frames == old buffers.frames
     decreases time.left
@@ -615,7 +601,7 @@ fn Link.await_answer(
       return if has_heard_noise { :damaged } else { :silence }
     }
 
-    time.update()
+    time.count()
     if answer is not :damaged or not is_last_try or time.left == 0 { return answer }
     has_heard_noise = true
   }
