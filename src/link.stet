@@ -12,6 +12,7 @@ import ./options { Options }
 import ./power { Powered }
 import ./protocol { Meaning, is_sound, meaning, meaning_of }
 import ./speed
+import ./tries { TryCount }
 import ./watch {
   Decision, Progress, Watch, has_said_stop_while_sending, is_stopped, may_start, may_still_start,
 }
@@ -430,7 +431,7 @@ fn Link.exchange(
     }
   }
 
-  var request = Request.step, failures = 0, cause = Cause.card_silent
+  var request = Request.step, tries = TryCount.new(@options.block_tries)
   var listener = Listener.new(if step is :leading_piece { @receive_number } else { none })
   while @has_card() {
     invariant only_sent_data_as((old self).control_for(step))
@@ -438,18 +439,18 @@ fn Link.exchange(
     invariant watch.is_clear() and speed.has_kept_up(old @divider, @divider)
     invariant may_still_start(watch.time_limit)
     invariant step is not :leading_piece or not @has_heard_reply(old buffers.frames, buffers.frames)
-    invariant cause is not :card_removed | :cancelled | :timed_out
+    invariant tries.cause is not :card_removed | :cancelled | :timed_out
     invariant request is :step or step is not :last_piece or has_sent_last_piece()
     decreases (
       @time_requests_left,
       speed.rank(@divider),
-      @options.block_tries - failures,
+      tries.left,
       if listener.previous.may_be_noise(@card.checksum) { 0 } else { 1 },
       listener.card_time.left,
       if listener.previous is :doubtful { 0 } else { 1 },
     )
 
-    if failures >= @options.block_tries { fail cause }
+    if tries.are_all_used() { fail tries.cause }
     match request {
       :step => @send(edit buffers, @control_for(step), payload)
       :ask_again => @send(edit buffers, block.ready_control(@receive_number), [])
@@ -457,8 +458,7 @@ fn Link.exchange(
     }
 
     wait = listener.start_wait(@card, @divider)
-    is_last_try = failures + 1 == @options.block_tries
-    answer = @await_answer(edit buffers, listener, wait, is_last_try, edit watch, watcher)
+    answer = @await_answer(edit buffers, listener, wait, tries.is_on_last(), edit watch, watcher)
     listener.end_wait(answer)
     match @judge(step, answer) {
       :end(outcome) => {
@@ -471,18 +471,16 @@ fn Link.exchange(
         @time_requests_left -= 1
         @note_success()
         request = :grant(factor)
-        (failures, cause) = (0, :card_silent)
+        tries = TryCount.new(@options.block_tries)
       }
       :retry(next, reason) => {
         request = next
-        has_slowed = @note_error(edit watch, watcher)
+        tries.note_cause(reason)
 
         // Noise uses no try while the card may still be working, since its answer may need them.
-        if not listener.may_still_answer(@card.checksum) { failures += 1 }
-        if has_slowed { failures = 0 }
-
-        // The card only counts as silent if nothing at all was heard since its last good answer.
-        if reason is not :card_silent { cause = reason }
+        if not listener.may_still_answer(@card.checksum) { tries.use_one() }
+        has_slowed = @note_error(edit watch, watcher)
+        if has_slowed { tries.refill() }
       }
     }
 
