@@ -95,12 +95,14 @@ spec fn cycles_waited() -> Int {
     + Watch.check.calls.sum(call => call.result else 0)
 }
 
-// Fills `bytes`, and returns false if one is missing or has the wrong parity.
+// Fills `bytes`, and returns false if one is missing or has the wrong parity. It calls `on_byte` as
+// each one comes.
 pub fn read(
   edit bytes: [u8],
   byte_wait: Size,
   edit watch: Watch,
   watcher: fn(Progress) -> Decision,
+  on_byte: fn() = untimed,
 ) -> Bool fails Cause {
   claim watch.is_obeyed(succeeds, fails :card_removed)
   claim if succeeds and result { listen.calls.size == bytes.size and has_received(bytes) }
@@ -110,10 +112,13 @@ pub fn read(
 
     :byte(value) = receive(byte_wait, edit watch, watcher) else return false
     byte = value
+    on_byte()
   }
 
   true
 }
+
+pub fn untimed() {}
 
 // When a block's bytes came, by the board's clock, and the longest time from one to the next.
 pub type Timing { first_at: u64, latest_at: u64, longest_gap: u64 = 0 }
@@ -124,7 +129,6 @@ pub fn Timing.start(age: u64) -> Timing {
   Timing { first_at, latest_at: first_at }
 }
 
-// Does what `read` does, and times the bytes.
 pub fn Timing.read(
   edit self,
   edit bytes: [u8],
@@ -132,20 +136,13 @@ pub fn Timing.read(
   edit watch: Watch,
   watcher: fn(Progress) -> Decision,
 ) -> Bool fails Cause {
-  claim watch.is_obeyed(succeeds, fails :card_removed)
-  claim if succeeds and result { listen.calls.size == bytes.size and has_received(bytes) }
+  read(edit bytes, byte_wait, edit watch, watcher, () => @note_byte())
+}
 
-  for edit byte in bytes {
-    invariant watch.is_clear()
-
-    :byte(value) = receive(byte_wait, edit watch, watcher) else return false
-    byte = value
-    now = Slot.now()
-    @longest_gap = max(@longest_gap, now -% @latest_at)
-    @latest_at = now
-  }
-
-  true
+fn Timing.note_byte(edit self) {
+  now = Slot.now()
+  @longest_gap = max(@longest_gap, now -% @latest_at)
+  @latest_at = now
 }
 
 // The silence which shows that a card with an even pace has no more to send, after `count` bytes.
