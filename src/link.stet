@@ -627,14 +627,13 @@ fn Link.receive(
 
   claim never uses Slot.receive except [wire.listen]
 
-  // The first byte may come while the watcher runs, with others after it that then seem quick.
-  watch.latest_check = 0
-  reading: Reading? = match wire.receive(wait, edit watch, watcher) {
+  arrival = wire.receive(wait, edit watch, watcher)
+  reading: Reading? = match arrival.heard {
     :silence => return :silence
     :bad_parity(_) => none
     :byte(first) => {
       buffers.incoming[0] = first
-      @read_block(edit buffers.incoming, watch.latest_check, edit watch, watcher)
+      @read_block(edit buffers.incoming, arrival.age, edit watch, watcher)
     }
   }
 
@@ -696,7 +695,7 @@ fn Link.has_ended(
   may_be_cut =
     @card.checksum is :xor and reading.heard is :piece(piece) and piece.size < max_payload
   if may_be_cut {
-    wire.receive(@card.byte_wait(@divider), edit watch, watcher) is :silence
+    wire.receive(@card.byte_wait(@divider), edit watch, watcher).heard is :silence
   } else {
     wire.stays_quiet_until(reading.silence_needed, @divider, edit watch, watcher)
   }

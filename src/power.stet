@@ -424,8 +424,8 @@ fn read_greeting(edit buffer: [u8], edit watch: Watch, watcher: fn(Progress) -> 
   if not wire.stays_quiet(opening_divider, edit watch, watcher) { return :bad(:damaged) }
   greeting = parse(buffer[..size]) catch error {
     // Another kind of greeting may have no checksum, so only a full wait shows that it has ended.
-    is_cut =
-      error is :unsupported and wire.receive(wire.opening_wait, edit watch, watcher) is not :silence
+    is_cut = error is :unsupported
+      and wire.receive(wire.opening_wait, edit watch, watcher).heard is not :silence
     return :bad(if is_cut { :damaged } else { error })
   }
 

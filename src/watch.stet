@@ -22,8 +22,7 @@ pub type Watch {
   pub readonly time_limit: u64?,
   started_at: u64,
   is_watched: Bool = true,
-  asked_at: u64 = 0,          // This counts from the start.
-  pub latest_check: u64 = 0,  // The cycles that it took, unless that's been cleared since.
+  asked_at: u64 = 0,  // This counts from the start.
 }
 
 // A watcher isn't asked between two bytes until this long after it was last asked.
@@ -95,8 +94,7 @@ pub fn Watch.check(edit self, watcher: fn(Progress) -> Decision) -> ignorable u6
   if decision is :stop { fail :cancelled }
   used = @cycles_used()
   if @is_out_of_time(used) { fail :timed_out }
-  @latest_check = used -% @asked_at
-  @latest_check
+  used -% @asked_at
 }
 
 // Whether a check can't be put off until the next block.

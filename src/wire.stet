@@ -19,6 +19,10 @@ const watcher_cycles = 50_000
 // The largest frame that a block's length byte could describe.
 const longest_frame = 3 + 255 + 2
 
+// What a wait has brought. The board keeps a byte that comes while the watcher runs, so it may be
+// as old as the wait's latest check was long. That's its `age`.
+pub data Arrival { heard: Slot.receive, age: u64 }
+
 // The latest look at the slot found this insertion, and the driver hasn't waited, listened or asked
 // the watcher since.
 pub spec fn has_just_seen(insertion: u64) -> Bool {
@@ -39,21 +43,23 @@ pub spec fn has_just_discarded() -> Bool {
 // These are the first bytes that the board handed over, and each had a good parity.
 pub spec fn has_received(bytes: [u8]) -> Bool {
   bytes.size <= listen.calls.size
-    and every at in 0..bytes.size { listen.calls[at].result == :byte(bytes[at]) }
+    and every at in 0..bytes.size { listen.calls[at].result?.heard == :byte(bytes[at]) }
 }
 
 // The board handed over just these bytes, and then the line was silent for 22 bits.
 pub spec fn has_received_frame(bytes: [u8], divider: Divider) -> Bool {
   has_received(bytes)
-    and (every at in bytes.size..listen.calls.size { listen.calls[at].result == :silence })
-    and any listen(cycles: wait) returned :silence { wait * divider.bits >= 22 * divider.cycles }
+    and (every at in bytes.size..listen.calls.size { listen.calls[at].result?.heard == :silence })
+    and any listen(cycles: wait) returned arrival {
+      arrival.heard is :silence and wait * divider.bits >= 22 * divider.cycles
+    }
 }
 
 // Waits this long for a byte to start, unless the call has to stop.
-pub fn receive(cycles: Size, edit watch: Watch, watcher: fn(Progress) -> Decision) -> Slot.receive
+pub fn receive(cycles: Size, edit watch: Watch, watcher: fn(Progress) -> Decision) -> Arrival
     fails Cause {
   taken = if watch.is_due() { watch.check(watcher) } else { 0 }
-  listen(rest_of(cycles, taken), edit watch, watcher)
+  listen(rest_of(cycles, taken), edit watch, watcher, age: taken)
 }
 
 // The board keeps listening while the watcher runs, so that time is part of the card's wait.
@@ -62,28 +68,33 @@ fn rest_of(wait: Size, taken: u64) -> Size {
 }
 
 // If the call can be stopped, a long wait is taken in slices, with a check between them. One that's
-// cut short fails, so it can't be taken for silence.
-fn listen(cycles: Size, edit watch: Watch, watcher: fn(Progress) -> Decision) -> Slot.receive
-    fails Cause {
+// cut short fails, so it can't be taken for silence. `age` is how long a check just before it took.
+fn listen(
+  cycles: Size,
+  edit watch: Watch,
+  watcher: fn(Progress) -> Decision,
+  age: u64 = 0,
+) -> Arrival fails Cause {
   // It returns the first thing that the board hands over, and silence only after the whole wait.
   claim before Slot.receive(_) { has_heard_nothing() }
-  claim if succeeds { last Slot.receive returned heard and heard == result }
-  claim if succeeds and result is :silence { cycles_waited() >= cycles }
+  claim if succeeds { last Slot.receive returned heard and heard == result.heard }
+  claim if succeeds and result.heard is :silence { cycles_waited() >= cycles }
   claim watch.is_obeyed(succeeds, fails :card_removed)
   claim before Slot.receive(_) { not watching.is_stopped(old watch.time_limit) }
   claim before Slot.receive(wait) { wait <= 100_000 or old watch.time_limit is none }
 
-  var left = cycles
+  var left = cycles, taken = age
   while left > slice_cycles and watch.can_stop() {
     invariant watch.is_clear()
 
     slice = min(slice_cycles, left - watcher_cycles)
     heard = Slot.receive(slice)
-    if heard is not :silence { return heard }
-    left = rest_of(left - slice, watch.check(watcher))
+    if heard is not :silence { return Arrival { heard, age: taken } }
+    taken = watch.check(watcher)
+    left = rest_of(left - slice, taken)
   }
 
-  Slot.receive(left)
+  Arrival { heard: Slot.receive(left), age: taken }
 }
 
 spec fn has_heard_nothing() -> Bool {
@@ -110,7 +121,7 @@ pub fn read(
   for edit byte in bytes {
     invariant watch.is_clear()
 
-    :byte(value) = receive(byte_wait, edit watch, watcher) else return false
+    :byte(value) = receive(byte_wait, edit watch, watcher).heard else return false
     byte = value
     on_byte()
   }
@@ -123,7 +134,8 @@ pub fn untimed() {}
 // When a block's bytes came, by the board's clock, and the longest time from one to the next.
 pub type Timing { first_at: u64, latest_at: u64, longest_gap: u64 = 0 }
 
-// Starts at a block's first byte, which came at most `age` cycles ago.
+// Starts at a block's first byte, which came at most `age` cycles ago. Without that, the bytes that
+// came with it while the watcher ran would seem quick.
 pub fn Timing.start(age: u64) -> Timing {
   first_at = Slot.now() -% age
   Timing { first_at, latest_at: first_at }
@@ -160,7 +172,7 @@ pub fn Timing.silence_needed(self, count: Size, byte_wait: Size) -> Size {
 // short.
 pub fn stays_quiet(divider: Divider, edit watch: Watch, watcher: fn(Progress) -> Decision) -> Bool
     fails Cause {
-  listen(divider.cycles_for(turnaround_bits), edit watch, watcher) is :silence
+  listen(divider.cycles_for(turnaround_bits), edit watch, watcher).heard is :silence
 }
 
 // Makes the silence that `stays_quiet` has just heard this long in all. It doesn't start with a
@@ -172,7 +184,7 @@ pub fn stays_quiet_until(
   watcher: fn(Progress) -> Decision,
 ) -> Bool fails Cause {
   rest = rest_of(cycles, divider.cycles_for(turnaround_bits))
-  rest == 0 or listen(rest, edit watch, watcher) is :silence
+  rest == 0 or listen(rest, edit watch, watcher).heard is :silence
 }
 
 // Lets the card finish a damaged frame, so that the reader doesn't talk over it. A line that never
@@ -192,7 +204,7 @@ pub fn skip_rest(
   for _ in 0..longest_frame {
     invariant watch.is_clear()
 
-    if receive(max(byte_wait, turnaround), edit watch, watcher) is :silence { return }
+    if receive(max(byte_wait, turnaround), edit watch, watcher).heard is :silence { return }
   }
 
   Slot.wait(turnaround)
