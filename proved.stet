@@ -24,7 +24,7 @@ fn make_call(edit reader: Reader, call: Call, command: [u8], edit reply: [u8], t
 
   claim every card: u64 {
     if power.has_only_seen(card) {
-      power.has_kept_up((old reader).awake_limit_for(card), reader.awake_limit_for(card))
+      power.has_kept_up((old reader).limits_for(card).awake, reader.limits_for(card).awake)
     }
   }
 
@@ -58,7 +58,7 @@ pub fn use_one_card(
     every card: u64 {
       if supply is some(voltage)
           and power.has_only_seen(card)
-          and not (old reader).awake_limit_for(card).is_confirmed {
+          and not (old reader).limits_for(card).awake.is_confirmed {
         power.has_slept_below(voltage)
           or power.is_granted(voltage)
           or calls.get(make_call.calls.size) == :connect(true)
@@ -74,7 +74,7 @@ pub fn use_one_card(
 
     invariant every card: u64 {
       if power.has_only_seen(card) {
-        power.has_kept_up((old reader).awake_limit_for(card), reader.awake_limit_for(card))
+        power.has_kept_up((old reader).limits_for(card).awake, reader.limits_for(card).awake)
       }
     }
 

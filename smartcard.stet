@@ -11,7 +11,7 @@ import ./src/failures
 import ./src/greeting
 import ./src/link { Buffers, Link }
 import ./src/options as settings
-import ./src/power { AwakeLimit, Ceiling }
+import ./src/power { Limits }
 import ./src/protocol
 import ./src/speed
 import ./src/watch as watching { Watch, is_stopped, may_start }
@@ -51,8 +51,8 @@ pub unique type Reader {
   // outlives a session that a command loses, and is the only card that a command may reconnect.
   connected_card: u64? = none,
 
-  // This is for the latest card, and outlives its sessions.
-  ceiling: Ceiling = Ceiling { insertion: 0 },
+  // These are for the latest card, and outlive its sessions.
+  limits: Limits = Limits { insertion: 0 },
 }
   // Between two commands, both sides agree on the block numbers, so a new block never looks like a
   // repeat, nor a repeat like a new one.
@@ -62,13 +62,11 @@ pub unique type Reader {
 pub fn Reader.new(options: Options = Options {}) -> Reader { Reader { options } }
 
 // The most that `connect` would give this card, even if it's called old.
-pub spec fn Reader.ceiling_for(self, insertion: u64) -> Voltage {
-  if @ceiling.insertion == insertion { @ceiling.voltage } else { :v5 }
-}
+pub spec fn Reader.ceiling_for(self, insertion: u64) -> Voltage { @limits_for(insertion).ceiling }
 
-// What the Reader remembers of this card being awake. A card that it hasn't met starts afresh.
-internal spec fn Reader.awake_limit_for(self, insertion: u64) -> AwakeLimit {
-  if @ceiling.insertion == insertion { @ceiling.awake_limit } else { AwakeLimit {} }
+// A card that the Reader hasn't met starts afresh.
+internal spec fn Reader.limits_for(self, insertion: u64) -> Limits {
+  if @limits.insertion == insertion { @limits } else { Limits { insertion } }
 }
 
 // Starts a session with the card in the slot, and ends any earlier one. A card that has shown that
@@ -117,14 +115,14 @@ pub fn Reader.connect(
   // one, unless a greeting that was heard twice allows it, or it's called old.
   claim before Slot.set_supply(supply) {
     if supply is some(voltage) and not is_old_card {
-      last Slot.insertion returned some(card) and (old self).awake_limit_for(card).allows(voltage)
+      last Slot.insertion returned some(card) and (old self).limits_for(card).awake.allows(voltage)
     }
   }
 
   // What either kind of search hears counts for the later ones.
   claim every card: u64 {
     if power.has_only_seen(card) {
-      power.has_kept_up((old self).awake_limit_for(card), @awake_limit_for(card))
+      power.has_kept_up((old self).limits_for(card).awake, @limits_for(card).awake)
     }
   }
 
@@ -221,8 +219,8 @@ fn Reader.connect_card(
   claim if (old @buffers.frames).is_empty() { delivery.has_run_nothing([], @buffers.frames) }
   claim power.has_lowered((old self).ceiling_for(watch.insertion), @ceiling_for(watch.insertion))
   claim power.has_kept_up(
-    (old self).awake_limit_for(watch.insertion),
-    @awake_limit_for(watch.insertion),
+    (old self).limits_for(watch.insertion).awake,
+    @limits_for(watch.insertion).awake,
   )
   claim if succeeds {
     @session is some(session)
@@ -257,20 +255,19 @@ fn Reader.start_session(
   watcher: fn(Progress) -> Decision,
 ) -> Greeting fails ConnectError | Cause {
   claim power.has_kept_up(
-    (old self).awake_limit_for(watch.insertion),
-    @awake_limit_for(watch.insertion),
+    (old self).limits_for(watch.insertion).awake,
+    @limits_for(watch.insertion).awake,
   )
   claim before Slot.send(bytes) { bytes.is_empty() or may_start(old watch.time_limit) }
 
   insertion = watch.insertion
   @session = none
-  if @ceiling.insertion != insertion { @ceiling = Ceiling { insertion } }
+  if @limits.insertion != insertion { @limits = Limits { insertion } }
   powered = power.find_voltage(
     edit @buffers.incoming,
     @options.greeting_tries,
     is_old_card,
-    edit @ceiling.voltage,
-    edit @ceiling.awake_limit,
+    edit @limits,
     edit watch,
     watcher,
   )
@@ -449,7 +446,7 @@ pub fn Reader.transmit(
     if supply is some(voltage) {
       old @connected_card is some(card)
         and Int(voltage) <= Int((old self).ceiling_for(card))
-        and (old self).awake_limit_for(card).allows(voltage)
+        and (old self).limits_for(card).awake.allows(voltage)
     }
   }
 
@@ -461,7 +458,7 @@ pub fn Reader.transmit(
 
   claim every card: u64 {
     if power.has_only_seen(card) {
-      power.has_kept_up((old self).awake_limit_for(card), @awake_limit_for(card))
+      power.has_kept_up((old self).limits_for(card).awake, @limits_for(card).awake)
     }
   }
 
@@ -549,7 +546,7 @@ pub fn Reader.disconnect(edit self) uses Slot {
 
 fn Reader.end_session(edit self) {
   claim @session is none and power.is_fully_down()
-  claim @connected_card == old @connected_card and @ceiling == old @ceiling
+  claim @connected_card == old @connected_card and @limits == old @limits
   claim every Slot.set_supply(supply) returned _ { supply is none }
 
   @session = none

@@ -17,8 +17,14 @@ const inverse_mark_as_direct: u8 = 0x03
 
 pub data Powered { voltage: Voltage, greeting: Greeting }
 
-// The most that one card may be given. `voltage` is by what its sound greetings have said so far.
-pub data Ceiling { insertion: u64, voltage: Voltage = :v5, awake_limit: AwakeLimit = AwakeLimit {} }
+// What's remembered of one card's voltages, while it stays in the slot.
+pub data Limits {
+  insertion: u64,
+
+  // The most that it may be given, even if it's called old, by what its sound greetings have said.
+  ceiling: Voltage = :v5,
+  awake: AwakeLimit = AwakeLimit {},
+}
 
 // The lowest voltage at which a card has been awake. Once it has confirmed a greeting by giving it
 // twice, it's the most that this greeting names.
@@ -159,6 +165,13 @@ pub fn down() {
   Slot.wait(drain_cycles)
 }
 
+// The limits have taken in all that has been heard since they were `was`.
+pub spec fn Limits.has_kept_up(self, was: Limits) -> Bool {
+  @insertion == was.insertion
+    and has_lowered(was.ceiling, @ceiling)
+    and has_kept_up(was.awake, @awake)
+}
+
 // A ceiling hasn't risen, and allows nothing above the most that any sound greeting names.
 pub spec fn has_lowered(was: Voltage, now: Voltage) -> Bool {
   Int(now) <= Int(was) and is_harmless(now)
@@ -189,20 +202,19 @@ pub fn find_voltage(
   edit buffer: [u8],
   tries: GreetingTries,
   is_old_card: Bool,
-  edit ceiling: Voltage,
-  edit limit: AwakeLimit,
+  edit limits: Limits,
   edit watch: Watch,
   watcher: fn(Progress) -> Decision,
 ) -> Powered fails ConnectError | Cause {
   spec insertion = (old watch).insertion
   require buffer.size >= 2
-  claim has_lowered(old ceiling, ceiling) and has_kept_up(old limit, limit)
+  claim limits.has_kept_up(old limits)
   claim before Slot.set_supply(supply) {
-    if supply is some(voltage) and not is_old_card { (old limit).allows(voltage) }
+    if supply is some(voltage) and not is_old_card { (old limits).awake.allows(voltage) }
   }
 
   claim before Slot.set_supply(supply) {
-    if supply is some(voltage) { Int(voltage) <= Int(old ceiling) }
+    if supply is some(voltage) { Int(voltage) <= Int(old limits.ceiling) }
   }
 
   claim before Slot.configure(line) { line.divider == opening_divider }
@@ -230,27 +242,18 @@ pub fn find_voltage(
       if supply is some(earlier) { Int(earlier) < at }
     }
 
-    invariant are_allowed(candidates) and has_lowered(old ceiling, ceiling)
-    invariant has_kept_up(old limit, limit)
-    invariant if candidates[2] and ceiling == :v5 and is_allowed(:v3) {
+    invariant are_allowed(candidates) and limits.has_kept_up(old limits)
+    invariant if candidates[2] and limits.ceiling == :v5 and is_allowed(:v3) {
       if at <= 1 { candidates[1] } else { has_been_tried(:v3) }
     }
 
-    if Int(voltage) > Int(limit.voltage) and not is_old_card { break }
-    if not candidates[Int(voltage)] or Int(voltage) > Int(ceiling) { continue }
-    heard = try_voltage(
-      edit buffer,
-      voltage,
-      tries,
-      edit candidates,
-      edit ceiling,
-      edit limit,
-      edit watch,
-      watcher,
-    )
+    if Int(voltage) > Int(limits.awake.voltage) and not is_old_card { break }
+    if not candidates[Int(voltage)] or Int(voltage) > Int(limits.ceiling) { continue }
+    heard =
+      try_voltage(edit buffer, voltage, tries, edit candidates, edit limits, edit watch, watcher)
     match heard {
       :greeting(greeting) => {
-        limit = AwakeLimit { voltage: most_for(greeting, voltage), is_confirmed: true }
+        limits.awake = AwakeLimit { voltage: most_for(greeting, voltage), is_confirmed: true }
         if greeting.accepts(voltage) { return Powered { voltage, greeting } }
         problem = :no_common_voltage
       }
@@ -273,14 +276,13 @@ fn try_voltage(
   voltage: Voltage,
   tries: GreetingTries,
   edit candidates: Candidates,
-  edit ceiling: Voltage,
-  edit limit: AwakeLimit,
+  edit limits: Limits,
   edit watch: Watch,
   watcher: fn(Progress) -> Decision,
 ) -> Heard fails ConnectError | Cause {
   spec insertion = (old watch).insertion
   require buffer.size >= 2
-  claim has_lowered(old ceiling, ceiling) and has_kept_up(old limit, limit)
+  claim limits.has_kept_up(old limits)
   claim if succeeds { watch.is_clear() and are_allowed(candidates) }
   claim if succeeds { has_been_tried(voltage) }
   claim watch.stage is :sending(_) or not has_said_stop_while_sending()
@@ -302,7 +304,7 @@ fn try_voltage(
   var unconfirmed: Greeting? = none, problem = Heard.silence, unsupported_count = 0
   for done in 0..tries {
     invariant watch.is_clear() and are_allowed(candidates) and is_harmless(voltage)
-    invariant has_lowered(old ceiling, ceiling) and has_kept_up(old limit, limit)
+    invariant limits.has_kept_up(old limits)
     invariant if candidates[2] and is_allowed(:v3) { candidates[1] == (old candidates)[1] }
     invariant has_sent_nothing()
     invariant if unconfirmed is some(greeting) { times_heard(greeting) >= 1 }
@@ -317,16 +319,16 @@ fn try_voltage(
     watch.check(watcher)
     up(voltage)
     heard = read_greeting(edit buffer, edit watch, watcher) catch cause {
-      limit.note_awake(voltage)
+      limits.awake.note_awake(voltage)
       fail cause
     }
 
     // A mark shows that the card is awake, whatever follows it.
-    if heard is :greeting(_) | :bad(_) { limit.note_awake(voltage) }
+    if heard is :greeting(_) | :bad(_) { limits.awake.note_awake(voltage) }
     match heard {
       :greeting(greeting) => {
         most = most_for(greeting, voltage)
-        if Int(most) < Int(ceiling) { ceiling = most }
+        if Int(most) < Int(limits.ceiling) { limits.ceiling = most }
         if Int(most) < Int(voltage) { fail ConnectError.no_common_voltage }
         narrow(edit candidates, greeting, voltage)
         if greeting == unconfirmed { return :greeting(greeting) }
