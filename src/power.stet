@@ -105,10 +105,11 @@ spec fn has_slept_at(voltage: Voltage) -> Bool {
 spec fn is_mark(heard: Slot.receive?) -> Bool { heard == :byte(0x3b) or heard == :bad_parity(0x03) }
 
 // A greeting that was heard twice names this voltage or a higher one. If it names none, it was
-// given at one of those. `try_voltage` claims that it only returns a greeting that it heard twice.
+// given at one of those. `try_voltage` claims that it only confirms a greeting that it heard twice.
 pub spec fn is_granted(voltage: Voltage) -> Bool {
-  any try_voltage(voltage: present) returned :greeting(greeting) {
-    reaches(greeting, voltage)
+  any try_voltage(voltage: present) returned trial {
+    trial.finding is :confirmed(greeting)
+      and reaches(greeting, voltage)
       and (greeting.voltage_flags is not none or Int(voltage) <= Int(present))
   }
 }
@@ -189,12 +190,45 @@ pub spec fn has_kept_up(was: AwakeLimit, now: AwakeLimit) -> Bool {
   is_granted(now.voltage) or (now.is_confirmed == was.is_confirmed and was.allows(now.voltage))
 }
 
-// For each voltage, whether the search may still move up to it.
-type Candidates = [Bool; 3]
+// The voltages that a search may still move up to.
+data Candidates { v1_8: Bool = true, v3: Bool = true, v5: Bool = true }
 
-spec fn are_allowed(candidates: Candidates) -> Bool {
-  every voltage: Voltage { not candidates[Int(voltage)] or is_allowed(voltage) }
+fn Candidates.has(self, voltage: Voltage) -> Bool {
+  match voltage {
+    :v1_8 => @v1_8
+    :v3 => @v3
+    :v5 => @v5
+  }
 }
+
+fn Candidates.keep_only(edit self, other: Candidates) {
+  self = Candidates { v1_8: @v1_8 and other.v1_8, v3: @v3 and other.v3, v5: @v5 and other.v5 }
+}
+
+// The voltages that a greeting asks for, in place of the one at which it was given.
+fn candidates_for(greeting: Greeting, present: Voltage) -> Candidates {
+  claim every voltage: Voltage {
+    result.has(voltage) == (rules_out(greeting, present) and not rules_out(greeting, voltage))
+  }
+
+  // A card that has greeted soundly at a voltage that it accepts isn't short of power.
+  if greeting.accepts(present) { return Candidates { v1_8: false, v3: false, v5: false } }
+  Candidates { v1_8: greeting.accepts(:v1_8), v3: greeting.accepts(:v3), v5: greeting.accepts(:v5) }
+}
+
+// No sound greeting rules a candidate out. If 5 V is one, then 3 V has only been dropped for being
+// ruled out.
+spec fn Candidates.follow_greetings(self) -> Bool {
+  (every voltage: Voltage { not @has(voltage) or is_allowed(voltage) })
+    and (@v3 or not @v5 or not is_allowed(:v3))
+}
+
+// What all the tries at one voltage come to. `unreadable` is anything else that isn't silence, such
+// as noise with no mark, a damaged greeting, or a sound one that never came twice.
+type Finding = confirmed(Greeting) | unsupported | unreadable | silence
+
+// `candidates` are the voltages that every sound greeting among those tries has asked for.
+data Trial { finding: Finding, candidates: Candidates }
 
 // Tries each voltage up to the ceiling and the awake limit, lowest first, and moves both by what it
 // hears. An old card is taken past the awake limit. The card may still be powered if this fails.
@@ -233,33 +267,33 @@ pub fn find_voltage(
     if supply is some(voltage) { may_follow(voltage) and may_supply(voltage, insertion) }
   }
 
-  var problem = ConnectError.no_greeting, candidates: Candidates = [true; 3]
+  var problem = ConnectError.no_greeting, candidates = Candidates {}
   for at, voltage in Voltage.all {
     invariant watch.is_clear()
     invariant has_sent_nothing()
-    invariant if at == 0 { candidates[0] } else { has_been_tried(:v1_8) }
+    invariant if at == 0 { candidates.v1_8 } else { has_been_tried(:v1_8) }
     invariant every Slot.set_supply(supply) returned _ {
       if supply is some(earlier) { Int(earlier) < at }
     }
 
-    invariant are_allowed(candidates) and limits.has_kept_up(old limits)
-    invariant if candidates[2] and limits.ceiling == :v5 and is_allowed(:v3) {
-      if at <= 1 { candidates[1] } else { has_been_tried(:v3) }
+    invariant candidates.follow_greetings() and limits.has_kept_up(old limits)
+    invariant if at > 1 and candidates.v5 and limits.ceiling == :v5 and is_allowed(:v3) {
+      has_been_tried(:v3)
     }
 
     if Int(voltage) > Int(limits.awake.voltage) and not is_old_card { break }
-    if not candidates[Int(voltage)] or Int(voltage) > Int(limits.ceiling) { continue }
-    heard =
-      try_voltage(edit buffer, voltage, tries, edit candidates, edit limits, edit watch, watcher)
-    match heard {
-      :greeting(greeting) => {
+    if not candidates.has(voltage) or Int(voltage) > Int(limits.ceiling) { continue }
+    trial = try_voltage(edit buffer, voltage, tries, edit limits, edit watch, watcher)
+    candidates.keep_only(trial.candidates)
+    match trial.finding {
+      :confirmed(greeting) => {
         limits.awake = AwakeLimit { voltage: most_for(greeting, voltage), is_confirmed: true }
         if greeting.accepts(voltage) { return Powered { voltage, greeting } }
         problem = :no_common_voltage
       }
       // This card is awake, and more voltage wouldn't change what it says.
-      :bad(:unsupported) => fail ConnectError.unsupported_card
-      :bad(:damaged) | :noise => problem = :damaged_greeting
+      :unsupported => fail ConnectError.unsupported_card
+      :unreadable => problem = :damaged_greeting
       :silence => {}
     }
   }
@@ -275,25 +309,19 @@ fn try_voltage(
   edit buffer: [u8],
   voltage: Voltage,
   tries: GreetingTries,
-  edit candidates: Candidates,
   edit limits: Limits,
   edit watch: Watch,
   watcher: fn(Progress) -> Decision,
-) -> Heard fails ConnectError | Cause {
+) -> Trial fails ConnectError | Cause {
   spec insertion = (old watch).insertion
   require buffer.size >= 2
   claim limits.has_kept_up(old limits)
-  claim if succeeds { watch.is_clear() and are_allowed(candidates) }
+  claim if succeeds { watch.is_clear() and result.candidates.follow_greetings() }
   claim if succeeds { has_been_tried(voltage) }
   claim watch.stage is :sending(_) or not has_said_stop_while_sending()
   claim has_sent_nothing()
-  claim if succeeds and candidates[2] and is_allowed(:v3) { candidates[1] == (old candidates)[1] }
-  claim every at in 0..3 {
-    if candidates[at] { (old candidates)[at] }
-  }
-
   claim every Slot.set_supply(supply) returned _ { supply is none or supply == voltage }
-  claim if succeeds and result is :greeting(greeting) {
+  claim if succeeds and result.finding is :confirmed(greeting) {
     times_heard(greeting) >= 2 and was_last_heard(greeting) and is_supplied(voltage)
   }
 
@@ -301,18 +329,15 @@ fn try_voltage(
     supply is none or (supply == voltage and may_supply(voltage, insertion))
   }
 
-  var unconfirmed: Greeting? = none, problem = Heard.silence, unsupported_count = 0
+  var unconfirmed: Greeting? = none, unsupported_count = 0
+  var finding = Finding.silence, candidates = Candidates {}
   for done in 0..tries {
-    invariant watch.is_clear() and are_allowed(candidates) and is_harmless(voltage)
+    invariant watch.is_clear() and candidates.follow_greetings() and is_harmless(voltage)
+    invariant finding is :silence | :unreadable
     invariant limits.has_kept_up(old limits)
-    invariant if candidates[2] and is_allowed(:v3) { candidates[1] == (old candidates)[1] }
     invariant has_sent_nothing()
     invariant if unconfirmed is some(greeting) { times_heard(greeting) >= 1 }
     invariant if done == 0 { is_allowed(voltage) } else { has_been_tried(voltage) }
-    invariant every at in 0..3 {
-      if candidates[at] { (old candidates)[at] }
-    }
-
     invariant every Slot.set_supply(supply) returned _ { supply is none or supply == voltage }
 
     down()
@@ -330,8 +355,8 @@ fn try_voltage(
         most = most_for(greeting, voltage)
         if Int(most) < Int(limits.ceiling) { limits.ceiling = most }
         if Int(most) < Int(voltage) { fail ConnectError.no_common_voltage }
-        narrow(edit candidates, greeting, voltage)
-        if greeting == unconfirmed { return :greeting(greeting) }
+        candidates.keep_only(candidates_for(greeting, voltage))
+        if greeting == unconfirmed { return Trial { finding: :confirmed(greeting), candidates } }
         unconfirmed = greeting
       }
       :bad(:unsupported) => unsupported_count += 1
@@ -339,39 +364,23 @@ fn try_voltage(
       :silence => continue
     }
 
-    problem = :bad(:damaged)
+    finding = :unreadable
   }
 
   if watch.is_due() { watch.check(watcher) }
 
   // Damage can look like another protocol, so that's only believed once every try is used.
-  if unsupported_count >= 2 { return :bad(:unsupported) }
+  if unsupported_count >= 2 { finding = :unsupported }
 
   // A greeting that couldn't be parsed may have ruled out the next voltage.
   if unsupported_count == 1 { fail ConnectError.damaged_greeting }
-  problem
+  Trial { finding, candidates }
 }
 
 // The highest voltage that a greeting names, or else the one at which it was given.
 fn most_for(greeting: Greeting, present: Voltage) -> Voltage {
   if greeting.voltage_flags is none { return present }
   if greeting.accepts(:v5) { :v5 } else if greeting.accepts(:v3) { :v3 } else { :v1_8 }
-}
-
-fn narrow(edit candidates: Candidates, greeting: Greeting, present: Voltage) {
-  claim every voltage: Voltage {
-    candidates[Int(voltage)]
-      == ((old candidates)[Int(voltage)]
-        and rules_out(greeting, present)
-        and not rules_out(greeting, voltage))
-  }
-
-  for voltage in Voltage.all {
-    // A card that has greeted soundly at a voltage that it accepts isn't short of power.
-    if greeting.accepts(present) or not greeting.accepts(voltage) {
-      candidates[Int(voltage)] = false
-    }
-  }
 }
 
 fn up(voltage: Voltage) {
@@ -386,7 +395,8 @@ fn up(voltage: Voltage) {
   Slot.set_reset(true)
 }
 
-// `read_greeting` gives `noise` if the first byte isn't a mark, and `bad` for a fault after one.
+// What one reset brings. It's `noise` if the first byte isn't a mark, and `bad` for a fault after
+// one.
 type Heard = greeting(Greeting) | bad(GreetingError) | noise | silence
 
 // The wait for the mark is never cut short, so this only fails if the card is awake.
