@@ -25,7 +25,9 @@ pub fn echo(command: [u8]) -> List<u8> { models.echo(command) }
 pub type Fault =
   | intact
   | lost
-  | late     // The card misses its deadline, and hears nothing until it has answered.
+  // The card takes half as long again to start its answer, and hears nothing until it has given it.
+  // So it misses its deadline, unless its model has an `answer_delay` that's short enough.
+  | late
   | crackle  // The reader hears a stray byte while the card is still working on its answer.
   | bad_parity(u8)
   | changed(u8)  // Two bits of this byte are flipped, which its parity doesn't show.
@@ -44,6 +46,27 @@ pub data Wear { error_rate: F64 = 0.0, safe_cycles_per_bit: Int = 0, fast_error_
 pub data Stray { at: u64, value: u8? = none }
 
 data Symbol { value: u8, has_good_parity: Bool = true }
+
+// What faults and noise have done to the card's pending answer. It's forgotten with that answer.
+data Upset {
+  // The card hears no frame until it has sent the whole answer, and a break doesn't cancel that.
+  // Otherwise it drops the answer as soon as the reader speaks.
+  is_deaf: Bool = false,
+
+  // The answer starts after one and a half times its usual delay.
+  is_late: Bool = false,
+
+  // The board has a byte with bad parity to hand over before the answer.
+  has_crackle: Bool = false,
+}
+
+// Each of these may have the reader speak while the card is still working, so each makes it deaf.
+fn Upset.note_stray(edit self) { @is_deaf = true }
+fn Upset.note_late(edit self) { (@is_deaf, @is_late) = (true, true) }
+fn Upset.note_crackle(edit self) { (@is_deaf, @has_crackle) = (true, true) }
+
+// Returns whether there was a crackle to hand over.
+fn Upset.take_crackle(edit self) -> Bool { replace(edit @has_crackle, false) }
 
 pub type SimulatedSlot {
   // Each frame takes the first of these, and is intact if there's none.
@@ -95,9 +118,7 @@ pub type SimulatedSlot {
   pending_divider: Divider = opening_divider,
   delay: Int = 0,
   gap: Int = 0,
-  is_late: Bool = false,
-  is_working: Bool = false,
-  has_stray_byte: Bool = false,
+  upset: Upset = Upset {},
 
   // Cycles until the card is ready to listen, after the last byte that it sent.
   turnaround: Int = 0,
@@ -203,7 +224,7 @@ pub SimulatedSlot is Slot {
 
   fn receive(edit self, cycles: Int) -> Slot.receive {
     if not @unread.is_empty() { return :byte(@unread.remove(0)) }
-    if replace(edit @has_stray_byte, false) { return :bad_parity(0xff) }
+    if @upset.take_crackle() { return :bad_parity(0xff) }
     wait = if @pull_at is some(moment) {
       (Int(moment) - Int(@clock)).clamp(0, cycles)
     } else {
@@ -249,7 +270,7 @@ fn SimulatedSlot.is_awake(self) -> Bool {
   @is_occupied and @is_reset_on and @supply is some(level) and Int(level) >= Int(@model.wakes_at)
 }
 
-fn SimulatedSlot.is_busy(self) -> Bool { @is_working and not @pending.is_empty() }
+fn SimulatedSlot.is_busy(self) -> Bool { @upset.is_deaf and not @pending.is_empty() }
 
 // Waits for the next stray byte, if that comes within `wait` and before the card's next one.
 fn SimulatedSlot.take_stray(edit self, wait: Int) -> Stray? {
@@ -260,13 +281,13 @@ fn SimulatedSlot.take_stray(edit self, wait: Int) -> Stray? {
   }
 
   @pass(Int(max(delay, 0)))
-  @is_working = true
+  @upset.note_stray()
   @strays.remove(0)
 }
 
 fn SimulatedSlot.forget_pending(edit self) {
   @pending.clear()
-  (@is_working, @is_late, @has_stray_byte) = (false, false, false)
+  @upset = Upset {}
 }
 
 fn SimulatedSlot.pass(edit self, cycles: Int) {
@@ -280,7 +301,7 @@ fn SimulatedSlot.pass(edit self, cycles: Int) {
 fn SimulatedSlot.emit(edit self, answer: Answer) {
   for symbol in @carry(answer.frame) { @pending.push_back(symbol) }
   (@pending_divider, @delay, @gap) = (answer.divider, answer.delay, answer.gap)
-  if @is_late { @delay += answer.delay / 2 }
+  if @upset.is_late { @delay += answer.delay / 2 }
 }
 
 // Returns what's left of a frame once it has crossed the contacts.
@@ -298,8 +319,8 @@ fn SimulatedSlot.carry(edit self, frame: [u8]) -> List<Symbol> {
   match @faults.remove(0) {
     :intact => {}
     :lost => symbols.clear()
-    :late => (@is_working, @is_late) = (true, true)
-    :crackle => (@is_working, @has_stray_byte) = (true, true)
+    :late => @upset.note_late()
+    :crackle => @upset.note_crackle()
     :bad_parity(at) => symbols[at % frame.size].has_good_parity = false
     :changed(at) => symbols[at % frame.size].value ^= 0x50
     :dropped(at) => _ = symbols.remove(at % frame.size)

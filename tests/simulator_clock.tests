@@ -36,6 +36,15 @@ test "bytes that come while nobody listens are kept, and take no more time to re
   expect Slot.clock == start
 }
 
+test "a late card takes half as long again, even if that's within its block wait" {
+  Slot.insert(card)
+  _ = connected()
+  Slot.faults = [:late]
+  Slot.send(card.block(0x00, []))
+  expect Slot.receive(1_499_999) == :silence
+  expect Slot.receive(1) == :byte(0)
+}
+
 test "a card with a pace of its own starts its bytes that far apart" {
   Slot.insert(Model { ..card, pace: 12 })
   _ = connected()
