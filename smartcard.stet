@@ -14,7 +14,7 @@ import ./src/options as settings
 import ./src/power { Limits }
 import ./src/protocol
 import ./src/speed
-import ./src/watch as watching { Watch, is_stopped, may_start }
+import ./src/watch as watching { Watch, may_listen, may_send, may_start }
 import ./src/wire
 
 pub type Options = settings.Options
@@ -164,11 +164,10 @@ pub fn Reader.connect(
 
   // Once it's cancelled or out of time, it doesn't send or listen again. With a limit, it never
   // listens for long at a time.
-  claim before Slot.send(bytes) { bytes.is_empty() or may_start(time_limit) }
+  claim before Slot.send(bytes) { may_send(bytes, time_limit) }
 
   claim before Slot.send_break(_) { may_start(time_limit) }
-  claim before Slot.receive(_) { not is_stopped(time_limit) }
-  claim before Slot.receive(cycles) { time_limit is none or cycles <= 100_000 }
+  claim before Slot.receive(wait) { may_listen(wait, time_limit) }
   claim before watching.ask(_) { not watching.has_said_stop() }
 
   // The card has said that its session is open.
@@ -201,10 +200,9 @@ fn Reader.connect_card(
   claim link.has_sent_no_data()
   claim before Slot.set_supply(_) { link.has_sent_no_data() }
   claim before Slot.set_reset(_) { link.has_sent_no_data() }
-  claim before Slot.send(bytes) { bytes.is_empty() or may_start(old watch.time_limit) }
+  claim before Slot.send(bytes) { may_send(bytes, old watch.time_limit) }
   claim before Slot.send_break(_) { may_start(old watch.time_limit) }
-  claim before Slot.receive(_) { not is_stopped(old watch.time_limit) }
-  claim before Slot.receive(wait) { wait <= 100_000 or old watch.time_limit is none }
+  claim before Slot.receive(wait) { may_listen(wait, old watch.time_limit) }
   claim before Slot.send(bytes) {
     bytes.is_empty() or protocol.is_offer(bytes) or wire.has_just_seen(old watch.insertion)
   }
@@ -258,7 +256,7 @@ fn Reader.start_session(
     (old self).limits_for(watch.insertion).awake,
     @limits_for(watch.insertion).awake,
   )
-  claim before Slot.send(bytes) { bytes.is_empty() or may_start(old watch.time_limit) }
+  claim before Slot.send(bytes) { may_send(bytes, old watch.time_limit) }
 
   insertion = watch.insertion
   @session = none
@@ -393,8 +391,7 @@ pub fn Reader.transmit(
   }
 
   claim before Slot.send_break(_) { may_start(time_limit) }
-  claim before Slot.receive(_) { not is_stopped(time_limit) }
-  claim before Slot.receive(cycles) { time_limit is none or cycles <= 100_000 }
+  claim before Slot.receive(wait) { may_listen(wait, time_limit) }
   claim before watching.ask(_) { not watching.has_said_stop() }
 
   // If the watcher is told `sending` and says stop, the card runs nothing.

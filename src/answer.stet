@@ -43,6 +43,8 @@ pub fn Listener.new(early_number: Number?) -> Listener { Listener { early_number
 // Returns how long to wait for an answer to the block that has just gone out. The card's time
 // starts afresh with that block, unless the card may have been working ever since an earlier one.
 pub fn Listener.start_wait(edit self, card: Greeting, divider: Divider) -> Size {
+  claim if @previous.may_be_noise(card.checksum) { @card_time.left <= old @card_time.left }
+
   block_wait: Size = card.block_wait(divider)
   if @previous.may_be_noise(card.checksum) {
     @card_time.count()

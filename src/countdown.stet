@@ -13,6 +13,8 @@ pub fn Countdown.start(cycles: Size) -> Countdown {
 // Takes off the time that has passed, and at least a cycle, so that it runs out even on a board
 // whose clock has stopped.
 pub fn Countdown.count(edit self) {
+  claim @left < old @left or @left == 0
+
   now = Slot.now()
   passed = max(now -% @counted_at, 1)
   @left = if passed < u64(@left) { @left - Int(passed) } else { 0 }

@@ -14,7 +14,8 @@ import ./protocol { Meaning, is_sound, meaning, meaning_of }
 import ./speed
 import ./tries { TryCount }
 import ./watch {
-  Decision, Progress, Watch, has_said_stop_while_sending, is_stopped, may_start, may_still_start,
+  Decision, Progress, Watch, has_said_stop_while_sending, may_listen, may_send, may_start,
+  may_still_start,
 }
 import ./wire
 
@@ -92,10 +93,9 @@ pub fn Link.open(
   }
 
   claim before Slot.send(_) { has_sent_no_data() }
-  claim before Slot.send(_) { may_start(old watch.time_limit) }
+  claim before Slot.send(bytes) { may_send(bytes, old watch.time_limit) }
   claim before Slot.send_break(_) { may_start(old watch.time_limit) }
-  claim before Slot.receive(_) { not is_stopped(old watch.time_limit) }
-  claim before Slot.receive(wait) { wait <= 100_000 or old watch.time_limit is none }
+  claim before Slot.receive(wait) { may_listen(wait, old watch.time_limit) }
 
   buffers.frames = proof_only([])
   @time_requests_left = @options.max_time_requests
@@ -167,8 +167,7 @@ pub fn Link.transmit(
 
   claim before Slot.send(_) { may_still_start(old watch.time_limit) }
   claim before Slot.send_break(_) { may_start(old watch.time_limit) }
-  claim before Slot.receive(_) { not is_stopped(old watch.time_limit) }
-  claim before Slot.receive(wait) { wait <= 100_000 or old watch.time_limit is none }
+  claim before Slot.receive(wait) { may_listen(wait, old watch.time_limit) }
   claim before Slot.send(bytes) { cannot_start_again(bytes) }
   claim before Slot.configure(line) { speed.may_run_at(old @card, line.divider) }
   claim if succeeds or fails :reply_too_long(_) { speed.has_kept_up(old @divider, @divider) }
@@ -404,8 +403,7 @@ fn Link.exchange(
   claim if succeeds { buffers.frames.size > old buffers.frames.size }
   claim before Slot.send(_) { may_still_start(old watch.time_limit) }
   claim before Slot.send_break(_) { may_start(old watch.time_limit) }
-  claim before Slot.receive(_) { not is_stopped(old watch.time_limit) }
-  claim before Slot.receive(wait) { wait <= 100_000 or old watch.time_limit is none }
+  claim before Slot.receive(wait) { may_listen(wait, old watch.time_limit) }
   claim watch.is_obeyed(succeeds, fails :card_removed)
   claim before Slot.send(bytes) {
     protocol.is_offer(bytes) or wire.has_just_seen(old @insertion)
@@ -457,9 +455,15 @@ fn Link.exchange(
       :grant(factor) => @send(edit buffers, block.grant_control, [factor])
     }
 
+    spec earlier = listener
     wait = listener.start_wait(@card, @divider)
     answer = @await_answer(edit buffers, listener, wait, tries.is_on_last(), edit watch, watcher)
     listener.end_wait(answer)
+    prove if earlier.previous.may_be_noise(@card.checksum) {
+      listener.card_time.left < earlier.card_time.left or listener.card_time.left == 0
+    }
+
+    prove if answer is :doubtful { earlier.previous is not :doubtful }
     match @judge(step, answer) {
       :end(outcome) => {
         @note_success()
@@ -586,8 +590,6 @@ fn Link.await_answer(
   claim if succeeds and result == :block(:opened) { has_heard_opened() }
   claim if succeeds and listener.previous is :doubtful { result is not :doubtful }
   claim watch.is_obeyed(succeeds, fails :card_removed)
-  claim before Slot.receive(_) { not is_stopped(old watch.time_limit) }
-  claim before Slot.receive(cycles) { cycles <= 100_000 or old watch.time_limit is none }
 
   var time = Countdown.start(wait), has_heard_noise = false
   loop {

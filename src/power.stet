@@ -4,7 +4,7 @@ import ../slot { Line, Slot, Voltage, opening_divider }
 import ./failures { Cause, ConnectError }
 import ./greeting { Greeting, GreetingError, direct_mark, inverse_mark, parse, size_needed }
 import ./options { GreetingTries }
-import ./watch { Decision, Progress, Watch, has_said_stop_while_sending, is_stopped }
+import ./watch { Decision, Progress, Watch, has_said_stop_while_sending, may_listen }
 import ./wire
 
 // This is 10 ms at the fastest clock, which lets the card's supply drain away.
@@ -219,7 +219,9 @@ fn candidates_for(greeting: Greeting, present: Voltage) -> Candidates {
 // No sound greeting rules a candidate out. If 5 V is one, then 3 V has only been dropped for being
 // ruled out.
 spec fn Candidates.follow_greetings(self) -> Bool {
-  (every voltage: Voltage { not @has(voltage) or is_allowed(voltage) })
+  (not @v1_8 or is_allowed(:v1_8))
+    and (not @v3 or is_allowed(:v3))
+    and (not @v5 or is_allowed(:v5))
     and (@v3 or not @v5 or not is_allowed(:v3))
 }
 
@@ -254,8 +256,7 @@ pub fn find_voltage(
   claim before Slot.configure(line) { line.divider == opening_divider }
   claim has_sent_nothing()
   claim watch.stage is :sending(_) or not has_said_stop_while_sending()
-  claim before Slot.receive(_) { not is_stopped(old watch.time_limit) }
-  claim before Slot.receive(wait) { wait <= 100_000 or old watch.time_limit is none }
+  claim before Slot.receive(wait) { may_listen(wait, old watch.time_limit) }
   claim if succeeds { watch.is_clear() and is_supplied(result.voltage) }
   claim if succeeds {
     times_heard(result.greeting) >= 2
@@ -276,7 +277,8 @@ pub fn find_voltage(
       if supply is some(earlier) { Int(earlier) < at }
     }
 
-    invariant candidates.follow_greetings() and limits.has_kept_up(old limits)
+    invariant candidates.follow_greetings()
+    invariant limits.has_kept_up(old limits)
     invariant if at > 1 and candidates.v5 and limits.ceiling == :v5 and is_allowed(:v3) {
       has_been_tried(:v3)
     }

@@ -4,7 +4,7 @@ import ../slot { Divider, Line, Slot, opening_divider }
 import ./failures { Cause }
 import ./greeting { Greeting, divider_of }
 import ./protocol
-import ./watch { Decision, Progress, Watch, is_stopped, may_start }
+import ./watch { Decision, Progress, Watch, may_listen, may_send, may_start }
 import ./wire
 
 const offer_tries = 3
@@ -40,10 +40,9 @@ pub fn start(card: Greeting, edit watch: Watch, watcher: fn(Progress) -> Decisio
   claim watch.is_obeyed(succeeds, fails :card_removed)
   claim only_sent_offers()
   claim before Slot.send(bytes) { protocol.is_offer(bytes) and only_sent_offers() }
-  claim before Slot.send(_) { may_start(old watch.time_limit) }
+  claim before Slot.send(bytes) { may_send(bytes, old watch.time_limit) }
   claim before Slot.send_break(_) { may_start(old watch.time_limit) }
-  claim before Slot.receive(_) { not is_stopped(old watch.time_limit) }
-  claim before Slot.receive(wait) { wait <= 100_000 or old watch.time_limit is none }
+  claim before Slot.receive(wait) { may_listen(wait, old watch.time_limit) }
 
   if card.is_speed_fixed {
     if card.fastest != opening_divider and not Slot.supports(card.fastest) { return none }
@@ -73,10 +72,9 @@ pub fn lower(
   claim watch.is_obeyed(succeeds, fails :card_removed)
   claim only_sent_offers()
   claim before Slot.send(bytes) { protocol.is_offer(bytes) and only_sent_offers() }
-  claim before Slot.send(_) { may_start(old watch.time_limit) }
+  claim before Slot.send(bytes) { may_send(bytes, old watch.time_limit) }
   claim before Slot.send_break(_) { may_start(old watch.time_limit) }
-  claim before Slot.receive(_) { not is_stopped(old watch.time_limit) }
-  claim before Slot.receive(wait) { wait <= 100_000 or old watch.time_limit is none }
+  claim before Slot.receive(wait) { may_listen(wait, old watch.time_limit) }
   claim if succeeds { result == current or rank(result) < rank(current) }
 
   if card.is_speed_fixed { return current }

@@ -55,6 +55,16 @@ pub spec fn may_still_start(time_limit: u64?) -> Bool {
     and after Slot.send_break(_) returned _ { Watch.cycles_used called }
 }
 
+// Sending no bytes only discards what the board has received, so a stopped call may still do that.
+pub spec fn may_send(bytes: [u8], time_limit: u64?) -> Bool {
+  bytes.is_empty() or may_start(time_limit)
+}
+
+// The call isn't stopped, and with a limit it doesn't listen for long at a time.
+pub spec fn may_listen(cycles: Int, time_limit: u64?) -> Bool {
+  not is_stopped(time_limit) and (time_limit is none or cycles <= 100_000)
+}
+
 // No check has found a reason to stop.
 pub spec fn Watch.is_clear(self) -> Bool {
   has_only_seen(@insertion) and not is_stopped(@time_limit)

@@ -80,8 +80,7 @@ fn listen(
   claim if succeeds { last Slot.receive returned heard and heard == result.heard }
   claim if succeeds and result.heard is :silence { cycles_waited() >= cycles }
   claim watch.is_obeyed(succeeds, fails :card_removed)
-  claim before Slot.receive(_) { not watching.is_stopped(old watch.time_limit) }
-  claim before Slot.receive(wait) { wait <= 100_000 or old watch.time_limit is none }
+  claim before Slot.receive(wait) { watching.may_listen(wait, old watch.time_limit) }
 
   var left = cycles, taken = age
   while left > slice_cycles and watch.can_stop() {
