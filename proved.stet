@@ -16,17 +16,7 @@ pub type Call = connect(Bool) | transmit(Bool) | disconnect
 
 // The driver is proved again for each place that passes it a watcher, so this is the only one here.
 fn make_call(edit reader: Reader, call: Call, command: [u8], edit reply: [u8], time_limit: u64?) {
-  claim every card: u64 {
-    if power.has_only_seen(card) {
-      power.has_lowered((old reader).ceiling_for(card), reader.ceiling_for(card))
-    }
-  }
-
-  claim every card: u64 {
-    if power.has_only_seen(card) {
-      power.has_kept_up((old reader).limits_for(card).awake, reader.limits_for(card).awake)
-    }
-  }
+  claim reader.has_kept_limits(old reader)
 
   match call {
     :connect(is_old_card) => {
@@ -49,7 +39,10 @@ pub fn use_one_card(
   time_limit: u64?,
 ) {
   claim before Slot.set_supply(supply) {
-    if supply is some(voltage) and power.has_same_card() { power.is_harmless(voltage) }
+    if supply is some(voltage)
+        and (last Slot.insertion returned some(card) and power.is_same_card(card)) {
+      power.is_harmless(voltage)
+    }
   }
 
   // From when it's put in, it gets nothing above a voltage at which it has been awake, unless its

@@ -72,6 +72,17 @@ pub spec fn Link.has_heard_reply(self, was: [Frame], now: [Frame]) -> Bool {
   delivery.has_heard_piece(@receive_number, was, now)
 }
 
+// This link runs on a greeting that was heard twice, at a voltage that it accepts, and at the speed
+// that the board is set to.
+pub spec fn Link.is_settled(self) -> Bool {
+  power.is_settled(@card, @voltage) and speed.is_set_to(@divider)
+}
+
+// This is the same session as `was`. It's no faster, and its speed is still the board's.
+pub spec fn Link.continues(self, was: Link) -> Bool {
+  @insertion == was.insertion and @card == was.card and speed.has_kept_up(was.divider, @divider)
+}
+
 pub fn Link.has_card(self) -> Bool { Slot.insertion() == @insertion }
 
 // The card refuses commands until this is done, and again if it restarts. Opening it a second time
@@ -125,10 +136,11 @@ spec fn only_sent_data_as(control: u8) -> Bool {
   }
 }
 
-// After a command's last piece, the only data block that may follow has the same control byte, and
-// so the same number.
+// These bytes aren't an opening, or the empty send of a power-up. After a command's last piece, the
+// only data block that may follow has the same control byte, and so the same number.
 pub spec fn cannot_start_again(bytes: [u8]) -> Bool {
   not is_opening(bytes)
+    and not bytes.is_empty()
     and every Slot.send(earlier) returned _ {
       if is_last_piece(earlier) and is_data(bytes) { bytes[1] == earlier[1] }
     }
@@ -388,7 +400,10 @@ fn Link.exchange(
   proved require payload.size <= max_payload
   proved require watch.insertion == @insertion
   claim only_sent_data_as((old self).control_for(step))
-  claim before Slot.send(_) { only_sent_data_as((old self).control_for(step)) }
+  claim before Slot.send(bytes) {
+    not bytes.is_empty() and only_sent_data_as((old self).control_for(step))
+  }
+
   claim before Slot.configure(line) { speed.may_run_at(old @card, line.divider) }
   claim if succeeds { speed.has_kept_up(old @divider, @divider) }
   claim if not fails :card_removed { Slot.send called }

@@ -44,7 +44,7 @@ pub spec fn is_fully_down() -> Bool {
 }
 
 // A contact that's on can feed the card too, so the 10 ms only count once every one is off.
-pub spec fn has_rested_contacts() -> Bool {
+spec fn has_rested_contacts() -> Bool {
   (after Slot.set_reset(_) returned _ { Slot.wait(40_000) returned _ })
     and (after Slot.set_clock(_) returned _ { Slot.wait(40_000) returned _ })
     and after Slot.set_data(_) returned _ { Slot.wait(40_000) returned _ }
@@ -52,7 +52,7 @@ pub spec fn has_rested_contacts() -> Bool {
 
 // The search began at the lowest voltage, has only skipped one that a greeting rules out, and
 // hasn't been above this one.
-pub spec fn may_follow(voltage: Voltage) -> Bool {
+spec fn may_follow(voltage: Voltage) -> Bool {
   (voltage == :v1_8 or has_been_tried(:v1_8))
     and (voltage != :v5 or has_been_tried(:v3) or not is_allowed(:v3))
     and every Slot.set_supply(supply) returned _ {
@@ -60,12 +60,12 @@ pub spec fn may_follow(voltage: Voltage) -> Bool {
     }
 }
 
-pub spec fn has_been_tried(voltage: Voltage) -> Bool {
+spec fn has_been_tried(voltage: Voltage) -> Bool {
   any Slot.set_supply(supply) returned _ { supply == voltage }
 }
 
 // No sound greeting so far rules this voltage out.
-pub spec fn is_allowed(voltage: Voltage) -> Bool {
+spec fn is_allowed(voltage: Voltage) -> Bool {
   every parse(_) returned greeting { not rules_out(greeting, voltage) }
 }
 
@@ -81,7 +81,7 @@ spec fn reaches(greeting: Greeting, voltage: Voltage) -> Bool {
 }
 
 // This reads the flags as PROTOCOL.md does, without `Greeting.accepts`.
-pub spec fn rules_out(greeting: Greeting, voltage: Voltage) -> Bool {
+spec fn rules_out(greeting: Greeting, voltage: Voltage) -> Bool {
   flag: u8 = if voltage == :v1_8 { 0x04 } else if voltage == :v3 { 0x02 } else { 0x01 }
   greeting.voltage_flags is some(flags) and (flags & flag) == 0
 }
@@ -104,17 +104,24 @@ spec fn has_slept_at(voltage: Voltage) -> Bool {
 // The line is direct after a reset, so the inverse mark arrives as 03 with the wrong parity.
 spec fn is_mark(heard: Slot.receive?) -> Bool { heard == :byte(0x3b) or heard == :bad_parity(0x03) }
 
-// A greeting that was heard twice names this voltage or a higher one. If it names none, it was
-// given at one of those. `try_voltage` claims that it only confirms a greeting that it heard twice.
+// A greeting that was heard twice names this voltage or a higher one.
 pub spec fn is_granted(voltage: Voltage) -> Bool {
-  any try_voltage(voltage: present) returned trial {
-    trial.finding is :confirmed(greeting)
-      and reaches(greeting, voltage)
-      and (greeting.voltage_flags is not none or Int(voltage) <= Int(present))
+  is_named(:v5) or (voltage != :v5 and is_named(:v3)) or (voltage == :v1_8 and is_named(:v1_8))
+}
+
+// A greeting that was heard twice names this voltage, or names none and was given at it.
+// `try_voltage` claims that it only confirms a greeting that it heard twice.
+spec fn is_named(voltage: Voltage) -> Bool {
+  any try_voltage(voltage: present) returned Trial { finding: :confirmed(greeting), .. } {
+    if greeting.voltage_flags is none {
+      voltage == present
+    } else {
+      not rules_out(greeting, voltage)
+    }
   }
 }
 
-pub spec fn times_heard(greeting: Greeting) -> Int {
+spec fn times_heard(greeting: Greeting) -> Int {
   parse.calls.count(call => call.result == greeting)
 }
 
@@ -122,40 +129,52 @@ pub spec fn was_last_heard(greeting: Greeting) -> Bool {
   last parse returned heard and heard == greeting
 }
 
-pub spec fn is_supplied(voltage: Voltage) -> Bool {
+spec fn is_supplied(voltage: Voltage) -> Bool {
   last Slot.set_supply(supply) returned _ and supply == voltage
+}
+
+// The latest greeting was heard twice, and the card is at a voltage that it accepts.
+pub spec fn is_settled(greeting: Greeting, voltage: Voltage) -> Bool {
+  times_heard(greeting) >= 2
+    and was_last_heard(greeting)
+    and is_supplied(voltage)
+    and not rules_out(greeting, voltage)
 }
 
 pub spec fn has_only_seen(insertion: u64) -> Bool {
   every Slot.insertion returned seen { seen == insertion }
 }
 
-// The card that's in the slot now is the one that every look has found.
-pub spec fn has_same_card() -> Bool {
-  last Slot.insertion returned some(insertion)
-    and wire.has_just_seen(insertion)
-    and has_only_seen(insertion)
+// The driver has just looked at the slot, and every look has found this card.
+pub spec fn is_same_card(insertion: u64) -> Bool {
+  wire.has_just_seen(insertion) and has_only_seen(insertion)
 }
 
-// What `Reader.connect` claims of each power-up, going by this search alone.
-pub spec fn is_safe_step(voltage: Voltage) -> Bool {
-  may_follow(voltage)
+// Once a sound greeting has been heard, the card never gets more than the most that it names, and
+// the search never moves to a voltage that it rules out.
+spec fn suits_greetings(voltage: Voltage) -> Bool {
+  is_harmless(voltage) and (is_allowed(voltage) or has_been_tried(voltage))
+}
+
+// Every rule on a power-up, in a search that began with these limits.
+pub spec fn Limits.may_supply(self, voltage: Voltage, is_old_card: Bool) -> Bool {
+  // A card that's swapped in doesn't inherit the search.
+  is_same_card(@insertion)
+    // The voltages go from lowest to highest, with a full power-down before each try.
+    and may_follow(voltage)
     and is_fully_down()
     and has_rested_contacts()
-    and is_harmless(voltage)
-    and (is_allowed(voltage) or has_been_tried(voltage))
+    // The card's greetings hold it back, in this search and while it stays in the slot.
+    and suits_greetings(voltage)
+    and Int(voltage) <= Int(@ceiling)
+    // It gets nothing above a voltage at which it has been awake, unless a greeting that was heard
+    // twice allows it, or it's called old.
+    and (is_old_card or @awake.allows(voltage))
 }
 
 // The only sends were the empty ones that discard what the board has received.
 spec fn has_sent_nothing() -> Bool {
   every Slot.send(bytes) returned _ { bytes.is_empty() }
-}
-
-spec fn may_supply(voltage: Voltage, insertion: u64) -> Bool {
-  wire.has_just_seen(insertion)
-    and has_only_seen(insertion)
-    and is_harmless(voltage)
-    and (is_allowed(voltage) or has_been_tried(voltage))
 }
 
 pub fn down() {
@@ -174,7 +193,7 @@ pub spec fn Limits.has_kept_up(self, was: Limits) -> Bool {
 }
 
 // A ceiling hasn't risen, and allows nothing above the most that any sound greeting names.
-pub spec fn has_lowered(was: Voltage, now: Voltage) -> Bool {
+spec fn has_lowered(was: Voltage, now: Voltage) -> Bool {
   Int(now) <= Int(was) and is_harmless(now)
 }
 
@@ -242,30 +261,20 @@ pub fn find_voltage(
   edit watch: Watch,
   watcher: fn(Progress) -> Decision,
 ) -> Powered fails ConnectError | Cause {
-  spec insertion = (old watch).insertion
   require buffer.size >= 2
+  proved require limits.insertion == watch.insertion
   claim limits.has_kept_up(old limits)
   claim before Slot.set_supply(supply) {
-    if supply is some(voltage) and not is_old_card { (old limits).awake.allows(voltage) }
+    if supply is some(voltage) { (old limits).may_supply(voltage, is_old_card) }
   }
 
-  claim before Slot.set_supply(supply) {
-    if supply is some(voltage) { Int(voltage) <= Int(old limits.ceiling) }
-  }
-
+  claim before Slot.set_supply(_) { has_sent_nothing() }
   claim before Slot.configure(line) { line.divider == opening_divider }
   claim has_sent_nothing()
   claim watch.stage is :sending(_) or not has_said_stop_while_sending()
   claim before Slot.receive(wait) { may_listen(wait, old watch.time_limit) }
-  claim if succeeds { watch.is_clear() and is_supplied(result.voltage) }
   claim if succeeds {
-    times_heard(result.greeting) >= 2
-      and not rules_out(result.greeting, result.voltage)
-      and was_last_heard(result.greeting)
-  }
-
-  claim before Slot.set_supply(supply) {
-    if supply is some(voltage) { may_follow(voltage) and may_supply(voltage, insertion) }
+    watch.is_clear() and is_settled(result.greeting, result.voltage)
   }
 
   var problem = ConnectError.no_greeting, candidates = Candidates {}
@@ -328,7 +337,7 @@ fn try_voltage(
   }
 
   claim before Slot.set_supply(supply) {
-    supply is none or (supply == voltage and may_supply(voltage, insertion))
+    supply is none or (supply == voltage and is_same_card(insertion) and suits_greetings(voltage))
   }
 
   var unconfirmed: Greeting? = none, unsupported_count = 0

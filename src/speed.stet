@@ -84,9 +84,16 @@ pub fn lower(
   if current == opening_divider { current } else { negotiate(card, current, edit watch, watcher) }
 }
 
+// The speed suits the board and the card's greeting. It's the opening one, the one that the
+// greeting fixes, or one that the card has just accepted.
 pub spec fn may_run_at(card: Greeting, divider: Divider) -> Bool {
   suits_both(card, divider)
     and (card.is_speed_fixed or divider == opening_divider or has_accepted(divider))
+}
+
+// While a card is being connected, the latest greeting is the one that counts.
+pub spec fn may_connect_at(divider: Divider) -> Bool {
+  divider == opening_divider or (last greeting.parse returned card and may_run_at(card, divider))
 }
 
 // The latest frame that went out offered this divider. The card repeated it, with nothing after it,
