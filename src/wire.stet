@@ -55,8 +55,9 @@ pub spec fn has_received_frame(bytes: [u8], divider: Divider) -> Bool {
     }
 }
 
-// Waits this long for a byte to start, unless the call has to stop.
-pub fn receive(cycles: Size, edit watch: Watch, watcher: fn(Progress) -> Decision) -> Arrival
+// Waits this long for a byte to start, unless the call has to stop. It runs for every byte, and is
+// inline so that an age which isn't used costs nothing.
+pub inline fn receive(cycles: Size, edit watch: Watch, watcher: fn(Progress) -> Decision) -> Arrival
     fails Cause {
   taken = if watch.is_due() { watch.check(watcher) } else { 0 }
   listen(rest_of(cycles, taken), edit watch, watcher, age: taken)
