@@ -393,7 +393,6 @@ fn Reader.start_session(
   watcher: fn(Progress) -> Decision,
 ) -> Greeting fails ConnectError | Cause {
   claim @limits_for(watch.insertion).has_kept_up((old self).limits_for(watch.insertion))
-  claim before Slot.send(bytes) { may_send(bytes, old watch.time_limit) }
 
   insertion = watch.insertion
   @session = none

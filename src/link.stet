@@ -104,9 +104,6 @@ pub fn Link.open(
   }
 
   claim before Slot.send(_) { has_sent_no_data() }
-  claim before Slot.send(bytes) { may_send(bytes, old watch.time_limit) }
-  claim before Slot.send_break(_) { may_start(old watch.time_limit) }
-  claim before Slot.receive(wait) { may_listen(wait, old watch.time_limit) }
 
   buffers.frames = proof_only([])
   @time_requests_left = @options.max_time_requests

@@ -40,6 +40,11 @@ pub spec fn is_stopped(time_limit: u64?) -> Bool {
     or (time_limit is some(limit) and last Watch.cycles_used returned used and used >= limit)
 }
 
+// `connect` and `transmit` promise to stop in terms of the next four functions. Some of the
+// functions that they call repeat those rules as steps, since the prover loses its way in the loops
+// below them otherwise. Each `before` has to be a claim of its own, so the rules can't be bundled
+// into one.
+
 // The call isn't stopped, and nothing that takes time has happened since it looked at the clock.
 pub spec fn may_start(time_limit: u64?) -> Bool {
   Watch.cycles_used called and may_still_start(time_limit)
